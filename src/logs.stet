@@ -1,0 +1,51 @@
+// A test log: a refrigerator's readings, in order of time.
+//
+// Step i is the time from reading i to reading i + 1. A reading's values hold for its step.
+
+// These ranges are far beyond any refrigerator's. They catch a logger's error codes, such as -999.
+pub type Thousandths = Decimal(3)
+pub type Watts = Thousandths where 0 <= it <= 100_000
+pub type Celsius = Thousandths where -273.15 <= it <= 500
+
+pub data Reading {
+  line: Size,      // where it is in the file
+  time: Duration,  // since the first reading
+  power: Watts?,   // Each value is none if the logger missed it.
+  shelves: List<Celsius?>,
+  is_door_open: Bool?,
+}
+
+pub fn Reading.is_complete(self) -> Bool {
+  @power is not none and @is_door_open is not none and @shelves.all(shelf => shelf is not none)
+}
+
+// The time from reading `first` to reading `end`, which is the steps `first..end`.
+pub data Span { first: Size, end: Size } where first <= end
+
+pub fn Span.overlaps(self, other: Span) -> Bool { @first < other.end and other.first < @end }
+
+pub data TestLog { shelf_names: List<Text>, readings: List<Reading> } where readings.size >= 2
+
+pub fn TestLog.step_count(self) -> Size { @readings.size - 1 }
+
+pub fn TestLog.whole(self) -> Span { Span { first: 0, end: @step_count() } }
+
+pub fn TestLog.step_time(self, step: Size) -> Duration {
+  @readings[step + 1].time - @readings[step].time
+}
+
+pub fn TestLog.duration(self, span: Span) -> Duration {
+  @readings[span.end].time - @readings[span.first].time
+}
+
+// The logger's usual time between readings.
+pub fn TestLog.usual_step(self) -> Duration {
+  median(List.filled_by(@step_count(), step => @step_time(step)))
+}
+
+// Of two middle values, this is the lower.
+pub fn median<T: Ordered + Copy>(values: [T]) -> T {
+  require values.size > 0
+
+  values.sorted()[(values.size - 1) / 2]
+}
