@@ -49,3 +49,22 @@ pub fn median<T: Ordered + Copy>(values: [T]) -> T {
 
   values.sorted()[(values.size - 1) / 2]
 }
+
+// Whether readings were lost during this step.
+pub fn TestLog.is_gap(self, step: Size, max_step: Duration) -> Bool { @step_time(step) > max_step }
+
+// Each unbroken stretch of marked steps, in order.
+pub fn marked_spans(marks: [Bool]) -> List<Span> {
+  var spans = List<Span>(), first: Size = 0
+  for step, is_marked in marks {
+    if is_marked { continue }
+    if first < step { spans.push(Span { first, end: step }) }
+    first = step + 1
+  }
+
+  if first < marks.size { spans.push(Span { first, end: marks.size }) }
+  spans
+}
+
+expect marked_spans([true, false, false, true, true])
+  == [Span { first: 0, end: 1 }, Span { first: 3, end: 5 }]

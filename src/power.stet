@@ -1,0 +1,86 @@
+// Recognizes defrosts, compressor runs and spikes, from the power's level and how long it lasts.
+import ./logs { Span, TestLog, Watts, marked_spans }
+
+// How this refrigerator's loads look in the log.
+pub data Signature {
+  compressor_power: Watts,  // the least that the compressor draws
+  heater_power: Watts,      // the least that the defrost heater draws
+  min_run: Duration,
+  min_rest: Duration,
+  min_defrost: Duration,
+} where compressor_power < heater_power
+
+// What's drawing power during a step. A surge is as high as the heater, but too brief to be it.
+pub type Load = unknown | idle | compressor | surge | heater
+
+// `is_start` is false if the compressor wasn't seen to start from rest: the run opens the log,
+// follows missing data, or only resumes after a dropout.
+pub data Run { span: Span, is_start: Bool }
+
+pub data Activity { loads: List<Load>, defrosts: List<Span>, runs: List<Run>, spikes: List<Span> }
+
+pub fn recognize(log: TestLog, signature: Signature, max_step: Duration) -> Activity {
+  var loads = List.filled_by(log.step_count(), step => level(log, step, signature, max_step))
+  defrosts = find_defrosts(log, loads, signature)
+  for defrost in defrosts {
+    for step in defrost.first..defrost.end { loads[step] = :heater }
+  }
+
+  var runs = List<Run>(), spikes = List<Span>()
+  for burst in marked_spans(loads.map(load => load is :compressor | :surge)) {
+    if time_seen(log, loads, burst, load => load is :compressor) < signature.min_run {
+      spikes.push(burst)
+      continue
+    }
+
+    pause = Span { first: runs.last()?.span.end else 0, end: burst.first }
+    runs.push(Run { span: burst, is_start: is_rest(log, loads, pause, signature.min_rest) })
+  }
+
+  Activity { loads, defrosts, runs, spikes }
+}
+
+// The load as far as one reading can tell, which is never the heater.
+fn level(log: TestLog, step: Size, signature: Signature, max_step: Duration) -> Load {
+  if log.is_gap(step, max_step) { return :unknown }
+  power = log.readings[step].power else return :unknown
+  if power >= signature.heater_power { return :surge }
+  if power >= signature.compressor_power { :compressor } else { :idle }
+}
+
+// Surges that are less than a rest apart count as one, since a heater may be pulsed.
+fn find_defrosts(log: TestLog, loads: [Load], signature: Signature) -> List<Span> {
+  var spells = List<Span>()
+  for surge in marked_spans(loads.map(load => load is :surge)) {
+    if spells.last() is some(spell)
+        and log.duration(Span { first: spell.end, end: surge.first }) < signature.min_rest {
+      spells[spells.size - 1] = Span { first: spell.first, end: surge.end }
+    } else {
+      spells.push(surge)
+    }
+  }
+
+  spells.filter(spell => log.duration(spell) >= signature.min_defrost)
+}
+
+// Whether the compressor was off for long enough during `pause`, and the pause's end was seen.
+fn is_rest(log: TestLog, loads: [Load], pause: Span, min_rest: Duration) -> Bool {
+  if pause.end == 0 or loads[pause.end - 1] is :unknown { return false }
+  time_seen(log, loads, pause, load => load is :idle | :heater) >= min_rest
+}
+
+// The time in `span` between neighboring readings that both show the load. A lone reading counts
+// for nothing, so a spike can't pass for a run however slowly the logger samples.
+fn time_seen(log: TestLog, loads: [Load], span: Span, shows: fn(Load) -> Bool) -> Duration {
+  var total = 0s
+  for step in span.first + 1..span.end {
+    if shows(loads[step - 1]) and shows(loads[step]) { total += log.step_time(step - 1) }
+  }
+
+  total
+}
+
+// The readings at which a cycle begins.
+pub fn Activity.starts(self) -> List<Size> {
+  @runs.filter(run => run.is_start).map(run => run.span.first)
+}

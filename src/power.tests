@@ -1,0 +1,58 @@
+import ./sketches { sketch }
+
+fn seen(marks: Str) -> Activity { recognize(sketch(marks), sketches.signature, 90s) }
+
+test "a start is where the compressor comes on after a rest" {
+  expect seen("...####...####...").starts() == [3, 10]
+  expect seen(".......").starts() == []
+}
+
+test "a run that opens the log has no start" { expect seen("####...####.").starts() == [7] }
+
+test "a run has to be seen for the whole of min_run" {
+  expect seen("...##...").starts() == []
+  expect seen("...###..").starts() == [3]
+}
+
+test "a spike is no start, whatever its height" {
+  spike = each("#", "##", "^", "^^^^", "#^^^#")
+  activity = seen("...{spike}...")
+  expect activity.starts() == [] and activity.defrosts == []
+  expect activity.spikes == [sketches.span(3, 3 + spike.size)]
+}
+
+test "a train of spikes is no start" { expect seen("...##.##.##.##...").starts() == [] }
+
+test "one high reading is no start, even in a slow log" {
+  expect recognize(sketch("...#...##..", step: 10m), sketches.signature, 15m).starts() == [7]
+}
+
+test "a spike at any minute adds no cycle and loses none" {
+  marks = "......######......######......"
+  at = each(0..30)
+  expect seen("{marks[..at]}{each("#", "^")}{marks[at + 1..]}").starts().size == 2
+}
+
+test "inrush is part of the run" {
+  activity = seen("...^####...")
+  expect activity.starts() == [3] and activity.spikes == []
+}
+
+test "a dropout doesn't split a run" {
+  expect seen("...####{each(".", "..", ".#.", "?", "___")}####...").starts() == [3]
+}
+
+test "a start that missing data hides isn't guessed" {
+  expect seen("....?####...####.").starts() == [12]
+  expect seen("...._####...####.").starts() == [11]  // With a row lost, minute 12 is reading 11.
+}
+
+test "heating that lasts is a defrost, and not a cycle" {
+  activity = seen("...{each("^^^^^", "^^.^^")}...####.")
+  expect activity.defrosts == [sketches.span(3, 8)]
+  expect activity.starts() == [11] and activity.spikes == []
+}
+
+test "the compressor can hand over straight to the heater and back" {
+  expect seen("...####^^^^^####.").starts() == [3, 12]
+}

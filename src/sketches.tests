@@ -1,0 +1,48 @@
+// Builds small logs for tests, from a sketch that has one character for each minute:
+//
+//   .  idle, 2 W             #  compressor, 100 W       +  compressor working hard, 140 W
+//   ^  heater level, 300 W   ?  the power is missing    _  the whole row is missing
+//   t  idle, with a shelf missing      D  idle, with the door switch open
+//   w  idle, with the shelf 3 degrees warmer
+import ./logs { Celsius, Reading, Span, TestLog, Watts }
+import ./power { Signature }
+
+pub const signature = Signature {
+  compressor_power: 30,
+  heater_power: 150,
+  min_run: 2m,
+  min_rest: 2m,
+  min_defrost: 5m,
+}
+
+table sketched_power(mark: u8) -> Watts? {
+  '#'  => 100
+  '+'  => 140
+  '^'  => 300
+  '?'  => none
+  else => 2
+}
+
+table sketched_shelf(mark: u8) -> Celsius? {
+  't'  => none
+  'w'  => 7
+  else => 4
+}
+
+pub fn sketch(marks: Str, step: Duration = 1m) -> TestLog {
+  var readings = List<Reading>()
+  for at, mark in marks.bytes {
+    if mark == '_' { continue }
+    readings.push(Reading {
+      line: readings.size + 2,
+      time: step * at,
+      power: sketched_power(mark),
+      shelves: [sketched_shelf(mark)],
+      is_door_open: mark == 'D',
+    })
+  }
+
+  TestLog { shelf_names: ["top"], readings }
+}
+
+pub fn span(first: Size, end: Size) -> Span { Span { first, end } }
