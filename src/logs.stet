@@ -6,6 +6,14 @@
 pub type Thousandths = Decimal(3)
 pub type Watts = Thousandths where 0 <= it <= 100_000
 pub type Celsius = Thousandths where -273.15 <= it <= 500
+pub type Percent = Thousandths where 0 <= it <= 100_000
+
+// Whether `value` is at most `margin` above `base`.
+pub fn is_within(value: Int, base: Int, margin: Percent) -> Bool {
+  i128(value) * 100_000 <= i128(base) * (100_000 + margin.units)
+}
+
+expect is_within(105, 100, 5) and not is_within(106, 100, 5) and is_within(1, 100, 0)
 
 pub data Reading {
   line: Size,      // where it is in the file

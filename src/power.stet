@@ -84,3 +84,17 @@ fn time_seen(log: TestLog, loads: [Load], span: Span, shows: fn(Load) -> Bool) -
 pub fn Activity.starts(self) -> List<Size> {
   @runs.filter(run => run.is_start).map(run => run.span.first)
 }
+
+// Each run whose start was seen, together with whatever resumed it after a dropout.
+pub fn Activity.started_runs(self) -> List<Span> {
+  var spans = List<Span>()
+  for run in @runs {
+    if run.is_start {
+      spans.push(run.span)
+    } else if spans.pop() is some(earlier) {
+      spans.push(Span { first: earlier.first, end: run.span.end })
+    }
+  }
+
+  spans
+}

@@ -4,6 +4,7 @@
 //   ^  heater level, 300 W   ?  the power is missing    _  the whole row is missing
 //   t  idle, with a shelf missing      D  idle, with the door switch open
 //   w  idle, with the shelf 3 degrees warmer
+import ./disturbances { Sensitivity }
 import ./logs { Celsius, Reading, Span, TestLog, Watts }
 import ./power { Signature }
 
@@ -13,6 +14,13 @@ pub const signature = Signature {
   min_run: 2m,
   min_rest: 2m,
   min_defrost: 5m,
+}
+
+pub const sensitivity = Sensitivity {
+  max_step: 90s,
+  door_rise: 1,
+  door_time: 2m,
+  recovery_margin: 20,
 }
 
 table sketched_power(mark: u8) -> Watts? {

@@ -1,0 +1,121 @@
+// Finds the parts of a log that mustn't be measured.
+import ./logs { Celsius, Percent, Span, TestLog, Watts, is_within, marked_spans, median }
+import ./power { Activity, Load }
+
+pub table Kind | label: Str {
+  defrost      | "defrost"
+  recovery     | "recovery"
+  door         | "door opening"
+  missing      | "missing data"
+}
+
+pub data Disturbance { kind: Kind, span: Span }
+
+pub data Sensitivity {
+  max_step: Duration,  // A longer step is a gap.
+  door_rise: Celsius,  // A shelf that warms by this much within door_time means an open door.
+  door_time: Duration,
+  recovery_margin: Percent,  // how far a recovered run's length and power may be above the usual
+}
+
+// The result is in order of time. Disturbances of different kinds may overlap.
+pub fn find(log: TestLog, activity: Activity, sensitivity: Sensitivity) -> List<Disturbance> {
+  found = tagged(:defrost, activity.defrosts)
+    + tagged(:recovery, recoveries(log, activity, sensitivity.recovery_margin))
+    + tagged(:door, door_openings(log, activity.loads, sensitivity))
+    + tagged(:missing, missing_data(log, sensitivity.max_step))
+  found.sorted_by(disturbance => disturbance.span.first)
+}
+
+fn tagged(kind: Kind, spans: [Span]) -> List<Disturbance> {
+  spans.map(span => Disturbance { kind, span })
+}
+
+// A missed value spoils the step on each side of its reading.
+fn missing_data(log: TestLog, max_step: Duration) -> List<Span> {
+  marked_spans(List.filled_by(log.step_count(), step => {
+    log.is_gap(step, max_step)
+      or not log.readings[step].is_complete()
+      or not log.readings[step + 1].is_complete()
+  }))
+}
+
+fn door_openings(log: TestLog, loads: [Load], sensitivity: Sensitivity) -> List<Span> {
+  var is_warming = List.filled(log.step_count(), false)
+  for shelf in 0..log.shelf_names.size {
+    mark_quick_rises(edit is_warming, log, shelf, loads, sensitivity)
+  }
+
+  marked_spans(List.filled_by(log.step_count(), step => {
+    is_warming[step]
+      or log.readings[step].is_door_open == true
+      or log.readings[step + 1].is_door_open == true
+  }))
+}
+
+// Each reading is compared with those in the last door_time, and always with the one before it.
+fn mark_quick_rises(
+  edit marks: [Bool],
+  log: TestLog,
+  shelf: Size,
+  loads: [Load],
+  sensitivity: Sensitivity,
+) {
+  // The recent readings that are colder than all after them, so the first is the coldest.
+  var recent = Deque<(Size, Celsius)>(), marked_to: Size = 0
+  for at, reading in log.readings {
+    // A rise across heating or a gap says nothing about the door.
+    if at > 0 and loads[at - 1] is :heater | :unknown { recent = Deque() }
+    degrees = reading.shelves[shelf] else continue
+    while recent.first() is some((oldest, _))
+        and oldest < at - 1
+        and reading.time - log.readings[oldest].time > sensitivity.door_time {
+      _ = recent.pop_front()
+    }
+
+    if recent.first() is some((coldest, low)) and degrees - low >= sensitivity.door_rise {
+      for step in max(coldest, marked_to)..at { marks[step] = true }
+      marked_to = at
+    }
+
+    while recent.last() is some((_, earlier)) and earlier >= degrees { _ = recent.pop_back() }
+    recent.push_back((at, degrees))
+  }
+}
+
+// A recovery takes in the first run after a defrost, and lasts until a usual run starts or the next
+// defrost does.
+fn recoveries(log: TestLog, activity: Activity, margin: Percent) -> List<Span> {
+  usual = usual_starts(log, activity, margin)
+  var spans = List<Span>()
+  for index, defrost in activity.defrosts {
+    var end = activity.defrosts.get(index + 1)?.first else log.step_count()
+    if activity.runs.first_where(run => run.span.first >= defrost.end) is some(first_run)
+        and usual.first_where(start => start > first_run.span.first) is some(recovered) {
+      end = min(end, recovered)
+    }
+
+    if defrost.end < end { spans.push(Span { first: defrost.end, end }) }
+  }
+
+  spans
+}
+
+// The starts of the runs that are neither much longer nor much stronger than the median run.
+fn usual_starts(log: TestLog, activity: Activity, margin: Percent) -> List<Size> {
+  runs = activity.started_runs()
+  if runs.is_empty() { return [] }
+  usual_time = median(runs.map(run => log.duration(run)))
+  usual_power = median(runs.map(run => running_power(log, run)))
+  usual = runs.filter(run => {
+    is_within(log.duration(run).micros(), usual_time.micros(), margin)
+      and is_within(running_power(log, run).units, usual_power.units, margin)
+  })
+
+  usual.map(run => run.first)
+}
+
+// The median, so that inrush and dropouts don't count.
+fn running_power(log: TestLog, run: Span) -> Watts {
+  median(log.readings[run.first..run.end].filter_map(reading => reading.power))
+}

@@ -1,0 +1,86 @@
+import ./sketches { sketch, span }
+
+fn spans_in(log: TestLog, kind: Kind, settings: Sensitivity = sketches.sensitivity) -> List<Span> {
+  activity = power.recognize(log, sketches.signature, settings.max_step)
+  find(log, activity, settings).filter(found => found.kind == kind).map(found => found.span)
+}
+
+fn with_shelf(temperatures: [Celsius], step: Duration = 1m) -> TestLog {
+  var log = sketch(".".repeat(temperatures.size), step)
+  for at, degrees in temperatures { log.readings[at].shelves = [degrees] }
+  log
+}
+
+test "plain cycles and a spike disturb nothing" {
+  expect spans_in(sketch("...####...^...####...####."), each(Kind.all)) == []
+}
+
+test "a missed value or row is missing data" {
+  expect spans_in(sketch("...{each("?", "t")}..."), :missing) == [span(2, 4)]
+  expect spans_in(sketch("..._..."), :missing) == [span(2, 3)]
+  expect spans_in(sketch("?.....t"), :missing) == [span(0, 1), span(5, 6)]
+}
+
+test "the door switch or a warm shelf shows an opening" {
+  expect spans_in(sketch("...DD..."), :door) == [span(2, 5)]
+  expect spans_in(sketch("...wwww..."), :door) == [span(2, 4)]
+}
+
+test "a rise counts only if it's large and quick" {
+  expect spans_in(with_shelf([4, 4, 4.5, 5, 5]), :door) == [span(1, 3)]
+  expect spans_in(with_shelf([4, 4, 4.5, 4.999, 5]), :door) == []
+  expect spans_in(with_shelf([4, 4.4, 4.8, 5.2, 5.6, 2]), :door) == []
+}
+
+test "a jump is seen even if readings are further apart than door_time" {
+  slow = Sensitivity { ..sketches.sensitivity, max_step: 15m }
+  expect spans_in(with_shelf([4, 4, 6, 6], step: 10m), :door, slow) == [span(1, 2)]
+}
+
+type Quarters = Int where 0 <= it <= 6
+
+test "quick rises match a comparison of every pair of readings" (quarters: List<Quarters>) {
+  levels = quarters + [0, 0]
+  log = with_shelf(levels.map(level => Celsius(logs.Thousandths.units(level * 250))), step: 30s)
+  var expected = List.filled(levels.size - 1, false)
+  for at in 1..levels.size {
+    var coldest = at - 1
+    for earlier in reverse max(at - 4, 0)..at {
+      if levels[earlier] < levels[coldest] { coldest = earlier }
+    }
+
+    if levels[at] - levels[coldest] >= 4 {
+      for step in coldest..at { expected[step] = true }
+    }
+  }
+
+  expect spans_in(log, :door) == marked_spans(expected)
+}
+
+test "warming from the heater is no door opening" {
+  expect spans_in(sketch("...^^^^^www"), :door) == []
+}
+
+const settled = "...#####...#####...#####"
+
+test "recovery always takes in the first cycle after a defrost" {
+  log = sketch("{settled}^^^^^{settled}.")
+  expect spans_in(log, :defrost) == [span(24, 29)]
+  expect spans_in(log, :recovery) == [span(29, 40)]
+}
+
+test "recovery goes on while runs are long or strong" {
+  second = each("#######...", "+++++.....", "###.###...")
+  log = sketch("{settled}^^^^^...#####...{second}#####{settled}.")
+  expect spans_in(log, :recovery) == [span(29, 50)]
+}
+
+test "a run just at the margin has recovered" {
+  log = sketch("{settled}^^^^^...#####...######{settled}.")
+  expect spans_in(log, :recovery) == [span(29, 40)]
+}
+
+test "an unfinished recovery lasts to the next defrost or the log's end" {
+  expect spans_in(sketch("^^^^^...####^^^^^....."), :recovery) == [span(5, 12), span(17, 21)]
+  expect spans_in(sketch("...^^^^^^"), :recovery) == []
+}
