@@ -1,0 +1,76 @@
+// Cuts a log into compressor cycles, and averages each one.
+import ./disturbances { Disturbance, Kind }
+import ./logs { Celsius, Span, TestLog, Thousandths, Watts }
+
+// Means over time, so that uneven steps don't sway them.
+pub data Averages { power: Watts, shelves: List<Celsius> }
+
+pub type Condition = clean(Averages) | disturbed(Kind)
+
+// A cycle lasts from one compressor start to the next.
+pub data Cycle { span: Span, start: Duration, end: Duration, condition: Condition }
+
+// What comes before the first start or after the last one isn't a complete cycle.
+pub fn cut(log: TestLog, starts: [Size], found: [Disturbance]) -> List<Cycle> {
+  var cycles = List<Cycle>()
+  for next in 1..starts.size {
+    cycles.push(cycle_at(log, Span { first: starts[next - 1], end: starts[next] }, found))
+  }
+
+  cycles
+}
+
+fn cycle_at(log: TestLog, span: Span, found: [Disturbance]) -> Cycle {
+  condition: Condition = match found.first_where(disturbance => disturbance.span.overlaps(span)) {
+    some(disturbance) => :disturbed(disturbance.kind)
+    none => :clean(averages(log, span))
+  }
+
+  Cycle { span, start: log.readings[span.first].time, end: log.readings[span.end].time, condition }
+}
+
+fn averages(log: TestLog, span: Span) -> Averages {
+  micros = log.duration(span).micros()
+  Averages {
+    power: Thousandths.units(nearest_quotient(nanojoules(log, span), micros)),
+    shelves: List.filled_by(log.shelf_names.size, shelf => {
+      Celsius(Thousandths.units(nearest_quotient(shelf_integral(log, span, shelf), micros)))
+    }),
+  }
+}
+
+// The energy that a span with no missing data used: milliwatts times microseconds.
+fn nanojoules(log: TestLog, span: Span) -> i128 {
+  var total: i128 = 0
+  for step in span.first..span.end {
+    power = log.readings[step].power else panic("a span that's measured has no missing data")
+    total += i128(power.units) * log.step_time(step).micros()
+  }
+
+  total
+}
+
+fn shelf_integral(log: TestLog, span: Span, shelf: Size) -> i128 {
+  var total: i128 = 0
+  for step in span.first..span.end {
+    degrees =
+      log.readings[step].shelves[shelf] else panic("a span that's measured has no missing data")
+    total += i128(degrees.units) * log.step_time(step).micros()
+  }
+
+  total
+}
+
+// The kilowatt-hours that a day would use at the span's mean power.
+pub fn daily_energy(log: TestLog, span: Span) -> Thousandths {
+  milliwatts_per_watt: i128 = 1000
+  micros = log.duration(span).micros()
+  Thousandths.units(nearest_quotient(nanojoules(log, span) * 24, milliwatts_per_watt * micros))
+}
+
+// A half is rounded up.
+fn nearest_quotient(total: i128, divisor: i128) -> Int {
+  require divisor > 0
+
+  Int((2 * total + divisor).floor_div(2 * divisor))
+}
