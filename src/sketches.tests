@@ -4,9 +4,11 @@
 //   ^  heater level, 300 W   ?  the power is missing    _  the whole row is missing
 //   t  idle, with a shelf missing      D  idle, with the door switch open
 //   w  idle, with the shelf 3 degrees warmer
+import ./analysis { Settings }
 import ./disturbances { Sensitivity }
 import ./logs { Celsius, Reading, Span, TestLog, Watts }
 import ./power { Signature }
+import ./window { Limits, Tolerance }
 
 pub const signature = Signature {
   compressor_power: 30,
@@ -21,6 +23,17 @@ pub const sensitivity = Sensitivity {
   door_rise: 1,
   door_time: 2m,
   recovery_margin: 20,
+}
+
+pub const settings = Settings {
+  signature,
+  sensitivity,
+  limits: Limits {
+    min_cycles: 2,
+    min_length: 10m,
+    spread: Tolerance { power: 5, temperature: 0.5 },
+    drift: Tolerance { power: 2, temperature: 0.2 },
+  },
 }
 
 table sketched_power(mark: u8) -> Watts? {

@@ -1,0 +1,80 @@
+import ./sketches { sketch }
+import ./window { Tolerance }
+
+const plain = "####......"
+
+fn outcome_of(marks: Str) -> Outcome { analyze(sketch(marks), sketches.settings).outcome }
+
+test "steady cycles give their mean power over a day" {
+  // Four minutes at 100 W and six at 2 W average 41.2 W, which is 988.8 Wh a day.
+  expect outcome_of("...{plain.repeat(4)}") == :measured(Measurement {
+    window: Window { first: 0, last: 2 },
+    span: sketches.span(3, 33),
+    kwh_per_day: 0.989,
+  })
+}
+
+test "a log without enough steady cycles isn't measured" {
+  expect outcome_of("...{plain}####..........{plain}") == :too_short(Window { first: 1, last: 1 })
+  expect outcome_of("...####...D..{plain}") == :no_clean_cycle
+  expect outcome_of(each(".", "#", "^", "?").repeat(each(2, 100))) == :no_clean_cycle
+}
+
+// Limits that anything meets, so that only a disturbance can keep a cycle out.
+const anything = Tolerance { power: 100_000, temperature: 500 }
+
+const lax = Settings {
+  ..sketches.settings,
+  limits: Limits { min_cycles: 1, min_length: 0s, spread: anything, drift: anything },
+}
+
+table Piece | marks: Str     | is_clean: Bool {
+  usual     | "####......"   | true
+  spiked    | "####..^..."   | true
+  blipped   | "####..##.."   | true
+  inrush    | "^###......"   | true
+  defrosted | "####^^^^^..." | false
+  opened    | "####..D..."   | false
+  warmed    | "####..w..."   | false
+  unlogged  | "####.._..."   | false
+  unpowered | "####..?..."   | false
+  unprobed  | "####..t..."   | false
+}
+
+test "the window is the longest stretch of undisturbed pieces" (pieces: List<Piece>) {
+  var expected: (Duration, Duration)? = none, from = 3m, now = 3m, longest = 0s
+  for at, piece in pieces {
+    now += 1m * piece.marks.size
+    if not piece.is_clean or (at > 0 and pieces[at - 1] is :defrosted) {
+      from = now
+    } else if now - from >= longest {
+      (expected, longest) = ((from, now), now - from)
+    }
+  }
+
+  log = sketch("...{pieces.map(piece => piece.marks).join("")}{plain}")
+  found = analyze(log, lax)
+  expect found.cycles.size == pieces.size
+  if found.outcome is :measured(Measurement { span, .. }) {
+    expect expected == (log.readings[span.first].time, log.readings[span.end].time)
+  } else {
+    expect expected is none
+  }
+}
+
+type Mark = Int where 0 <= it < 16
+type Minutes = Int where 1 <= it <= 7
+
+test "whatever the log, a window lies between starts and is undisturbed" (
+  stretches: List<(Mark, Minutes)>,
+) {
+  var marks = "..."
+  for (mark, minutes) in stretches { marks += ".#.#.#.#.#+^?tD."[mark..mark + 1].repeat(minutes) }
+  :measured(Measurement { span, .. }) = analyze(sketch(marks), lax).outcome else return
+  inside = marks[span.first..span.end + 1]
+  expect not ["?", "t", "D", "^^^^^"].any(bad => inside.contains(bad))
+  for edge in [span.first, span.end] {
+    expect marks[edge - 1] is '.' | '^' | 't' | 'D'
+    expect marks[edge..edge + 3].bytes.all(mark => mark is '#' | '+' | '^')
+  }
+}
