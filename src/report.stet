@@ -1,0 +1,132 @@
+// Puts an analysis into words. The picture shows some of the same ones.
+import printf
+import ./analysis { Analysis }
+import ./cycles { Averages }
+import ./disturbances { Kind }
+import ./logs { TestLog, Thousandths }
+import ./window { Window }
+
+// One of the lab's limits, beside what the run reached.
+pub data Check { name: Text, found: Text, limit: Text, is_met: Bool }
+
+pub const energy_caveat = "steady state, without defrosts"
+
+pub fn text(log: TestLog, found: Analysis) -> Text {
+  var out = row("Log", "{log.readings.size} readings over {hours(log.duration(log.whole()))}")
+  out += row("Shelves", printf.replace_control_chars(log.shelf_names.join(", ")))
+  out += row("Cycles", cycle_summary(found))
+  out += row("Events", event_summary(found))
+  if found.outcome is :measured(measurement) {
+    (from, to) = (log.readings[measurement.span.first], log.readings[measurement.span.end])
+    out += row("Window", "{hours(from.time)} to {hours(to.time)}, lines {from.line} to {to.line}")
+    out += check_rows(found)
+    out + row("Energy", "{measurement.kwh_per_day} kWh/day ({energy_caveat})")
+  } else {
+    out + row("Window", "none is stable enough: {shortfall(found)}") + check_rows(found)
+  }
+}
+
+fn row(title: Str, value: Str) -> Text { "{title.pad_end(9)}{value}\n" }
+
+fn check_rows(found: Analysis) -> Text {
+  var out = ""
+  for item in checks(found) {
+    note = if item.is_met { "" } else { "  NOT MET" }
+    out += row("", "{item.name.pad_end(18)}{item.found.pad_start(10)}  ({item.limit}){note}")
+  }
+
+  out
+}
+
+pub fn hours(duration: Duration) -> Text { "{(duration.float_seconds() / 3600.0).to_fixed(2)} h" }
+
+pub fn cycle_summary(found: Analysis) -> Text {
+  clean = found.cycles.count(cycle => cycle.condition is :clean(_))
+  "{found.cycles.size} complete, {clean} undisturbed"
+}
+
+pub fn event_summary(found: Analysis) -> Text {
+  [
+    count_of(found, :defrost).with_noun("defrost", "defrosts"),
+    count_of(found, :door).with_noun("door opening", "door openings"),
+    count_of(found, :missing).with_noun("gap in the data", "gaps in the data"),
+    found.activity.spikes.size.with_noun("power spike", "power spikes"),
+  ].join(", ")
+}
+
+fn count_of(found: Analysis, kind: Kind) -> Int {
+  found.disturbances.count(disturbance => disturbance.kind == kind)
+}
+
+// Why a log has no window.
+pub fn shortfall(found: Analysis) -> Text {
+  if found.outcome is :too_short(_) { return "the longest steady run is too short" }
+  if found.cycles.is_empty() { "no complete cycle was found" } else { "every cycle is disturbed" }
+}
+
+// How the window meets each limit, or how the closest run misses.
+pub fn checks(found: Analysis) -> List<Check> {
+  match found.outcome {
+    :measured(measurement) => checks_of(measurement.window, found)
+    :too_short(closest) => checks_of(closest, found)
+    :no_clean_cycle => []
+  }
+}
+
+fn checks_of(run: Window, found: Analysis) -> List<Check> {
+  limits = found.limits
+  length = run.length(found.cycles)
+  all = found.cycles[run.first..run.last + 1].map(cycle => {
+    :clean(averages) = cycle.condition else panic("a steady run's cycles are clean")
+    averages
+  })
+
+  ends = [all[0], all[all.size - 1]]
+  [
+    Check {
+      name: "cycles",
+      found: "{run.cycle_count()}",
+      limit: "at least {limits.min_cycles}",
+      is_met: run.cycle_count() >= limits.min_cycles,
+    },
+    Check {
+      name: "length",
+      found: hours(length),
+      limit: "at least {hours(limits.min_length)}",
+      is_met: length >= limits.min_length,
+    },
+    at_most("power spread", power_range(all), limits.spread.power, "%"),
+    at_most("power drift", power_range(ends), limits.drift.power, "%"),
+    at_most("temperature spread", temperature_range(all), limits.spread.temperature, "K"),
+    at_most("temperature drift", temperature_range(ends), limits.drift.temperature, "K"),
+  ]
+}
+
+fn at_most(name: Str, value: Thousandths, limit: Thousandths, unit: Str) -> Check {
+  Check {
+    name,
+    found: "{value} {unit}",
+    limit: "at most {limit.text().without_trailing_zeros()} {unit}",
+    is_met: value <= limit,
+  }
+}
+
+// How far the highest power is above the lowest, in percent.
+fn power_range(all: [Averages]) -> Thousandths {
+  powers = all.map(averages => averages.power.units).sorted()
+  (low, high) = (powers[0], powers[powers.size - 1])
+  if low == high { return 0 }
+  Thousandths.from_ratio((high - low) * 100, low, :half_up)
+    else panic("only zero is within a percentage of zero")
+}
+
+// The range of the shelf that varies most.
+fn temperature_range(all: [Averages]) -> Thousandths {
+  var widest: Thousandths = 0
+  for shelf in 0..all[0].shelves.size {
+    degrees = all.map(averages => averages.shelves[shelf]).sorted()
+    widest = max(widest, degrees[degrees.size - 1] - degrees[0])
+  }
+
+  widest
+}

@@ -1,0 +1,45 @@
+import ./sketches { sketch }
+
+const plain = "####......"
+
+fn report_of(log: TestLog) -> Text { text(log, analysis.analyze(log, sketches.settings)) }
+
+test "a measured log shows its window, its limits and its energy" {
+  var log = sketch("...####..D...{plain.repeat(4)}^.")
+  log.readings[28].power = 18.48  // This lifts the middle cycle's mean by 4 percent.
+  log.readings[28].shelves = [4.9]
+  log.readings[38].power = 6.12  // This lifts the last cycle's by 1 percent.
+  log.readings[38].shelves = [3.8]
+  expect report_of(log) == """
+    Log      55 readings over 0.90 h
+    Shelves  top
+    Cycles   4 complete, 3 undisturbed
+    Events   0 defrosts, 1 door opening, 0 gaps in the data, 1 power spike
+    Window   0.22 h to 0.72 h, lines 15 to 45
+             cycles                     3  (at least 2)
+             length                0.50 h  (at least 0.17 h)
+             power spread         4.000 %  (at most 5 %)
+             power drift          1.000 %  (at most 2 %)
+             temperature spread   0.110 K  (at most 0.5 K)
+             temperature drift    0.020 K  (at most 0.2 K)
+    Energy   1.005 kWh/day (steady state, without defrosts)
+
+    """
+}
+
+test "a log with no window gets a reason and no energy figure" {
+  (marks, reason) = each(
+    ("...####......####.", "the longest steady run is too short"),
+    ("...####..?...####.", "every cycle is disturbed"),
+    ("...####......", "no complete cycle was found"),
+  )
+  printed = report_of(sketch(marks))
+  expect printed.contains("Window   none is stable enough: {reason}\n")
+  expect not printed.contains("Energy") and not printed.contains("kWh")
+}
+
+test "the limit that the closest run misses is marked" {
+  found = analysis.analyze(sketch("...{plain}{plain}"), sketches.settings)
+  expect checks(found).filter(item => not item.is_met).map(item => item.name) == ["cycles"]
+  expect check_rows(found).contains("1  (at least 2)  NOT MET\n")
+}
