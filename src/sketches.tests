@@ -67,3 +67,16 @@ pub fn sketch(marks: Str, step: Duration = 1m) -> TestLog {
 }
 
 pub fn span(first: Size, end: Size) -> Span { Span { first, end } }
+
+// A sketch as a logger would save it.
+pub fn sketch_csv(marks: Str) -> Text {
+  var out = "time,power,top,door\n"
+  for reading in sketch(marks).readings {
+    watts = reading.power.map(value => "{value}") else ""
+    degrees = reading.shelves[0].map(value => "{value}") else ""
+    door = if reading.is_door_open == true { 1 } else { 0 }
+    out += "{reading.time.seconds()},{watts},{degrees},{door}\n"
+  }
+
+  out
+}
