@@ -6,10 +6,12 @@ import ./analysis
 import ./log_file
 import ./options { Options }
 import ./report
+import ./sample
 
 // Cuts a refrigerator's test log into compressor cycles, and measures its daily energy use.
 type Command =
   | measure(log: cli.FileOrDash, Options)  // find the stable window in a CSV log
+  | sample                                 // print a simulated three-day log
 
 Command is cli.Cli
 
@@ -29,6 +31,10 @@ fn measure(file: cli.FileOrDash, given: Options) -> u8 {
 fn run(command: Command) -> u8 {
   match command {
     :measure(file, given) => measure(file, given)
+    :sample => {
+      io.with_stdout(add => add(sample.csv()))
+      0
+    }
   }
 }
 

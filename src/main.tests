@@ -47,3 +47,23 @@ test "a damaged log is refused or reported on" (position: u16, new_byte: u8?) {
   found = analysis.analyze(log, sketches.settings)
   expect report.text(log, found).contains("kWh") == (found.outcome is :measured(_))
 }
+
+test "the sample's events are recognized, and its energy matches the window's rows" with scenarios {
+  with_tool(() => {
+    log = run_command("sample").stdout
+    printed = run_command("measure -", input: log).stdout
+    expect printed.contains("2 defrosts, 2 door openings, 1 gap in the data")
+
+    // The longest quiet stretch is between the second defrost and the second door opening.
+    line = printed.lines().first_where(row => row.starts_with("Window")) else panic("no window row")
+    [from_hour, to_hour, ..] =
+      line.words().filter_map(word => word.to_float()) else panic("the window row has two times")
+    expect 44.0 < from_hour < 49.0 and 65.0 < to_hour < 66.2
+
+    [from_line, to_line] = line.words().filter_map(word => word.to_int())
+      else panic("the window row has two line numbers")
+    rows = log.lines()[from_line - 1..to_line - 1]
+    watts = rows.sum(row => row.split(',').list()[1].to_float() else panic("a power"))
+    expect printed.contains(" {(watts / F64(rows.size) * 0.024).to_fixed(3)} kWh/day")
+  })
+}
