@@ -54,7 +54,7 @@ fn Cabinet.advance(edit self, minute: F64) {
 
 fn Cabinet.power(self, minute: F64) -> F64 {
   if is_during(defrosts, minute) { return 210.0 }
-  if spike_hours.any(hour => 0.0 <= minute - hour * 60.0 < step) { return 320.0 }
+  if spike_hours.any(hour => 0.0 <= minute - hour * 60.0 < step) { return 250.0 }
   so_far = @running_for else return 2.0
   if so_far == 0.0 { 165.0 } else { 78.0 + 26.0 * (-so_far / 5.0).exp() }
 }
