@@ -19,7 +19,7 @@ pub data Analysis {
   activity: Activity,
   disturbances: List<Disturbance>,
   cycles: List<Cycle>,
-  limits: Limits,
+  settings: Settings,
   outcome: Outcome,
 }
 
@@ -28,7 +28,7 @@ pub fn analyze(log: TestLog, settings: Settings) -> Analysis {
   found = disturbances.find(log, activity, settings.sensitivity)
   all = cycles.cut(log, activity.starts(), found)
   outcome = measure(log, all, settings.limits)
-  Analysis { activity, disturbances: found, cycles: all, limits: settings.limits, outcome }
+  Analysis { activity, disturbances: found, cycles: all, settings, outcome }
 }
 
 fn measure(log: TestLog, all: [Cycle], limits: Limits) -> Outcome {

@@ -5,32 +5,49 @@ import system
 import ./analysis
 import ./log_file
 import ./options { Options }
+import ./picture
 import ./report
 import ./sample
 
 // Cuts a refrigerator's test log into compressor cycles, and measures its daily energy use.
 type Command =
-  | measure(log: cli.FileOrDash, Options)  // find the stable window in a CSV log
-  | sample                                 // print a simulated three-day log
+  | measure(log: cli.FileOrDash, Output, Options)  // find the stable window in a CSV log
+  | sample                                         // print a simulated three-day log
+
+data Output {
+  svg: cli.File?,  // where to save the picture
+}
 
 Command is cli.Cli
+Output is cli.Cli { svg as "-o --svg" }
 
 const exit_no_window: u8 = 1
 const exit_error: u8 = 2
 
-fn measure(file: cli.FileOrDash, given: Options) -> u8 {
+fn measure(file: cli.FileOrDash, output: Output, given: Options) -> u8 {
+  if output.svg is some(out) and file.path() is some(path) and io.is_same_file(path, out.path()) {
+    return cli.report(cli.invalid("fridge", "--svg would overwrite the log"))
+  }
+
   input = io.reader_or_stdin(file.path()).read_all()
 
   // A logger may write a heading's degree sign in another encoding, and that harms no number.
   log = log_file.parse(input.utf8_lossy(), given.ignore)
   found = analysis.analyze(log, given.settings(log))
+  if output.svg is some(out) { io.save(out.path(), picture.svg(log_name(file), log, found)) }
+
   io.with_stdout(add => add(report.text(log, found)))
   if found.outcome is :measured(_) { 0 } else { exit_no_window }
 }
 
+fn log_name(file: cli.FileOrDash) -> Text {
+  if file.path() is none { return "standard input" }
+  file.text().cut_last('/').1 else file.text()
+}
+
 fn run(command: Command) -> u8 {
   match command {
-    :measure(file, given) => measure(file, given)
+    :measure(file, output, given) => measure(file, output, given)
     :sample => {
       io.with_stdout(add => add(sample.csv()))
       0

@@ -1,5 +1,5 @@
 // These tests run the real main on a simulated machine.
-import server/scenarios { CommandResult, run_command }
+import server/scenarios { CommandResult, check_all_or_nothing, read_file, run_command }
 import ./sketches { sketch_csv }
 
 // Eight complete cycles of an hour each, at 100 W for 20 minutes and 2 W for 40.
@@ -45,6 +45,7 @@ test "a damaged log is refused or reported on" (position: u16, new_byte: u8?) {
   if new_byte is some(byte) { input[index] = byte } else { input.truncate(index) }
   log = log_file.parse(input.utf8_lossy()) catch _ { return }
   found = analysis.analyze(log, sketches.settings)
+  expect picture.svg("damaged", log, found).ends_with("</svg>\n")
   expect report.text(log, found).contains("kWh") == (found.outcome is :measured(_))
 }
 
@@ -65,5 +66,26 @@ test "the sample's events are recognized, and its energy matches the window's ro
     rows = log.lines()[from_line - 1..to_line - 1]
     watts = rows.sum(row => row.split(',').list()[1].to_float() else panic("a power"))
     expect printed.contains(" {(watts / F64(rows.size) * 0.024).to_fixed(3)} kWh/day")
+  })
+}
+
+test "the picture is saved whether or not there's a window" with scenarios {
+  (length, exit_code) = each(("6h", 0), ("9h", 1))
+  with_tool(() => {
+    expect run_command("measure log.csv -o out.svg --min-length {length}").exit_code == exit_code
+    expect read_file("out.svg") is some(saved) and saved.contains("Refrigerator cycles: log.csv")
+  })
+}
+
+test "the picture never replaces the log" with scenarios {
+  with_tool(() => {
+    expect run_command("measure log.csv -o ./log.csv").exit_code == 2
+    expect read_file("log.csv") == steady_log()
+  })
+}
+
+test "whatever fails, the picture is whole or absent" with scenarios {
+  scenarios.run(main, autostart: false, files: [("log.csv", sketch_csv("...###...###."))], () => {
+    check_all_or_nothing("measure log.csv -o out.svg --min-cycles 1 --min-length 1m")
   })
 }

@@ -74,7 +74,7 @@ pub fn checks(found: Analysis) -> List<Check> {
 }
 
 fn checks_of(run: Window, found: Analysis) -> List<Check> {
-  limits = found.limits
+  limits = found.settings.limits
   length = run.length(found.cycles)
   all = found.cycles[run.first..run.last + 1].map(cycle => {
     :clean(averages) = cycle.condition else panic("a steady run's cycles are clean")

@@ -1,0 +1,34 @@
+// Lays out the SVG. Its colors and fonts are in style.html.
+import markup
+import ./analysis { Analysis }
+import ./logs { TestLog }
+import ./plot { Area, label }
+import ./report
+import ./timeline
+
+const style: Html = embed "style.html"
+const page = Area { left: 0.0, top: 0.0, width: 1280.0, height: 680.0 }
+const margin = 64.0
+const inner_width = 1180.0
+
+pub fn svg(name: Str, log: TestLog, found: Analysis) -> Text {
+  summary = "Cycles: {report.cycle_summary(found)}. Events: {report.event_summary(found)}."
+  parts: List<Html> = [
+    page.draw("paper"),
+    label(margin, 44.0, "title", "Refrigerator cycles: {name}"),
+    label(margin, 68.0, "", summary),
+    timeline.legend(margin, 98.0),
+    timeline.power_trace(row(140.0, 190.0), log, found),
+    timeline.cycle_strip(row(360.0, 14.0), log, found),
+    timeline.temperature_trace(row(420.0, 170.0), log, found),
+    timeline.shelf_legend(row(620.0, 12.0), log),
+  ]
+  picture: Html = """
+    <svg xmlns="http://www.w3.org/2000/svg" width="{page.width}" height="{page.height}" viewBox="0 0 {page.width} {page.height}">
+    {style}{parts}</svg>
+
+    """
+  picture.xml()
+}
+
+fn row(top: F64, height: F64) -> Area { Area { left: margin, top, width: inner_width, height } }
