@@ -35,6 +35,7 @@ pub fn recognize(log: TestLog, signature: Signature, max_step: Duration) -> Acti
 
     pause = Span { first: runs.last()?.span.end else 0, end: burst.first }
     runs.push(Run { span: burst, is_start: is_rest(log, loads, pause, signature.min_rest) })
+    spikes += surges_after_inrush(loads, burst)
   }
 
   Activity { loads, defrosts, runs, spikes }
@@ -61,6 +62,12 @@ fn find_defrosts(log: TestLog, loads: [Load], signature: Signature) -> List<Span
   }
 
   spells.filter(spell => log.duration(spell) >= signature.min_defrost)
+}
+
+fn surges_after_inrush(loads: [Load], run: Span) -> List<Span> {
+  marked_spans(loads[run.first..run.end].map(load => load is :surge))
+    .filter(surge => surge.first > 0)
+    .map(surge => Span { first: run.first + surge.first, end: run.first + surge.end })
 }
 
 // Whether the compressor was off for long enough during `pause`, and the pause's end was seen.

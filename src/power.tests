@@ -38,6 +38,11 @@ test "inrush is part of the run" {
   expect activity.starts() == [3] and activity.spikes == []
 }
 
+test "a surge in the middle of a run is a spike" {
+  activity = seen("...##^###...")
+  expect activity.starts() == [3] and activity.spikes == [sketches.span(5, 6)]
+}
+
 test "a dropout doesn't split a run" {
   expect seen("...####{each(".", "..", ".#.", "?", "___")}####...").starts() == [3]
 }
