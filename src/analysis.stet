@@ -46,3 +46,7 @@ fn measure(log: TestLog, all: [Cycle], limits: Limits) -> Outcome {
     none => :no_clean_cycle
   }
 }
+
+pub fn Analysis.is_in_window(self, cycle: Size) -> Bool {
+  @outcome is :measured(measurement) and measurement.window.has(cycle)
+}

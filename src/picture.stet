@@ -2,12 +2,13 @@
 import markup
 import ./analysis { Analysis }
 import ./logs { TestLog }
+import ./overlay
 import ./plot { Area, label }
 import ./report
 import ./timeline
 
 const style: Html = embed "style.html"
-const page = Area { left: 0.0, top: 0.0, width: 1280.0, height: 680.0 }
+const page = Area { left: 0.0, top: 0.0, width: 1280.0, height: 990.0 }
 const margin = 64.0
 const inner_width = 1180.0
 
@@ -22,6 +23,8 @@ pub fn svg(name: Str, log: TestLog, found: Analysis) -> Text {
     timeline.cycle_strip(row(360.0, 14.0), log, found),
     timeline.temperature_trace(row(420.0, 170.0), log, found),
     timeline.shelf_legend(row(620.0, 12.0), log),
+    overlay.power(panel(0), log, found),
+    overlay.temperatures(panel(1), log, found),
   ]
   picture: Html = """
     <svg xmlns="http://www.w3.org/2000/svg" width="{page.width}" height="{page.height}" viewBox="0 0 {page.width} {page.height}">
@@ -32,3 +35,8 @@ pub fn svg(name: Str, log: TestLog, found: Analysis) -> Text {
 }
 
 fn row(top: F64, height: F64) -> Area { Area { left: margin, top, width: inner_width, height } }
+
+// One of the three panels along the bottom.
+fn panel(position: Int) -> Area {
+  Area { left: margin + 412.0 * F64(position), top: 684.0, width: 356.0, height: 264.0 }
+}

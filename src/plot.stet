@@ -51,6 +51,8 @@ pub fn Area.draw(self, class: Str) -> Html {
   "<rect class='{class}' x='{pixels(@left)}' y='{pixels(@top)}' width='{pixels(@width)}' height='{pixels(@height)}'/>\n"
 }
 
+pub fn Area.heading(self, title: Str) -> Html { label(@left, @top - 10.0, "heading", title) }
+
 pub fn pixels(position: F64) -> F64 { (position * 10.0).round() / 10.0 }
 
 pub fn label(x: F64, y: F64, class: Str, words: Str) -> Html {
@@ -66,7 +68,7 @@ pub fn Plot.y(self, value: F64) -> F64 { @area.bottom() - @up.share(value) * @ar
 
 // The title, the grid and the numbers on both axes.
 pub fn Plot.frame(self, title: Str, across_unit: Str) -> Html {
-  var parts: List<Html> = [label(@area.left, @area.top - 10.0, "heading", title)]
+  var parts: List<Html> = [@area.heading(title)]
   for (value, words) in @up.ticks() {
     parts.push(path("grid", "M{@area.left} {pixels(@y(value))}h{@area.width}"))
     parts.push(label(@area.left - 8.0, @y(value) + 4.0, "note end", words))

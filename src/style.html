@@ -9,6 +9,8 @@ text { font: 13px 'Helvetica Neue', Helvetica, Arial, sans-serif; fill: #1f2933 
 .grid { stroke: #1f2933; stroke-opacity: .08 }
 .edge { fill: none; stroke: #b8c1cc }
 .line { fill: none; stroke: currentColor; stroke-linejoin: round; stroke-linecap: round }
+.overlaid { stroke-opacity: .6 }
+.overlaid.window { stroke-width: 1.4 }
 .solid { fill: currentColor }
 .band { fill: currentColor; fill-opacity: .3 }
 .window { color: #0f9d6b }

@@ -11,7 +11,7 @@ pub fn shelf_class(shelf: Size) -> Text { "shelf{shelf % shelf_colors}" }
 
 // The class that colors a cycle by what became of it.
 pub fn cycle_class(found: Analysis, cycle: Size) -> Text {
-  if found.outcome is :measured(measurement) and measurement.window.has(cycle) { return "window" }
+  if found.is_in_window(cycle) { return "window" }
   match found.cycles[cycle].condition {
     :clean(_) => "outside"
     :disturbed(kind) => kind.name
