@@ -5,6 +5,7 @@ import ./logs { TestLog }
 import ./overlay
 import ./plot { Area, label }
 import ./report
+import ./result_card
 import ./timeline
 
 const style: Html = embed "style.html"
@@ -25,6 +26,7 @@ pub fn svg(name: Str, log: TestLog, found: Analysis) -> Text {
     timeline.shelf_legend(row(620.0, 12.0), log),
     overlay.power(panel(0), log, found),
     overlay.temperatures(panel(1), log, found),
+    result_card.draw(panel(2), log, found),
   ]
   picture: Html = """
     <svg xmlns="http://www.w3.org/2000/svg" width="{page.width}" height="{page.height}" viewBox="0 0 {page.width} {page.height}">

@@ -12,8 +12,14 @@ test "the window is shaded on both traces, from its first start to its last" {
   expect picture.contains("class='band door' x='224' y='140' width='40'")
 }
 
-test "with no window, nothing is shaded as one" {
-  expect not drawn(sketch("...{plain}{plain}")).contains("class='band window'")
+test "the daily energy is shown" {
+  expect drawn(sketch("...{plain.repeat(4)}")).contains(">0.989 kWh/day<")
+}
+
+test "with no window, nothing is shaded as one and there's no energy figure" {
+  picture = drawn(sketch("...{each("", plain, "####..D...")}{plain}"))
+  expect picture.contains("Not measured")
+  expect not picture.contains("class='band window'") and not picture.contains("kWh")
 }
 
 test "a shelf's name can't break the picture" {

@@ -3,7 +3,7 @@ import printf
 import ./analysis { Analysis }
 import ./cycles { Averages }
 import ./disturbances { Kind }
-import ./logs { TestLog, Thousandths }
+import ./logs { Span, TestLog, Thousandths }
 import ./window { Window }
 
 // One of the lab's limits, beside what the run reached.
@@ -17,8 +17,7 @@ pub fn text(log: TestLog, found: Analysis) -> Text {
   out += row("Cycles", cycle_summary(found))
   out += row("Events", event_summary(found))
   if found.outcome is :measured(measurement) {
-    (from, to) = (log.readings[measurement.span.first], log.readings[measurement.span.end])
-    out += row("Window", "{hours(from.time)} to {hours(to.time)}, lines {from.line} to {to.line}")
+    out += row("Window", place(log, measurement.span))
     out += check_rows(found)
     out + row("Energy", "{measurement.kwh_per_day} kWh/day ({energy_caveat})")
   } else {
@@ -38,7 +37,13 @@ fn check_rows(found: Analysis) -> Text {
   out
 }
 
-pub fn hours(duration: Duration) -> Text { "{(duration.float_seconds() / 3600.0).to_fixed(2)} h" }
+// Where a span is, in the test and in its file.
+pub fn place(log: TestLog, span: Span) -> Text {
+  (from, to) = (log.readings[span.first], log.readings[span.end])
+  "{hours(from.time)} to {hours(to.time)}, lines {from.line} to {to.line}"
+}
+
+fn hours(duration: Duration) -> Text { "{(duration.float_seconds() / 3600.0).to_fixed(2)} h" }
 
 pub fn cycle_summary(found: Analysis) -> Text {
   clean = found.cycles.count(cycle => cycle.condition is :clean(_))

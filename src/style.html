@@ -15,6 +15,10 @@ text { font: 13px 'Helvetica Neue', Helvetica, Arial, sans-serif; fill: #1f2933 
 .band { fill: currentColor; fill-opacity: .3 }
 .window { color: #0f9d6b }
 .band.window { fill-opacity: .16 }
+.card { fill: currentColor; fill-opacity: .06; stroke: currentColor }
+.figure { font-size: 32px; font-weight: 700; fill: currentColor }
+.unmet { color: #c92a2a }
+text.unmet { font-weight: 700; fill: currentColor }
 .outside { color: #aab4c0 }
 .defrost { color: #e03131 }
 .recovery { color: #f59f00 }
