@@ -43,21 +43,21 @@ fn curves(
   "{under}{over}"
 }
 
-// A cycle is cut off at twice the usual length, so that one long one can't squeeze the rest.
+// A cycle is cut off at 1.5 times the usual length, so that one long one can't squeeze the rest.
 fn shown_time(found: Analysis) -> Duration {
   lengths = found.cycles.map(cycle => cycle.end - cycle.start)
-  min(lengths.max() else panic("there's a cycle to show"), median(lengths) * 2)
+  min(lengths.max() else panic("there's a cycle to show"), median(lengths) * 3 / 2)
 }
 
 fn minutes_scale(found: Analysis) -> Scale {
   Scale.up_to(shown_time(found).float_seconds() / 60.0, 6.0)
 }
 
-// The part of each cycle that fits.
+// The part of each cycle that fits, without the reading that starts the next.
 fn shown_spans(log: TestLog, found: Analysis) -> List<Span> {
   limit = shown_time(found)
   found.cycles.map(cycle => {
-    later = log.readings[cycle.span.first + 1..cycle.span.end + 1]
+    later = log.readings[cycle.span.first + 1..cycle.span.end]
     steps = later.partition_point(reading => reading.time - cycle.start <= limit)
     Span { first: cycle.span.first, end: cycle.span.first + steps }
   })

@@ -16,5 +16,5 @@ test "equal cycles are drawn exactly over one another, with the window's on top"
 test "a very long cycle is cut off" {
   log = sketch("...{plain.repeat(3)}{".".repeat(50)}{plain}")
   found = analysis.analyze(log, sketches.settings)
-  expect shown_spans(log, found) == [span(3, 13), span(13, 23), span(23, 43)]
+  expect shown_spans(log, found) == [span(3, 12), span(13, 22), span(23, 38)]
 }
