@@ -92,7 +92,7 @@ pub fn Plot.curve(self, points: [Point?], class: Str) -> Html {
   var steps = ""
   for piece in points.split_where(point => point is none) {
     placed = piece.filter_map(point => point.map(at => Point { x: @x(at.x), y: @y(at.y) }))
-    for index, point in thinned(placed) {
+    for index, point in simplified(thinned(placed)) {
       position = "{pixels(point.x)} {pixels(point.y)}"
 
       // The stroke of no length makes a lone point show as a dot.
@@ -103,7 +103,7 @@ pub fn Plot.curve(self, points: [Point?], class: Str) -> Html {
   path(class, steps)
 }
 
-// Keeps the first, highest, lowest and last point of each column of pixels. That bounds the file's
+// Keeps the first, highest, lowest and last point of each column of pixels. That bounds a curve's
 // size and loses no peak.
 fn thinned(points: [Point]) -> List<Point> {
   var kept = List<Point>()
@@ -118,4 +118,23 @@ fn thinned(points: [Point]) -> List<Point> {
   }
 
   kept
+}
+
+const max_stray_pixels = 0.5
+
+// Drops the points that a straight line would pass through anyway (Douglas and Peucker's method).
+fn simplified(points: [Point]) -> List<Point> {
+  if points.size <= 2 { return points }
+  (from, to) = (points[0], points[points.size - 1])
+  corner = points.find_max_by(point => point.distance_to(from, to)) else panic("there are points")
+  if points[corner].distance_to(from, to) <= max_stray_pixels { return [from, to] }
+  simplified(points[..corner + 1]) + simplified(points[corner..])[1..]
+}
+
+// The distance to the nearest point of a line segment.
+fn Point.distance_to(self, from: Point, to: Point) -> F64 {
+  (dx, dy) = (to.x - from.x, to.y - from.y)
+  (x, y) = (@x - from.x, @y - from.y)
+  along = if from == to { 0.0 } else { ((x * dx + y * dy) / (dx * dx + dy * dy)).clamp(0.0, 1.0) }
+  (x - along * dx).hypot(y - along * dy)
 }

@@ -28,3 +28,9 @@ test "thinning keeps a peak that's one point wide" {
     List.filled_by(1000, at => Point { x: F64(at) / 500.0, y: if at == 123 { 9.0 } else { 1.0 } })
   expect thinned(points).map(point => point.y) == [1.0, 9.0, 1.0, 1.0, 1.0]
 }
+
+test "simplifying keeps only the corners" {
+  heights = [0.0, 0.1, 0.0, 9.0, 0.0, 0.0, 0.2, 0.0]
+  points = List.filled_by(heights.size, at => Point { x: F64(at) * 5.0, y: heights[at] })
+  expect simplified(points).map(point => point.x) == [0.0, 10.0, 15.0, 20.0, 35.0]
+}
