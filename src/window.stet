@@ -21,15 +21,86 @@ pub fn Window.has(self, cycle: Size) -> Bool { @first <= cycle <= @last }
 
 pub fn Window.length(self, all: [Cycle]) -> Duration { all[@last].end - all[@first].start }
 
+// Both cycles are clean, and their averages differ by no more than the tolerance.
+pub spec fn are_close(one: Cycle, other: Cycle, tolerance: Tolerance) -> Bool {
+  one.condition is :clean(a)
+    and other.condition is :clean(b)
+    and (a.power.units - b.power.units).abs() * 100_000
+      <= min(a.power.units, b.power.units) * tolerance.power.units
+    and a.shelves.size == b.shelves.size
+    and every shelf in 0..a.shelves.size {
+      (a.shelves[shelf].units - b.shelves[shelf].units).abs() <= tolerance.temperature.units
+    }
+}
+
+pub spec fn is_within_spread(all: [Cycle], first: Int, last: Int, spread: Tolerance) -> Bool {
+  0 <= first and last < all.size and every later in first..last + 1 {
+    every earlier in first..later + 1 { are_close(all[earlier], all[later], spread) }
+  }
+}
+
+// The cycles `first..=last` meet all of the lab's limits.
+pub spec fn is_stable(all: [Cycle], first: Int, last: Int, limits: Limits) -> Bool {
+  0 <= first <= last < all.size
+    and last - first + 1 >= limits.min_cycles
+    and all[last].end - all[first].start >= limits.min_length
+    and is_within_spread(all, first, last, limits.spread)
+    and are_close(all[first], all[last], limits.drift)
+}
+
+// If the cycles `first..=last` are stable, then `best` is a window that lasts at least as long.
+pub spec fn is_no_better(
+  all: [Cycle],
+  first: Int,
+  last: Int,
+  limits: Limits,
+  best: Window?,
+) -> Bool {
+  if is_stable(all, first, last, limits) {
+    best is some(leader)
+      and leader.last < all.size
+      and all[last].end - all[first].start <= all[leader.last].end - all[leader.first].start
+  }
+}
+
+// `best` is the longest stable run, and is none only if there's no stable run at all.
+pub spec fn is_longest_stable(all: [Cycle], limits: Limits, best: Window?) -> Bool {
+  (if best is some(leader) { is_stable(all, leader.first, leader.last, limits) })
+    and every last in 0..all.size {
+      every first in 0..last + 1 { is_no_better(all, first, last, limits, best) }
+    }
+}
+
 // Longest means in time. Of two that tie this takes the later, when the cabinet has settled more.
 pub fn longest_stable(all: [Cycle], limits: Limits) -> Window? {
+  claim is_longest_stable(all, limits, result)
+
   // From `earliest` on, the cycles so far are all within the spread of one another.
   var best: Window? = none, earliest: Size = 0
   for last in 0..all.size {
+    invariant earliest <= last and is_within_spread(all, earliest, last - 1, limits.spread)
+    invariant if earliest > 0 {
+      any clash in earliest - 1..last {
+        not are_close(all[earliest - 1], all[clash], limits.spread)
+      }
+    }
+
+    invariant if best is some(leader) { is_stable(all, leader.first, leader.last, limits) }
+    invariant every end in 0..last {
+      every first in 0..end + 1 { is_no_better(all, first, end, limits, best) }
+    }
+
     earliest = after_last_clash(all, earliest, last, limits.spread)
 
     // A run that drifts too far may come back, so no start can be ruled out for later ends.
     for first in earliest..last + 1 {
+      invariant if best is some(leader) { is_stable(all, leader.first, leader.last, limits) }
+      invariant every end in 0..last {
+        every start in 0..end + 1 { is_no_better(all, start, end, limits, best) }
+      }
+
+      invariant every start in 0..first { is_no_better(all, start, last, limits, best) }
+
       candidate = Window { first, last }
       if best is some(leader) and candidate.length(all) < leader.length(all) { continue }
       if candidate.is_long_enough(all, limits) and agree(all[first], all[last], limits.drift) {
@@ -43,6 +114,11 @@ pub fn longest_stable(all: [Cycle], limits: Limits) -> Window? {
 
 // The first cycle, from `earliest` on, such that it and all up to `last` agree with `last`.
 fn after_last_clash(all: [Cycle], earliest: Size, last: Size, spread: Tolerance) -> Size {
+  require earliest <= last < all.size
+  claim earliest <= result <= last + 1
+  claim every other in result..last + 1 { are_close(all[other], all[last], spread) }
+  claim result == earliest or not are_close(all[result - 1], all[last], spread)
+
   for other in reverse earliest..last + 1 {
     if not agree(all[other], all[last], spread) { return other + 1 }
   }
@@ -56,6 +132,8 @@ fn Window.is_long_enough(self, all: [Cycle], limits: Limits) -> Bool {
 
 // A disturbed cycle agrees with none, not even itself.
 fn agree(one: Cycle, other: Cycle, tolerance: Tolerance) -> Bool {
+  claim result == are_close(one, other, tolerance)
+
   :clean(a) = one.condition else return false
   :clean(b) = other.condition else return false
   is_within(a.power.units, b.power.units, tolerance.power)
