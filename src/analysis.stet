@@ -1,9 +1,9 @@
 // Takes a log through every stage, from readings to an energy figure.
 import ./cycles { Cycle }
-import ./disturbances { Disturbance, Sensitivity }
+import ./disturbances { Disturbance, Sensitivity, is_sound_step, is_undisturbed }
 import ./logs { Span, TestLog, Thousandths }
 import ./power { Activity, Signature }
-import ./window { Limits, Window, longest_stable }
+import ./window { Limits, Window, is_longest_stable, longest_stable }
 
 pub data Settings { signature: Signature, sensitivity: Sensitivity, limits: Limits }
 
@@ -15,6 +15,10 @@ pub type Outcome =
   | too_short(Window)  // the longest run within the limits on spread and drift
   | no_clean_cycle
 
+pub spec fn Outcome.measured_window(self) -> Window? {
+  if self is :measured(measurement) { measurement.window } else { none }
+}
+
 pub data Analysis {
   activity: Activity,
   disturbances: List<Disturbance>,
@@ -24,11 +28,52 @@ pub data Analysis {
 }
 
 pub fn analyze(log: TestLog, settings: Settings) -> Analysis {
+  // There's an energy figure exactly when a run is stable, and it's for the longest such run.
+  claim is_longest_stable(result.cycles, settings.limits, result.outcome.measured_window())
+
+  // The window is whole cycles: it begins at a compressor start, and ends at one.
+  claim if result.outcome is :measured(Measurement { span, .. }) {
+    (any run in result.activity.runs { run.is_start and run.span.first == span.first })
+      and any run in result.activity.runs { run.is_start and run.span.first == span.end }
+  }
+
+  // It holds none of the disturbances that were found. And whatever was found, it holds no missing
+  // value, gap or open door switch.
+  claim if result.outcome is :measured(Measurement { span, .. }) {
+    every step in span.first..span.end {
+      is_undisturbed(result.disturbances, step)
+        and is_sound_step(log, step, settings.sensitivity.max_step)
+    }
+  }
+
   activity = power.recognize(log, settings.signature, settings.sensitivity.max_step)
   found = disturbances.find(log, activity, settings.sensitivity)
   all = cycles.cut(log, activity.starts(), found)
   outcome = measure(log, all, settings.limits)
+  if outcome is :measured(measurement) {
+    proof clean_cycles_join(log, all, found, measurement.window.first, measurement.window.last)
+  }
+
   Analysis { activity, disturbances: found, cycles: all, settings, outcome }
+}
+
+// Clean cycles that follow one another leave no step out between them.
+proof fn clean_cycles_join(
+  log: TestLog,
+  all: [Cycle],
+  found: [Disturbance],
+  first: Int,
+  last: Int,
+) {
+  require 0 <= first <= last < all.size
+  require every at in first..last { all[at].span.end == all[at + 1].span.first }
+  require every at in first..last + 1 {
+    all[at].condition is :clean(_) and all[at].is_true_to(log, found)
+  }
+
+  claim every step in all[first].span.first..all[last].span.end { is_undisturbed(found, step) }
+
+  if first < last { clean_cycles_join(log, all, found, first, last - 1) }
 }
 
 fn measure(log: TestLog, all: [Cycle], limits: Limits) -> Outcome {

@@ -1,5 +1,5 @@
 // Cuts a log into compressor cycles, and averages each one.
-import ./disturbances { Disturbance, Kind }
+import ./disturbances { Disturbance, Kind, is_undisturbed }
 import ./logs { Celsius, Span, TestLog, Thousandths, Watts }
 
 // Means over time, so that uneven steps don't sway them.
@@ -10,8 +10,25 @@ pub type Condition = clean(Averages) | disturbed(Kind)
 // A cycle lasts from one compressor start to the next.
 pub data Cycle { span: Span, start: Duration, end: Duration, condition: Condition }
 
+// Its times are the log's, and it's clean only if none of its steps is disturbed.
+pub spec fn Cycle.is_true_to(self, log: TestLog, found: [Disturbance]) -> Bool {
+  @span.end < log.readings.size
+    and @start == log.readings[@span.first].time
+    and @end == log.readings[@span.end].time
+    and if @condition is :clean(_) {
+      every step in @span.first..@span.end { is_undisturbed(found, step) }
+    }
+}
+
 // What comes before the first start or after the last one isn't a complete cycle.
 pub fn cut(log: TestLog, starts: [Size], found: [Disturbance]) -> List<Cycle> {
+  claim result.size == max(starts.size - 1, 0)
+  claim every at, cycle in result {
+    cycle.span.first == starts[at] and cycle.span.end == starts[at + 1]
+  }
+
+  claim every cycle in result { cycle.is_true_to(log, found) }
+
   var cycles = List<Cycle>()
   for next in 1..starts.size {
     cycles.push(cycle_at(log, Span { first: starts[next - 1], end: starts[next] }, found))
@@ -21,6 +38,8 @@ pub fn cut(log: TestLog, starts: [Size], found: [Disturbance]) -> List<Cycle> {
 }
 
 fn cycle_at(log: TestLog, span: Span, found: [Disturbance]) -> Cycle {
+  claim result.span == span and result.is_true_to(log, found)
+
   condition: Condition = match found.first_where(disturbance => disturbance.span.overlaps(span)) {
     some(disturbance) => :disturbed(disturbance.kind)
     none => :clean(averages(log, span))

@@ -1,5 +1,5 @@
 // Finds the parts of a log that mustn't be measured.
-import ./logs { Celsius, Percent, Span, TestLog, Watts, is_within, marked_spans, median }
+import ./logs { Celsius, Percent, Reading, Span, TestLog, Watts, is_within, marked_spans, median }
 import ./power { Activity, Load }
 
 pub table Kind | label: Str {
@@ -18,8 +18,30 @@ pub data Sensitivity {
   recovery_margin: Percent,  // how far a recovered run's length and power may be above the usual
 }
 
+// Every value is there, and the door switch, if there is one, says closed.
+pub spec fn is_sound(reading: Reading) -> Bool {
+  reading.power is not none
+    and reading.is_door_open == false
+    and every shelf in reading.shelves { shelf is not none }
+}
+
+pub spec fn is_sound_step(log: TestLog, step: Int, max_step: Duration) -> Bool {
+  0 <= step < log.readings.size - 1
+    and is_sound(log.readings[step])
+    and is_sound(log.readings[step + 1])
+    and log.readings[step + 1].time - log.readings[step].time <= max_step
+}
+
+pub spec fn is_undisturbed(found: [Disturbance], step: Int) -> Bool {
+  every disturbance in found { not disturbance.span.holds(step) }
+}
+
 // The result is in order of time. Disturbances of different kinds may overlap.
 pub fn find(log: TestLog, activity: Activity, sensitivity: Sensitivity) -> List<Disturbance> {
+  claim every step in 0..log.readings.size - 1 {
+    if is_undisturbed(result, step) { is_sound_step(log, step, sensitivity.max_step) }
+  }
+
   found = tagged(:defrost, activity.defrosts)
     + tagged(:recovery, recoveries(log, activity, sensitivity.recovery_margin))
     + tagged(:door, door_openings(log, activity.loads, sensitivity))

@@ -32,6 +32,8 @@ pub data Span { first: Size, end: Size } where first <= end
 
 pub fn Span.overlaps(self, other: Span) -> Bool { @first < other.end and other.first < @end }
 
+pub spec fn Span.holds(self, step: Int) -> Bool { @first <= step < @end }
+
 pub data TestLog { shelf_names: List<Text>, readings: List<Reading> } where readings.size >= 2
 
 pub fn TestLog.step_count(self) -> Size { @readings.size - 1 }
@@ -63,8 +65,26 @@ pub fn TestLog.is_gap(self, step: Size, max_step: Duration) -> Bool { @step_time
 
 // Each unbroken stretch of marked steps, in order.
 pub fn marked_spans(marks: [Bool]) -> List<Span> {
+  claim every span in result { span.first < span.end <= marks.size }
+  claim every span in result {
+    every step in span.first..span.end { marks[step] }
+  }
+
+  claim every step in 0..marks.size {
+    if marks[step] {
+      any span in result { span.holds(step) }
+    }
+  }
+
   var spans = List<Span>(), first: Size = 0
   for step, is_marked in marks {
+    invariant first <= step and every at in first..step { marks[at] }
+    invariant every at in 0..first {
+      if marks[at] {
+        any span in spans { span.holds(at) }
+      }
+    }
+
     if is_marked { continue }
     if first < step { spans.push(Span { first, end: step }) }
     first = step + 1
