@@ -2,7 +2,7 @@
 import ./cycles { Cycle }
 import ./disturbances { Disturbance, Sensitivity, is_sound_step, is_undisturbed }
 import ./logs { Span, TestLog, Thousandths }
-import ./power { Activity, Signature }
+import ./power { Activity, Signature, is_sustained }
 import ./window { Limits, Window, is_longest_stable, longest_stable }
 
 pub data Settings { signature: Signature, sensitivity: Sensitivity, limits: Limits }
@@ -28,6 +28,13 @@ pub data Analysis {
 }
 
 pub fn analyze(log: TestLog, settings: Settings) -> Analysis {
+  // No cycle begins with a brief spike.
+  claim every cycle in result.cycles {
+    any run in result.activity.runs {
+      run.span.first == cycle.span.first and is_sustained(log, run.span, settings.signature)
+    }
+  }
+
   // There's an energy figure exactly when a run is stable, and it's for the longest such run.
   claim is_longest_stable(result.cycles, settings.limits, result.outcome.measured_window())
 

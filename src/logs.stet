@@ -34,7 +34,9 @@ pub fn Span.overlaps(self, other: Span) -> Bool { @first < other.end and other.f
 
 pub spec fn Span.holds(self, step: Int) -> Bool { @first <= step < @end }
 
-pub data TestLog { shelf_names: List<Text>, readings: List<Reading> } where readings.size >= 2
+pub data TestLog { shelf_names: List<Text>, readings: List<Reading> }
+  where readings.size >= 2
+    and every at in 1..readings.size { readings[at - 1].time < readings[at].time }
 
 pub fn TestLog.step_count(self) -> Size { @readings.size - 1 }
 

@@ -19,20 +19,48 @@ pub data Run { span: Span, is_start: Bool }
 
 pub data Activity { loads: List<Load>, defrosts: List<Span>, runs: List<Run>, spikes: List<Span> }
 
+// All of the span's readings reach the compressor's power, and they stretch over min_run or more.
+pub spec fn is_sustained(log: TestLog, span: Span, signature: Signature) -> Bool {
+  span.first < span.end < log.readings.size
+    and log.readings[span.end - 1].time - log.readings[span.first].time >= signature.min_run
+    and every at in span.first..span.end {
+      log.readings[at].power is some(power) and power >= signature.compressor_power
+    }
+}
+
+spec fn are_true_loads(log: TestLog, loads: [Load], signature: Signature) -> Bool {
+  loads.size == log.readings.size - 1 and every step in 0..loads.size {
+    if loads[step] is :compressor | :surge {
+      log.readings[step].power is some(power) and power >= signature.compressor_power
+    }
+  }
+}
+
 pub fn recognize(log: TestLog, signature: Signature, max_step: Duration) -> Activity {
+  claim every run in result.runs { is_sustained(log, run.span, signature) }
+
   var loads = List.filled_by(log.step_count(), step => level(log, step, signature, max_step))
   defrosts = find_defrosts(log, loads, signature)
   for defrost in defrosts {
-    for step in defrost.first..defrost.end { loads[step] = :heater }
+    invariant are_true_loads(log, loads, signature)
+
+    for step in defrost.first..defrost.end {
+      invariant are_true_loads(log, loads, signature)
+
+      loads[step] = :heater
+    }
   }
 
   var runs = List<Run>(), spikes = List<Span>()
   for burst in marked_spans(loads.map(load => load is :compressor | :surge)) {
+    invariant every run in runs { is_sustained(log, run.span, signature) }
+
     if time_seen(log, loads, burst, load => load is :compressor) < signature.min_run {
       spikes.push(burst)
       continue
     }
 
+    prove is_sustained(log, burst, signature)
     pause = Span { first: runs.last()?.span.end else 0, end: burst.first }
     runs.push(Run { span: burst, is_start: is_rest(log, loads, pause, signature.min_rest) })
     spikes += surges_after_inrush(loads, burst)
@@ -79,8 +107,16 @@ fn is_rest(log: TestLog, loads: [Load], pause: Span, min_rest: Duration) -> Bool
 // The time in `span` between neighboring readings that both show the load. A lone reading counts
 // for nothing, so a spike can't pass for a run however slowly the logger samples.
 fn time_seen(log: TestLog, loads: [Load], span: Span, shows: fn(Load) -> Bool) -> Duration {
+  claim if span.first < span.end < log.readings.size {
+    result <= log.readings[span.end - 1].time - log.readings[span.first].time
+  }
+
   var total = 0s
   for step in span.first + 1..span.end {
+    invariant if span.first < span.end < log.readings.size {
+      0s <= total <= log.readings[step - 1].time - log.readings[span.first].time
+    }
+
     if shows(loads[step - 1]) and shows(loads[step]) { total += log.step_time(step - 1) }
   }
 
