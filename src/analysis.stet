@@ -38,6 +38,13 @@ pub fn analyze(log: TestLog, settings: Settings) -> Analysis {
   // There's an energy figure exactly when a run is stable, and it's for the longest such run.
   claim is_longest_stable(result.cycles, settings.limits, result.outcome.measured_window())
 
+  // The figure is what those cycles used, scaled to a day.
+  claim if result.outcome is :measured(measurement) {
+    measurement.span.first == result.cycles[measurement.window.first].span.first
+      and measurement.span.end == result.cycles[measurement.window.last].span.end
+      and cycles.is_daily_energy(log, measurement.span, measurement.kwh_per_day)
+  }
+
   // The window is whole cycles: it begins at a compressor start, and ends at one.
   claim if result.outcome is :measured(Measurement { span, .. }) {
     (any run in result.activity.runs { run.is_start and run.span.first == span.first })

@@ -58,8 +58,26 @@ fn averages(log: TestLog, span: Span) -> Averages {
   }
 }
 
+pub spec fn nanojoules_used(log: TestLog, first: Int, end: Int) -> Int {
+  if not (0 <= first < end < log.readings.size) { return 0 }
+  milliwatts = log.readings[end - 1].power?.units else 0
+  micros = (log.readings[end].time - log.readings[end - 1].time).micros()
+  nanojoules_used(log, first, end - 1) + milliwatts * micros
+}
+
+// `kwh` is to a day as the span's energy is to its length, to the nearest watt-hour.
+pub spec fn is_daily_energy(log: TestLog, span: Span, kwh: Thousandths) -> Bool {
+  if span.end >= log.readings.size { return false }
+  (micros_per_day, nanojoules_per_wh) = (86_400_000_000, 3_600_000_000_000)
+  micros = (log.readings[span.end].time - log.readings[span.first].time).micros()
+  exact = nanojoules_used(log, span.first, span.end) * micros_per_day
+  (kwh.units * nanojoules_per_wh * micros - exact).abs() * 2 <= nanojoules_per_wh * micros
+}
+
 // The energy that a span with no missing data used: milliwatts times microseconds.
 fn nanojoules(log: TestLog, span: Span) -> i128 {
+  claim result == nanojoules_used(log, span.first, span.end)
+
   var total: i128 = 0
   for step in span.first..span.end {
     power = log.readings[step].power else panic("a span that's measured has no missing data")
@@ -82,6 +100,8 @@ fn shelf_integral(log: TestLog, span: Span, shelf: Size) -> i128 {
 
 // The kilowatt-hours that a day would use at the span's mean power.
 pub fn daily_energy(log: TestLog, span: Span) -> Thousandths {
+  claim is_daily_energy(log, span, result)
+
   milliwatts_per_watt: i128 = 1000
   micros = log.duration(span).micros()
   Thousandths.units(nearest_quotient(nanojoules(log, span) * 24, milliwatts_per_watt * micros))
