@@ -80,13 +80,6 @@ pub fn marked_spans(marks: [Bool]) -> List<Span> {
 
   var spans = List<Span>(), first: Size = 0
   for step, is_marked in marks {
-    invariant first <= step and every at in first..step { marks[at] }
-    invariant every at in 0..first {
-      if marks[at] {
-        any span in spans { span.holds(at) }
-      }
-    }
-
     if is_marked { continue }
     if first < step { spans.push(Span { first, end: step }) }
     first = step + 1

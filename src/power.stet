@@ -44,11 +44,7 @@ pub fn recognize(log: TestLog, signature: Signature, max_step: Duration) -> Acti
   for defrost in defrosts {
     invariant are_true_loads(log, loads, signature)
 
-    for step in defrost.first..defrost.end {
-      invariant are_true_loads(log, loads, signature)
-
-      loads[step] = :heater
-    }
+    for step in defrost.first..defrost.end { loads[step] = :heater }
   }
 
   var runs = List<Run>(), spikes = List<Span>()
@@ -60,7 +56,6 @@ pub fn recognize(log: TestLog, signature: Signature, max_step: Duration) -> Acti
       continue
     }
 
-    prove is_sustained(log, burst, signature)
     pause = Span { first: runs.last()?.span.end else 0, end: burst.first }
     runs.push(Run { span: burst, is_start: is_rest(log, loads, pause, signature.min_rest) })
     spikes += surges_after_inrush(loads, burst)

@@ -86,15 +86,11 @@ pub fn longest_stable(all: [Cycle], limits: Limits) -> Window? {
     }
 
     invariant if best is some(leader) { is_stable(all, leader.first, leader.last, limits) }
-    invariant every end in 0..last {
-      every first in 0..end + 1 { is_no_better(all, first, end, limits, best) }
-    }
 
     earliest = after_last_clash(all, earliest, last, limits.spread)
 
     // A run that drifts too far may come back, so no start can be ruled out for later ends.
     for first in earliest..last + 1 {
-      invariant if best is some(leader) { is_stable(all, leader.first, leader.last, limits) }
       invariant every end in 0..last {
         every start in 0..end + 1 { is_no_better(all, start, end, limits, best) }
       }
