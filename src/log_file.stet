@@ -71,8 +71,14 @@ fn find_columns(header: [Text], ignored: [Text]) -> Columns {
   columns
 }
 
+// Beyond this, the difference of two times might not fit in a Duration.
+const max_seconds = 5e11
+
 fn parse_stamp(cell: Str) -> Stamp? {
-  if cell.to_float() is some(seconds) { return :elapsed(try Duration.from_float_seconds(seconds)) }
+  if cell.to_float() is some(seconds) {
+    if seconds.abs() > max_seconds { return none }
+    return :elapsed(try Duration.from_float_seconds(seconds))
+  }
 
   // Only differences matter, so a date with no zone can be taken as UTC.
   :dated(try (time.parse(cell) else time.parse("{cell}Z")))

@@ -57,7 +57,7 @@ test "a bad header is refused" {
 test "a bad time is refused, with its line" {
   expect row_refusal("{each("0", "-5")},1,4,0")
     == "line 3: the time isn't later than the one before it"
-  expect row_refusal("{each("", "noon", "nan", "1e300")},1,4,0")
+  expect row_refusal("{each("", "noon", "nan", "1e12", "1e300")},1,4,0")
     == "line 3: the time must be in seconds, or like 2027-01-07 14:30:00"
   expect row_refusal("2027-01-07 14:30:00,1,4,0") == "line 3: the times mix seconds and dates"
 }
