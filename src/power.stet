@@ -52,7 +52,7 @@ pub fn recognize(log: TestLog, signature: Signature, max_step: Duration) -> Acti
     invariant every run in runs { is_sustained(log, run.span, signature) }
 
     if time_seen(log, loads, burst, load => load is :compressor) < signature.min_run {
-      spikes.push(burst)
+      if is_seen_whole(log, loads, burst, signature) { spikes.push(burst) }
       continue
     }
 
@@ -85,6 +85,12 @@ fn find_defrosts(log: TestLog, loads: [Load], signature: Signature) -> List<Span
   }
 
   spells.filter(spell => log.duration(spell) >= signature.min_defrost)
+}
+
+// A burst that missing data, a defrost or an end of the log cuts short may be a piece of a run.
+fn is_seen_whole(log: TestLog, loads: [Load], burst: Span, signature: Signature) -> Bool {
+  if burst.first == 0 or loads[burst.first - 1] is :unknown { return false }
+  log.readings[burst.end].power is some(after) and after < signature.compressor_power
 }
 
 fn surges_after_inrush(loads: [Load], run: Span) -> List<Span> {

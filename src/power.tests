@@ -21,6 +21,8 @@ test "a spike is no start, whatever its height" {
   expect activity.spikes == [sketches.span(3, 3 + spike.size)]
 }
 
+test "a piece of a run is no spike" { expect seen("##...##?##...##^^^^^...##").spikes == [] }
+
 test "a train of spikes is no start" { expect seen("...##.##.##.##...").starts() == [] }
 
 test "one high reading is no start, even in a slow log" {
