@@ -87,12 +87,26 @@ pub fn Plot.band(self, from: F64, to: F64) -> Area {
   Area { ..@area, left: @x(from), width: max(@x(to) - @x(from), 2.0) }
 }
 
-// A line through points that are in order of x. It's broken wherever there's a none.
+// Shades each range, given in order. Bands that touch are drawn as one.
+pub fn Plot.shade(self, ranges: [(F64, F64)], class: Str) -> Html {
+  var bands = List<Area>()
+  for (from, to) in ranges {
+    next = @band(from, to)
+    if bands.last() is some(previous) and next.left <= previous.right() {
+      bands[bands.size - 1].width = next.right() - previous.left
+    } else {
+      bands.push(next)
+    }
+  }
+
+  Html.join(bands.map(area => area.draw(class)))
+}
+
+// A line through points that are in order of x. A none breaks it, if that would show.
 pub fn Plot.curve(self, points: [Point?], class: Str) -> Html {
   var steps = ""
-  for piece in points.split_where(point => point is none) {
-    placed = piece.filter_map(point => point.map(at => Point { x: @x(at.x), y: @y(at.y) }))
-    for index, point in simplified(thinned(placed)) {
+  for stroke in @strokes(points) {
+    for index, point in simplified(thinned(stroke)) {
       position = "{pixels(point.x)} {pixels(point.y)}"
 
       // The stroke of no length makes a lone point show as a dot.
@@ -101,6 +115,22 @@ pub fn Plot.curve(self, points: [Point?], class: Str) -> Html {
   }
 
   path(class, steps)
+}
+
+// The unbroken parts of a curve, in pixels.
+fn Plot.strokes(self, points: [Point?]) -> List<List<Point>> {
+  var parts = List<List<Point>>()
+  for piece in points.split_where(point => point is none) {
+    placed = piece.filter_map(point => point.map(at => Point { x: @x(at.x), y: @y(at.y) }))
+    if placed.is_empty() { continue }
+    if parts.last() is some(previous) and placed[0].x - previous[previous.size - 1].x < 1.0 {
+      parts[parts.size - 1] += placed
+    } else {
+      parts.push(placed)
+    }
+  }
+
+  parts
 }
 
 // Keeps the first, highest, lowest and last point of each column of pixels. That bounds a curve's

@@ -43,8 +43,9 @@ pub fn series(
 pub fn power_trace(area: Area, log: TestLog, found: Analysis) -> Html {
   chart = Plot { area, across: hours_scale(log), up: power_scale(log, found, [log.whole()]) }
   curve = chart.curve(series(log, found, log.whole(), 1h, reading => reading.power), "line power")
-  spikes =
-    found.activity.spikes.map(spike => spike_mark(chart.x(hour(log, spike.first)), area.top + 2.0))
+  var columns = found.activity.spikes.map(spike => chart.x(hour(log, spike.first)).round())
+  columns.dedup()
+  spikes = columns.map(x => spike_mark(x, area.top + 2.0))
   "{shading(chart, log, found)}{chart.frame("Power (W)", "h")}{curve}{spikes}"
 }
 
@@ -99,11 +100,20 @@ pub fn cycle_strip(area: Area, log: TestLog, found: Analysis) -> Html {
 }
 
 fn shading(chart: Plot, log: TestLog, found: Analysis) -> List<Html> {
-  var bands = found.disturbances.map(item => (item.span, Text(item.kind.name)))
-  if found.outcome is :measured(measurement) { bands.push((measurement.span, "window")) }
-  bands.map(((span, class)) => {
-    chart.band(hour(log, span.first), hour(log, span.end)).draw("band {class}")
+  var layers = Kind.all.map(kind => {
+    spans = found.disturbances.filter(item => item.kind == kind).map(item => item.span)
+    shade(chart, log, spans, kind.name)
   })
+
+  if found.outcome is :measured(measurement) {
+    layers.push(shade(chart, log, [measurement.span], "window"))
+  }
+
+  layers
+}
+
+fn shade(chart: Plot, log: TestLog, spans: [Span], class: Str) -> Html {
+  chart.shade(spans.map(span => (hour(log, span.first), hour(log, span.end))), "band {class}")
 }
 
 fn hour(log: TestLog, reading: Size) -> F64 { log.readings[reading].time.float_seconds() / 3600.0 }

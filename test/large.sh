@@ -21,3 +21,10 @@ grep -qF '>0.989 kWh/day<' large.svg
 
 # The picture stays small enough to open.
 test "$(wc -c < large.svg)" -lt 5000000
+
+# So does that of a log that lost every seventh row, which has no window.
+awk 'NR % 7 != 3' large.csv > holes.csv
+code=0
+"$PROGRAM" measure holes.csv -o holes.svg > out || code=$?
+test "$code" = 1
+test "$(wc -c < holes.svg)" -lt 5000000
