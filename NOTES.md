@@ -18,3 +18,24 @@
 4. The window meets all of the lab's limits, and no longer run of cycles does.
 5. If no window is stable enough, no energy figure is printed or drawn. If one is, it's found.
 6. The daily energy is what the window used, scaled to 24 hours.
+
+## Other rules
+- A reading holds until the next one, so the window's last line closes it and adds no energy.
+- The longest window is the one with the most time. Of two that tie, the later is taken.
+- A power limit is a percentage of the lower of the two cycles' means. A value at a limit meets it.
+- Readings and cycle means are rounded to 0.001 W and 0.001 K.
+- A spike's energy counts, so a large one can put its cycle outside the limit on power spread.
+- A spike that runs straight into a start can't be told from inrush, and begins that cycle.
+- A run or a rest is timed between readings that show it, so a lone reading is never either.
+- Heating that pauses for less than `--min-rest` is one defrost.
+- A start that missing data hides isn't guessed: the cycles on each side count as one disturbed one.
+- A missing value or an open door switch disturbs the step on each side of its reading.
+- A shelf that warms while the heater is on, or across a gap, isn't a door opening.
+- A compressor that never stops has no cycles, and gets no figure.
+- A log is refused, with the line, if a time doesn't increase, a power is outside 0 to 100,000 W, or
+  a temperature is outside -273.15 to 500 °C. So an error code such as -999 has to be blanked first.
+- A date with no zone is taken as written: a clock put forward is a gap, and one put back is refused.
+- Columns' names ignore case, and a column with no name isn't read.
+- The overlay cuts a cycle off at 1.5 times the median length. A surge that's off the power scale is
+  drawn at its top.
+- The picture never replaces the log that's named on the command line.
