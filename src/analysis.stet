@@ -35,6 +35,9 @@ pub fn analyze(log: TestLog, settings: Settings) -> Analysis {
     }
   }
 
+  // The times and means that the limits judge are those of the log's readings.
+  claim every cycle in result.cycles { cycle.is_true_to(log, result.disturbances) }
+
   // There's an energy figure exactly when a run is stable, and it's for the longest such run.
   claim is_longest_stable(result.cycles, settings.limits, result.outcome.measured_window())
 

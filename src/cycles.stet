@@ -5,18 +5,33 @@ import ./logs { Celsius, Span, TestLog, Thousandths, Watts }
 // Means over time, so that uneven steps don't sway them.
 pub data Averages { power: Watts, shelves: List<Celsius> }
 
+// Each is the mean of the span's readings, to the nearest thousandth, and no shelf is left out.
+pub spec fn Averages.are_true_to(self, log: TestLog, span: Span) -> Bool {
+  micros = log.elapsed(span.first, span.end).micros()
+  is_nearest(@power.units, nanojoules_used(log, span.first, span.end), micros)
+    and @shelves.size == log.shelf_names.size
+    and every shelf, mean in @shelves {
+      is_nearest(mean.units, degree_time(log, shelf, span.first, span.end), micros)
+    }
+}
+
+spec fn is_nearest(quotient: Int, total: Int, divisor: Int) -> Bool {
+  divisor > 0 and (quotient * divisor - total).abs() * 2 <= divisor
+}
+
 pub type Condition = clean(Averages) | disturbed(Kind)
 
 // A cycle lasts from one compressor start to the next.
 pub data Cycle { span: Span, start: Duration, end: Duration, condition: Condition }
 
-// Its times are the log's, and it's clean only if none of its steps is disturbed.
+// Its times and means are the log's, and it's clean only if none of its steps is disturbed.
 pub spec fn Cycle.is_true_to(self, log: TestLog, found: [Disturbance]) -> Bool {
   @span.end < log.readings.size
     and @start == log.readings[@span.first].time
     and @end == log.readings[@span.end].time
-    and if @condition is :clean(_) {
-      every step in @span.first..@span.end { is_undisturbed(found, step) }
+    and if @condition is :clean(means) {
+      means.are_true_to(log, @span)
+        and every step in @span.first..@span.end { is_undisturbed(found, step) }
     }
 }
 
@@ -49,6 +64,8 @@ fn cycle_at(log: TestLog, span: Span, found: [Disturbance]) -> Cycle {
 }
 
 fn averages(log: TestLog, span: Span) -> Averages {
+  claim result.are_true_to(log, span)
+
   micros = log.duration(span).micros()
   Averages {
     power: Thousandths.units(nearest_quotient(nanojoules(log, span), micros)),
@@ -63,6 +80,13 @@ pub spec fn nanojoules_used(log: TestLog, first: Int, end: Int) -> Int {
   milliwatts = log.readings[end - 1].power?.units else 0
   micros = (log.readings[end].time - log.readings[end - 1].time).micros()
   nanojoules_used(log, first, end - 1) + milliwatts * micros
+}
+
+// A shelf's temperature summed over time: thousandths of a degree times microseconds.
+spec fn degree_time(log: TestLog, shelf: Int, first: Int, end: Int) -> Int {
+  if not (0 <= first < end < log.readings.size) { return 0 }
+  thousandths = log.temperature(shelf, end - 1)?.units else 0
+  degree_time(log, shelf, first, end - 1) + thousandths * log.elapsed(end - 1, end).micros()
 }
 
 // `kwh` is to a day as the span's energy is to its length, to the nearest watt-hour.
@@ -88,6 +112,8 @@ fn nanojoules(log: TestLog, span: Span) -> i128 {
 }
 
 fn shelf_integral(log: TestLog, span: Span, shelf: Size) -> i128 {
+  claim result == degree_time(log, shelf, span.first, span.end)
+
   var total: i128 = 0
   for step in span.first..span.end {
     degrees =
@@ -110,6 +136,7 @@ pub fn daily_energy(log: TestLog, span: Span) -> Thousandths {
 // A half is rounded up.
 fn nearest_quotient(total: i128, divisor: i128) -> Int {
   require divisor > 0
+  claim is_nearest(result, total, divisor)
 
   Int((2 * total + divisor).floor_div(2 * divisor))
 }

@@ -1,3 +1,4 @@
+import ./log_file
 import ./sketches { sketch, span }
 
 const marks = "...###.###.###."
@@ -32,6 +33,11 @@ test "averages weigh each reading by its step" {
   // One minute at 100 W and 4 degrees, and two at 2 W and -18 degrees.
   expect averages(log, span(0, 2)) == Averages { power: 34.667, shelves: [-10.667] }
   expect daily_energy(log, span(0, 2)) == 0.832
+}
+
+test "each shelf has its own mean, and a half is rounded up" {
+  log = log_file.parse("time,power,a,b\n0,1,4,-18\n1,1.001,4.001,-18.001\n2,99,99,99\n")
+  expect averages(log, span(0, 2)) == Averages { power: 1.001, shelves: [4.001, -18] }
 }
 
 test "a steady 100 W is 2.4 kWh a day, however long the span" {

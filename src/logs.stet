@@ -50,6 +50,17 @@ pub fn TestLog.duration(self, span: Span) -> Duration {
   @readings[span.end].time - @readings[span.first].time
 }
 
+// The time from reading `first` to reading `last`.
+pub spec fn TestLog.elapsed(self, first: Int, last: Int) -> Duration {
+  if not (0 <= first <= last < @readings.size) { return 0s }
+  @readings[last].time - @readings[first].time
+}
+
+pub spec fn TestLog.temperature(self, shelf: Int, at: Int) -> Celsius? {
+  if not (0 <= at < @readings.size and 0 <= shelf < @readings[at].shelves.size) { return none }
+  @readings[at].shelves[shelf]
+}
+
 // The logger's usual time between readings.
 pub fn TestLog.usual_step(self) -> Duration {
   median(List.filled_by(@step_count(), step => @step_time(step)))
