@@ -1,5 +1,7 @@
 // Finds the parts of a log that mustn't be measured.
-import ./logs { Celsius, Percent, Reading, Span, TestLog, Watts, is_within, marked_spans, median }
+import ./logs {
+  Celsius, Percent, Reading, Rise, Span, TestLog, Watts, is_within, marked_spans, median,
+}
 import ./power { Activity, Load }
 
 pub table Kind | label: Str {
@@ -13,7 +15,7 @@ pub data Disturbance { kind: Kind, span: Span }
 
 pub data Sensitivity {
   max_step: Duration,  // A longer step is a gap.
-  door_rise: Celsius,  // A shelf that warms by this much within door_time means an open door.
+  door_rise: Rise,     // A shelf that warms by this much within door_time means an open door.
   door_time: Duration,
   recovery_margin: Percent,  // how far a recovered run's length and power may be above the usual
 }

@@ -8,6 +8,9 @@ pub type Watts = Thousandths where 0 <= it <= 100_000
 pub type Celsius = Thousandths where -273.15 <= it <= 500
 pub type Percent = Thousandths where 0 <= it <= 100_000
 
+pub type Period = Duration where it > 0s, "must be above zero"
+pub type Rise = Thousandths where 0.001 <= it <= 500
+
 // Whether `value` is at most `margin` above `base`.
 pub fn is_within(value: Int, base: Int, margin: Percent) -> Bool {
   i128(value) * 100_000 <= i128(base) * (100_000 + margin.units)
@@ -36,7 +39,8 @@ pub spec fn Span.holds(self, step: Int) -> Bool { @first <= step < @end }
 
 pub data TestLog { shelf_names: List<Text>, readings: List<Reading> }
   where readings.size >= 2
-    and every at in 1..readings.size { readings[at - 1].time < readings[at].time }
+    and every at in 1..readings.size { 0s <= readings[at - 1].time < readings[at].time }
+    and every reading in readings { reading.shelves.size == shelf_names.size }
 
 pub fn TestLog.step_count(self) -> Size { @readings.size - 1 }
 

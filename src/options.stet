@@ -2,14 +2,12 @@
 import cli
 import ./analysis { Settings }
 import ./disturbances { Sensitivity }
-import ./logs { Percent, TestLog, Thousandths }
+import ./logs { Percent, Period, Rise, TestLog, Thousandths }
 import ./power { Signature }
 import ./window { Limits, Tolerance }
 
 pub type Count = Int where it >= 1
-pub type Period = Duration where it > 0s, "must be above zero"
 pub type Threshold = Thousandths where 0.001 <= it <= 100_000
-pub type Rise = Thousandths where 0.001 <= it <= 500
 pub type Difference = Thousandths where 0 <= it <= 500
 
 pub data Options {

@@ -1,13 +1,13 @@
 // Recognizes defrosts, compressor runs and spikes, from the power's level and how long it lasts.
-import ./logs { Span, TestLog, Watts, marked_spans }
+import ./logs { Period, Span, TestLog, Watts, marked_spans }
 
 // How this refrigerator's loads look in the log.
 pub data Signature {
   compressor_power: Watts,  // the least that the compressor draws
   heater_power: Watts,      // the least that the defrost heater draws
-  min_run: Duration,
-  min_rest: Duration,
-  min_defrost: Duration,
+  min_run: Period,
+  min_rest: Period,
+  min_defrost: Period,
 } where compressor_power < heater_power
 
 // What's drawing power during a step. A surge is as high as the heater, but too brief to be it.
