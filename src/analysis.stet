@@ -3,9 +3,16 @@ import ./cycles { Cycle }
 import ./disturbances { Disturbance, Sensitivity, is_sound_step, is_undisturbed }
 import ./logs { Span, TestLog, Thousandths }
 import ./power { Activity, Signature, is_sustained }
+import ./power_rules { Meter }
 import ./window { Limits, Window, is_longest_stable, longest_stable }
 
+part harms
+
 pub data Settings { signature: Signature, sensitivity: Sensitivity, limits: Limits }
+
+spec fn Settings.meter(self, log: TestLog) -> Meter {
+  Meter { log, signature: @signature, max_step: @sensitivity.max_step }
+}
 
 pub data Measurement { window: Window, span: Span, kwh_per_day: Thousandths }
 
@@ -28,6 +35,8 @@ pub data Analysis {
 }
 
 pub fn analyze(log: TestLog, settings: Settings) -> Analysis {
+  spec meter = settings.meter(log)
+
   // No cycle begins with a brief spike.
   claim every cycle in result.cycles {
     any run in result.activity.runs {
@@ -63,12 +72,20 @@ pub fn analyze(log: TestLog, settings: Settings) -> Analysis {
     }
   }
 
+  // It holds no part of a defrost, whether the heater was steady or pulsed.
+  claim if result.outcome is :measured(Measurement { span, .. }) {
+    every step in span.first..span.end { not meter.is_in_defrost(step) }
+  }
+
   activity = power.recognize(log, settings.signature, settings.sensitivity.max_step)
   found = disturbances.find(log, activity, settings.sensitivity)
   all = cycles.cut(log, activity.starts(), found)
   outcome = measure(log, all, settings.limits)
   if outcome is :measured(measurement) {
     proof clean_cycles_join(log, all, found, measurement.window.first, measurement.window.last)
+    prove every step in measurement.span.first..measurement.span.end {
+      not disturbances.is_found(found, :defrost, step)
+    }
   }
 
   Analysis { activity, disturbances: found, cycles: all, settings, outcome }
@@ -94,6 +111,13 @@ proof fn clean_cycles_join(
 }
 
 fn measure(log: TestLog, all: [Cycle], limits: Limits) -> Outcome {
+  claim is_longest_stable(all, limits, result.measured_window())
+  claim if result is :measured(measurement) {
+    measurement.span.first == all[measurement.window.first].span.first
+      and measurement.span.end == all[measurement.window.last].span.end
+      and cycles.is_daily_energy(log, measurement.span, measurement.kwh_per_day)
+  }
+
   if longest_stable(all, limits) is some(best) {
     span = Span { first: all[best.first].span.first, end: all[best.last].span.end }
     return :measured(Measurement {

@@ -1,6 +1,6 @@
 // Finds the parts of a log that mustn't be measured.
 import ./logs {
-  Celsius, Percent, Reading, Rise, Span, TestLog, Watts, is_within, marked_spans, median,
+  Celsius, Percent, Reading, Rise, Span, TestLog, Watts, covers, is_within, marked_spans, median,
 }
 import ./power { Activity, Load }
 
@@ -38,16 +38,59 @@ pub spec fn is_undisturbed(found: [Disturbance], step: Int) -> Bool {
   every disturbance in found { not disturbance.span.holds(step) }
 }
 
+pub spec fn is_found(found: [Disturbance], kind: Kind, step: Int) -> Bool {
+  any disturbance in found { disturbance.kind == kind and disturbance.span.holds(step) }
+}
+
+spec fn lacks_a_value(reading: Reading) -> Bool {
+  reading.power is none
+    or reading.is_door_open is none
+    or any shelf in reading.shelves { shelf is none }
+}
+
+spec fn is_missing(log: TestLog, step: Int, max_step: Duration) -> Bool {
+  0 <= step < log.readings.size - 1
+    and (log.elapsed(step, step + 1) > max_step
+      or lacks_a_value(log.readings[step])
+      or lacks_a_value(log.readings[step + 1]))
+}
+
 // The result is in order of time. Disturbances of different kinds may overlap.
 pub fn find(log: TestLog, activity: Activity, sensitivity: Sensitivity) -> List<Disturbance> {
+  claim every step in 0..log.readings.size - 1 {
+    is_found(result, :defrost, step) == covers(activity.defrosts, step)
+      and is_found(result, :missing, step) == is_missing(log, step, sensitivity.max_step)
+  }
+
   claim every step in 0..log.readings.size - 1 {
     if is_undisturbed(result, step) { is_sound_step(log, step, sensitivity.max_step) }
   }
 
-  found = tagged(:defrost, activity.defrosts)
-    + tagged(:recovery, recoveries(log, activity, sensitivity.recovery_margin))
-    + tagged(:door, door_openings(log, activity.loads, sensitivity))
-    + tagged(:missing, missing_data(log, sensitivity.max_step))
+  in_order(
+    defrosts: activity.defrosts,
+    recovering: recoveries(log, activity, sensitivity.recovery_margin),
+    openings: door_openings(log, activity.loads, sensitivity),
+    holes: missing_data(log, sensitivity.max_step),
+  )
+}
+
+fn in_order(
+  defrosts: [Span],
+  recovering: [Span],
+  openings: [Span],
+  holes: [Span],
+) -> List<Disturbance> {
+  claim every step: Int {
+    is_found(result, :defrost, step) == covers(defrosts, step)
+      and is_found(result, :recovery, step) == covers(recovering, step)
+      and is_found(result, :door, step) == covers(openings, step)
+      and is_found(result, :missing, step) == covers(holes, step)
+  }
+
+  found = tagged(:defrost, defrosts)
+    + tagged(:recovery, recovering)
+    + tagged(:door, openings)
+    + tagged(:missing, holes)
   found.sorted_by(disturbance => disturbance.span.first)
 }
 
@@ -57,6 +100,10 @@ fn tagged(kind: Kind, spans: [Span]) -> List<Disturbance> {
 
 // A missed value spoils the step on each side of its reading.
 fn missing_data(log: TestLog, max_step: Duration) -> List<Span> {
+  claim every step in 0..log.readings.size - 1 {
+    covers(result, step) == is_missing(log, step, max_step)
+  }
+
   marked_spans(List.filled_by(log.step_count(), step => {
     log.is_gap(step, max_step)
       or not log.readings[step].is_complete()

@@ -37,6 +37,17 @@ pub fn Span.overlaps(self, other: Span) -> Bool { @first < other.end and other.f
 
 pub spec fn Span.holds(self, step: Int) -> Bool { @first <= step < @end }
 
+pub spec fn covers(spans: [Span], step: Int) -> Bool {
+  any span in spans { span.holds(step) }
+}
+
+// The spans are in order, and no two touch.
+pub spec fn are_apart(spans: [Span]) -> Bool {
+  every later in 0..spans.size {
+    every earlier in 0..later { spans[earlier].end < spans[later].first }
+  }
+}
+
 pub data TestLog { shelf_names: List<Text>, readings: List<Reading> }
   where readings.size >= 2
     and every at in 1..readings.size { 0s <= readings[at - 1].time < readings[at].time }
@@ -58,6 +69,12 @@ pub fn TestLog.duration(self, span: Span) -> Duration {
 pub spec fn TestLog.elapsed(self, first: Int, last: Int) -> Duration {
   if not (0 <= first <= last < @readings.size) { return 0s }
   @readings[last].time - @readings[first].time
+}
+
+pub proof fn times_rise(log: TestLog) {
+  claim every later in 0..log.readings.size {
+    every earlier in 0..later { 0s <= log.readings[earlier].time < log.readings[later].time }
+  }
 }
 
 pub spec fn TestLog.temperature(self, shelf: Int, at: Int) -> Celsius? {
@@ -88,9 +105,13 @@ pub fn marked_spans(marks: [Bool]) -> List<Span> {
   }
 
   claim every step in 0..marks.size {
-    if marks[step] {
-      any span in result { span.holds(step) }
-    }
+    if marks[step] { covers(result, step) }
+  }
+
+  claim are_apart(result)
+  claim every span in result {
+    (span.first == 0 or not marks[span.first - 1])
+      and (span.end == marks.size or not marks[span.end])
   }
 
   var spans = List<Span>(), first: Size = 0

@@ -1,5 +1,8 @@
 // Recognizes defrosts, compressor runs and spikes, from the power's level and how long it lasts.
-import ./logs { Period, Span, TestLog, Watts, marked_spans }
+import ./logs { Period, Span, TestLog, Watts, are_apart, covers, marked_spans, times_rise }
+import ./power_rules { Meter }
+
+part proofs/power
 
 // How this refrigerator's loads look in the log.
 pub data Signature {
@@ -28,24 +31,29 @@ pub spec fn is_sustained(log: TestLog, span: Span, signature: Signature) -> Bool
     }
 }
 
-spec fn are_true_loads(log: TestLog, loads: [Load], signature: Signature) -> Bool {
-  loads.size == log.readings.size - 1 and every step in 0..loads.size {
-    if loads[step] is :compressor | :surge {
-      log.readings[step].power is some(power) and power >= signature.compressor_power
+pub spec fn are_true_loads(meter: Meter, loads: [Load]) -> Bool {
+  loads.size == meter.log.readings.size - 1
+    and every step, load in loads { load == meter.load(step) }
+}
+
+// The spans are the log's defrosts: each one whole, and none left out.
+pub spec fn are_true_defrosts(meter: Meter, spans: [Span]) -> Bool {
+  are_apart(spans)
+    and (every span in spans { span.first < span.end < meter.log.readings.size })
+    and every step in 0..meter.log.readings.size - 1 {
+      covers(spans, step) == meter.is_in_defrost(step)
     }
-  }
 }
 
 pub fn recognize(log: TestLog, signature: Signature, max_step: Duration) -> Activity {
+  spec meter = Meter { log, signature, max_step }
+  claim are_true_loads(meter, result.loads) and are_true_defrosts(meter, result.defrosts)
   claim every run in result.runs { is_sustained(log, run.span, signature) }
 
-  var loads = List.filled_by(log.step_count(), step => level(log, step, signature, max_step))
-  defrosts = find_defrosts(log, loads, signature)
-  for defrost in defrosts {
-    invariant are_true_loads(log, loads, signature)
-
-    for step in defrost.first..defrost.end { loads[step] = :heater }
-  }
+  var loads = levels(log, signature, max_step)
+  defrosts = find_defrosts(log, signature, max_step)
+  mark_heater(edit loads, defrosts)
+  prove are_true_loads(meter, loads)
 
   var runs = List<Run>(), spikes = List<Span>()
   for burst in marked_spans(loads.map(load => load is :compressor | :surge)) {
@@ -64,6 +72,28 @@ pub fn recognize(log: TestLog, signature: Signature, max_step: Duration) -> Acti
   Activity { loads, defrosts, runs, spikes }
 }
 
+fn mark_heater(edit loads: [Load], defrosts: [Span]) {
+  claim every step, load in loads {
+    load == if covers(defrosts, step) { :heater } else { (old loads)[step] }
+  }
+
+  for at, defrost in defrosts {
+    invariant every other, load in loads {
+      load == if covers(defrosts[..at], other) { :heater } else { (old loads)[other] }
+    }
+
+    for step in defrost.first..defrost.end { loads[step] = :heater }
+  }
+}
+
+fn levels(log: TestLog, signature: Signature, max_step: Duration) -> List<Load> {
+  spec meter = Meter { log, signature, max_step }
+  claim result.size == log.readings.size - 1
+  claim every step, load in result { load == meter.level(step) }
+
+  List.filled_by(log.step_count(), step => level(log, step, signature, max_step))
+}
+
 // The load as far as one reading can tell, which is never the heater.
 fn level(log: TestLog, step: Size, signature: Signature, max_step: Duration) -> Load {
   if log.is_gap(step, max_step) { return :unknown }
@@ -72,19 +102,70 @@ fn level(log: TestLog, step: Size, signature: Signature, max_step: Duration) -> 
   if power >= signature.compressor_power { :compressor } else { :idle }
 }
 
+fn find_defrosts(log: TestLog, signature: Signature, max_step: Duration) -> List<Span> {
+  spec meter = Meter { log, signature, max_step }
+  claim are_true_defrosts(meter, result)
+
+  spells = heating_spells(log, signature, max_step)
+  defrosts = spells.filter(spell => log.duration(spell) >= signature.min_defrost)
+  prove every span in defrosts { meter.is_defrost(span.first, span.end) }
+  prove every first in 0..log.readings.size {
+    every end in 0..log.readings.size {
+      if meter.is_defrost(first, end) {
+        any span in defrosts { span.first <= first and end <= span.end }
+      }
+    }
+  } by {
+    defrost_is_in_a_spell(meter, spells, first, end)
+  }
+
+  defrosts
+}
+
+// The spans hold every surge before `end`, and the heater is off for min_rest between any two.
+spec fn are_spells(meter: Meter, spells: [Span], end: Int) -> Bool {
+  are_apart(spells)
+    and (every spell in spells {
+      spell.end <= end and meter.is_heating(spell.first, spell.end)
+    })
+    and (every step in 0..end {
+      if meter.level(step) is :surge { covers(spells, step) }
+    })
+    and every at in 1..spells.size { meter.is_heater_off(spells[at - 1].end, spells[at].first) }
+}
+
 // Surges that are less than a rest apart count as one, since a heater may be pulsed.
-fn find_defrosts(log: TestLog, loads: [Load], signature: Signature) -> List<Span> {
+fn heating_spells(log: TestLog, signature: Signature, max_step: Duration) -> List<Span> {
+  spec meter = Meter { log, signature, max_step }
+  claim are_spells(meter, result, log.readings.size - 1)
+
+  surges = marked_spans(levels(log, signature, max_step).map(load => load is :surge))
+  prove every surge in surges { meter.is_heating(surge.first, surge.end) }
+  prove every step in 0..log.readings.size - 1 {
+    if meter.level(step) is :surge { covers(surges, step) }
+  }
+
   var spells = List<Span>()
-  for surge in marked_spans(loads.map(load => load is :surge)) {
+  for at, surge in surges {
+    invariant if at == 0 {
+      spells.is_empty()
+    } else {
+      spells.size > 0
+        and spells[spells.size - 1].end == surges[at - 1].end
+        and are_spells(meter, spells, surges[at - 1].end)
+    }
+
+    prove every step in (spells.last()?.end else 0)..surge.first { meter.level(step) is not :surge }
     if spells.last() is some(spell)
         and log.duration(Span { first: spell.end, end: surge.first }) < signature.min_rest {
+      proof brief_pause_joins(meter, spell, surge)
       spells[spells.size - 1] = Span { first: spell.first, end: surge.end }
     } else {
       spells.push(surge)
     }
   }
 
-  spells.filter(spell => log.duration(spell) >= signature.min_defrost)
+  spells
 }
 
 // A burst that missing data, a defrost or an end of the log cuts short may be a piece of a run.
@@ -126,6 +207,10 @@ fn time_seen(log: TestLog, loads: [Load], span: Span, shows: fn(Load) -> Bool) -
 
 // The readings at which a cycle begins.
 pub fn Activity.starts(self) -> List<Size> {
+  claim every start in result {
+    any run in @runs { run.is_start and run.span.first == start }
+  }
+
   @runs.filter(run => run.is_start).map(run => run.span.first)
 }
 

@@ -63,3 +63,8 @@ test "heating that lasts is a defrost, and not a cycle" {
 test "the compressor can hand over straight to the heater and back" {
   expect seen("...####^^^^^####.").starts() == [3, 12]
 }
+
+test "a heater that's off for min_rest begins another spell" {
+  expect seen("...^^^..^^^...").defrosts == []
+  expect seen("...^^^^^..^^^^^.").defrosts == [sketches.span(3, 8), sketches.span(10, 15)]
+}

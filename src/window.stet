@@ -65,6 +65,7 @@ pub spec fn is_no_better(
 
 // `best` is the longest stable run, and is none only if there's no stable run at all.
 pub spec fn is_longest_stable(all: [Cycle], limits: Limits, best: Window?) -> Bool {
+  opaque
   (if best is some(leader) { is_stable(all, leader.first, leader.last, limits) })
     and every last in 0..all.size {
       every first in 0..last + 1 { is_no_better(all, first, last, limits, best) }
