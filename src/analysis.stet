@@ -6,7 +6,7 @@ import ./power { Activity, Signature, is_sustained }
 import ./power_rules { Meter }
 import ./window { Limits, Window, is_longest_stable, longest_stable }
 
-part harms
+part harms, proofs/analysis
 
 pub data Settings { signature: Signature, sensitivity: Sensitivity, limits: Limits }
 
@@ -34,8 +34,24 @@ pub data Analysis {
   outcome: Outcome,
 }
 
+// These are the log's complete cycles, end to end, and none is left out.
+spec fn are_true_cycles(meter: Meter, all: [Cycle]) -> Bool {
+  (every cycle in all { meter.is_cycle(cycle.span.first, cycle.span.end) })
+    and (every at in 1..all.size { all[at - 1].span.end == all[at].span.first })
+    and every first in 0..meter.log.readings.size {
+      every end in 0..meter.log.readings.size {
+        if meter.is_cycle(first, end) {
+          any cycle in all { cycle.span.first == first and cycle.span.end == end }
+        }
+      }
+    }
+}
+
 pub fn analyze(log: TestLog, settings: Settings) -> Analysis {
   spec meter = settings.meter(log)
+
+  // The log is cut at every compressor start, and nowhere else.
+  claim are_true_cycles(meter, result.cycles)
 
   // No cycle begins with a brief spike.
   claim every cycle in result.cycles {
@@ -80,6 +96,7 @@ pub fn analyze(log: TestLog, settings: Settings) -> Analysis {
   activity = power.recognize(log, settings.signature, settings.sensitivity.max_step)
   found = disturbances.find(log, activity, settings.sensitivity)
   all = cycles.cut(log, activity.starts(), found)
+  proof true_starts_give_true_cycles(meter, activity.starts(), all)
   outcome = measure(log, all, settings.limits)
   if outcome is :measured(measurement) {
     proof clean_cycles_join(log, all, found, measurement.window.first, measurement.window.last)
@@ -89,25 +106,6 @@ pub fn analyze(log: TestLog, settings: Settings) -> Analysis {
   }
 
   Analysis { activity, disturbances: found, cycles: all, settings, outcome }
-}
-
-// Clean cycles that follow one another leave no step out between them.
-proof fn clean_cycles_join(
-  log: TestLog,
-  all: [Cycle],
-  found: [Disturbance],
-  first: Int,
-  last: Int,
-) {
-  require 0 <= first <= last < all.size
-  require every at in first..last { all[at].span.end == all[at + 1].span.first }
-  require every at in first..last + 1 {
-    all[at].condition is :clean(_) and all[at].is_true_to(log, found)
-  }
-
-  claim every step in all[first].span.first..all[last].span.end { is_undisturbed(found, step) }
-
-  if first < last { clean_cycles_join(log, all, found, first, last - 1) }
 }
 
 fn measure(log: TestLog, all: [Cycle], limits: Limits) -> Outcome {

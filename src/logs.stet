@@ -48,6 +48,12 @@ pub spec fn are_apart(spans: [Span]) -> Bool {
   }
 }
 
+pub spec fn is_rising(positions: [Size]) -> Bool {
+  every later in 0..positions.size {
+    every earlier in 0..later { positions[earlier] < positions[later] }
+  }
+}
+
 pub data TestLog { shelf_names: List<Text>, readings: List<Reading> }
   where readings.size >= 2
     and every at in 1..readings.size { 0s <= readings[at - 1].time < readings[at].time }

@@ -1,5 +1,7 @@
 // Recognizes defrosts, compressor runs and spikes, from the power's level and how long it lasts.
-import ./logs { Period, Span, TestLog, Watts, are_apart, covers, marked_spans, times_rise }
+import ./logs {
+  Period, Span, TestLog, Watts, are_apart, covers, is_rising, marked_spans, times_rise,
+}
 import ./power_rules { Meter }
 
 part proofs/power
@@ -45,9 +47,32 @@ pub spec fn are_true_defrosts(meter: Meter, spans: [Span]) -> Bool {
     }
 }
 
+// These are the runs before reading `end`, in order, and each is a start just if it follows a rest.
+pub spec fn are_true_runs(meter: Meter, runs: [Run], end: Int) -> Bool {
+  (every run in runs {
+    run.span.end <= end
+      and meter.is_run(run.span.first, run.span.end)
+      and run.is_start == meter.follows_rest(run.span.first)
+  })
+    and are_in_order(runs)
+    and every step in 0..end {
+      if meter.is_in_run(step) {
+        any run in runs { run.span.holds(step) }
+      }
+    }
+}
+
+pub spec fn are_in_order(runs: [Run]) -> Bool {
+  every later in 0..runs.size {
+    every earlier in 0..later { runs[earlier].span.end < runs[later].span.first }
+  }
+}
+
 pub fn recognize(log: TestLog, signature: Signature, max_step: Duration) -> Activity {
   spec meter = Meter { log, signature, max_step }
   claim are_true_loads(meter, result.loads) and are_true_defrosts(meter, result.defrosts)
+  claim are_true_runs(meter, result.runs, log.readings.size - 1)
+  claim are_true_starts(meter, result.starts())
   claim every run in result.runs { is_sustained(log, run.span, signature) }
 
   var loads = levels(log, signature, max_step)
@@ -56,9 +81,13 @@ pub fn recognize(log: TestLog, signature: Signature, max_step: Duration) -> Acti
   prove are_true_loads(meter, loads)
 
   var runs = List<Run>(), spikes = List<Span>()
-  for burst in marked_spans(loads.map(load => load is :compressor | :surge)) {
+  bursts = marked_spans(loads.map(load => load is :compressor | :surge))
+  prove are_bursts(meter, bursts)
+  for at, burst in bursts {
     invariant every run in runs { is_sustained(log, run.span, signature) }
+    invariant are_true_runs(meter, runs, end_before(bursts, at))
 
+    proof next_burst(meter, bursts, at, runs)
     if time_seen(log, loads, burst, load => load is :compressor) < signature.min_run {
       if is_seen_whole(log, loads, burst, signature) { spikes.push(burst) }
       continue
@@ -69,7 +98,9 @@ pub fn recognize(log: TestLog, signature: Signature, max_step: Duration) -> Acti
     spikes += surges_after_inrush(loads, burst)
   }
 
-  Activity { loads, defrosts, runs, spikes }
+  activity = Activity { loads, defrosts, runs, spikes }
+  proof true_runs_give_true_starts(meter, activity)
+  activity
 }
 
 fn mark_heater(edit loads: [Load], defrosts: [Span]) {
@@ -189,6 +220,12 @@ fn is_rest(log: TestLog, loads: [Load], pause: Span, min_rest: Duration) -> Bool
 // The time in `span` between neighboring readings that both show the load. A lone reading counts
 // for nothing, so a spike can't pass for a run however slowly the logger samples.
 fn time_seen(log: TestLog, loads: [Load], span: Span, shows: fn(Load) -> Bool) -> Duration {
+  claim every meter: Meter {
+    if meter.log == log and are_true_loads(meter, loads) and span.end < log.readings.size {
+      result == meter.time_showing(span.first, span.end, shows)
+    }
+  }
+
   claim if span.first < span.end < log.readings.size {
     result <= log.readings[span.end - 1].time - log.readings[span.first].time
   }
@@ -199,10 +236,26 @@ fn time_seen(log: TestLog, loads: [Load], span: Span, shows: fn(Load) -> Bool) -
       0s <= total <= log.readings[step - 1].time - log.readings[span.first].time
     }
 
+    invariant every meter: Meter {
+      if meter.log == log and are_true_loads(meter, loads) and span.end < log.readings.size {
+        total == meter.time_showing(span.first, step, shows)
+      }
+    }
+
     if shows(loads[step - 1]) and shows(loads[step]) { total += log.step_time(step - 1) }
   }
 
   total
+}
+
+pub spec fn are_true_starts(meter: Meter, starts: [Size]) -> Bool {
+  is_rising(starts)
+    and (every start in starts { meter.is_start(start) })
+    and every at in 0..meter.log.readings.size {
+      if meter.is_start(at) {
+        any start in starts { start == at }
+      }
+    }
 }
 
 // The readings at which a cycle begins.
@@ -210,6 +263,12 @@ pub fn Activity.starts(self) -> List<Size> {
   claim every start in result {
     any run in @runs { run.is_start and run.span.first == start }
   }
+
+  claim every run in @runs {
+    if run.is_start { result.has(run.span.first) }
+  }
+
+  claim if are_in_order(@runs) { is_rising(result) }
 
   @runs.filter(run => run.is_start).map(run => run.span.first)
 }

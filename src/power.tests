@@ -49,6 +49,11 @@ test "a dropout doesn't split a run" {
   expect seen("...####{each(".", "..", ".#.", "?", "___")}####...").starts() == [3]
 }
 
+test "a rest adds up on both sides of a spike" {
+  expect seen("...####..##..####.").starts() == [3, 13]
+  expect seen("...####..##.####.").starts() == [3]
+}
+
 test "a start that missing data hides isn't guessed" {
   expect seen("....?####...####.").starts() == [12]
   expect seen("...._####...####.").starts() == [11]  // With a row lost, minute 12 is reading 11.

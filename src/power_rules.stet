@@ -1,5 +1,5 @@
-// What counts as a defrost, said of the log's readings alone. Only claims use this module, and it
-// calls none of the code that it judges.
+// What counts as a defrost, a run and a start, said of the log's readings alone. Only claims use
+// this module, and it calls none of the code that it judges.
 import ./logs { TestLog }
 import ./power { Load, Signature }
 
@@ -41,6 +41,9 @@ pub spec fn Meter.is_defrost(self, first: Int, end: Int) -> Bool {
 
 pub spec fn Meter.is_in_defrost(self, step: Int) -> Bool {
   opaque
+
+  claim if result { 0 <= step < @log.readings.size - 1 }
+
   any first in 0..step + 1 {
     any end in step + 1..@log.readings.size { @is_defrost(first, end) }
   }
@@ -48,4 +51,71 @@ pub spec fn Meter.is_in_defrost(self, step: Int) -> Bool {
 
 pub spec fn Meter.load(self, step: Int) -> Load {
   if @is_in_defrost(step) { :heater } else { @level(step) }
+}
+
+pub spec fn Meter.is_drawing(self, step: Int) -> Bool { @load(step) is :compressor | :surge }
+
+// The time between those neighbors among the readings `first..end` that both show the load.
+pub spec fn Meter.time_showing(self, first: Int, end: Int, shows: fn(Load) -> Bool) -> Duration {
+  decreases end - first
+  claim result >= 0s
+
+  if end < first + 2 { return 0s }
+  earlier = @time_showing(first, end - 1, shows)
+  if shows(@load(end - 2)) and shows(@load(end - 1)) {
+    earlier + @log.elapsed(end - 2, end - 1)
+  } else {
+    earlier
+  }
+}
+
+pub spec fn Meter.running_time(self, first: Int, end: Int) -> Duration {
+  @time_showing(first, end, load => load is :compressor)
+}
+
+pub spec fn Meter.resting_time(self, first: Int, end: Int) -> Duration {
+  @time_showing(first, end, load => load is :idle | :heater)
+}
+
+// The power comes on at reading `first`, and stays on until reading `end`.
+pub spec fn Meter.is_burst(self, first: Int, end: Int) -> Bool {
+  0 <= first < end < @log.readings.size
+    and not @is_drawing(first - 1)
+    and not @is_drawing(end)
+    and every step in first..end { @is_drawing(step) }
+}
+
+pub spec fn Meter.is_run(self, first: Int, end: Int) -> Bool {
+  @is_burst(first, end) and @running_time(first, end) >= @signature.min_run
+}
+
+pub spec fn Meter.is_in_run(self, step: Int) -> Bool {
+  any first in 0..step + 1 {
+    any end in step + 1..@log.readings.size { @is_run(first, end) }
+  }
+}
+
+// The step before `at` was seen, and so was a rest of min_rest since the last run.
+pub spec fn Meter.follows_rest(self, at: Int) -> Bool {
+  opaque
+  @load(at - 1) is not :unknown and any from in 0..at {
+    @resting_time(from, at) >= @signature.min_rest
+      and every step in from..at { not @is_in_run(step) }
+  }
+}
+
+pub spec fn Meter.is_start(self, at: Int) -> Bool {
+  opaque
+
+  claim if result { 0 < at < @log.readings.size - 1 }
+
+  @follows_rest(at) and any end in at + 1..@log.readings.size { @is_run(at, end) }
+}
+
+// From one start to the very next.
+pub spec fn Meter.is_cycle(self, first: Int, end: Int) -> Bool {
+  first < end
+    and @is_start(first)
+    and @is_start(end)
+    and every at in first + 1..end { not @is_start(at) }
 }

@@ -28,3 +28,86 @@ proof fn brief_pause_joins(meter: Meter, spell: Span, surge: Span) {
 
   times_rise(meter.log)
 }
+
+spec fn are_bursts(meter: Meter, bursts: [Span]) -> Bool {
+  are_apart(bursts)
+    and (every burst in bursts { meter.is_burst(burst.first, burst.end) })
+    and every step in 0..meter.log.readings.size - 1 {
+      if meter.is_drawing(step) { covers(bursts, step) }
+    }
+}
+
+spec fn end_before(spans: [Span], at: Int) -> Int {
+  if 0 < at <= spans.size { spans[at - 1].end } else { 0 }
+}
+
+// If the next burst is too brief, no run is missed. Its rest is counted from the last run's end.
+proof fn next_burst(meter: Meter, bursts: [Span], at: Int, runs: [Run]) {
+  require 0 <= at < bursts.size,
+    are_bursts(meter, bursts),
+    are_true_runs(meter, runs, end_before(bursts, at))
+
+  spec burst = bursts[at]
+  claim are_true_runs(meter, runs, burst.first) and every run in runs { run.span.end < burst.first }
+  claim if not meter.is_run(burst.first, burst.end) { are_true_runs(meter, runs, burst.end) }
+  claim meter.follows_rest(burst.first)
+    == (meter.load(burst.first - 1) is not :unknown
+      and meter.resting_time(runs.last()?.span.end else 0, burst.first) >= meter.signature.min_rest)
+
+  prove every step in end_before(bursts, at)..burst.first { not meter.is_drawing(step) }
+  prove every step in end_before(bursts, at)..burst.first { not meter.is_in_run(step) }
+  prove every step in burst.first..burst.end {
+    meter.is_in_run(step) == meter.is_run(burst.first, burst.end)
+  } by {
+    burst_is_the_run(meter, burst, step)
+  }
+
+  rest_counts_from_last_run(meter, runs, burst.first)
+}
+
+proof fn burst_is_the_run(meter: Meter, burst: Span, step: Int) {
+  require meter.is_burst(burst.first, burst.end), burst.holds(step)
+  claim meter.is_in_run(step) == meter.is_run(burst.first, burst.end)
+}
+
+proof fn rest_counts_from_last_run(meter: Meter, runs: [Run], at: Int) {
+  require 0 <= at, are_true_runs(meter, runs, at)
+
+  spec stopped = runs.last()?.span.end else 0
+  claim meter.follows_rest(at)
+    == (meter.load(at - 1) is not :unknown
+      and meter.resting_time(stopped, at) >= meter.signature.min_rest)
+
+  prove stopped == 0 or meter.is_in_run(stopped - 1)
+  prove every step in stopped..at { not meter.is_in_run(step) }
+  prove every from in stopped..at {
+    meter.resting_time(from, at) <= meter.resting_time(stopped, at)
+  } by {
+    longer_rests_more(meter, stopped, from, at)
+  }
+}
+
+proof fn longer_rests_more(meter: Meter, first: Int, from: Int, end: Int) {
+  require first <= from
+  decreases end - from
+  claim meter.resting_time(from, end) <= meter.resting_time(first, end)
+
+  if end >= from + 2 { longer_rests_more(meter, first, from, end - 1) }
+}
+
+proof fn true_runs_give_true_starts(meter: Meter, activity: Activity) {
+  require are_true_runs(meter, activity.runs, meter.log.readings.size - 1)
+  claim are_true_starts(meter, activity.starts())
+
+  prove every first in 0..meter.log.readings.size {
+    every end in 0..meter.log.readings.size {
+      if meter.is_run(first, end) {
+        any run in activity.runs { run.span.first == first }
+      }
+    }
+  } by {
+    prove meter.is_in_run(first)
+  }
+
+  prove every run in activity.runs { run.is_start == meter.is_start(run.span.first) }
+}
