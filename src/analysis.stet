@@ -1,12 +1,12 @@
 // Takes a log through every stage, from readings to an energy figure.
 import ./cycles { Cycle }
 import ./disturbances { Disturbance, Sensitivity, is_sound_step, is_undisturbed }
-import ./logs { Span, TestLog, Thousandths }
+import ./logs { Span, TestLog, Thousandths, Watts }
 import ./power { Activity, Signature, is_sustained }
 import ./power_rules { Meter }
 import ./window { Limits, Window, is_longest_stable, longest_stable }
 
-part harms, proofs/analysis
+part harms, proofs/analysis, proofs/harms
 
 pub data Settings { signature: Signature, sensitivity: Sensitivity, limits: Limits }
 
@@ -34,6 +34,10 @@ pub data Analysis {
   outcome: Outcome,
 }
 
+spec fn Analysis.starts_at(self, at: Int) -> Bool {
+  any run in @activity.runs { run.is_start and run.span.first == at }
+}
+
 // These are the log's complete cycles, end to end, and none is left out.
 spec fn are_true_cycles(meter: Meter, all: [Cycle]) -> Bool {
   (every cycle in all { meter.is_cycle(cycle.span.first, cycle.span.end) })
@@ -51,6 +55,7 @@ pub fn analyze(log: TestLog, settings: Settings) -> Analysis {
   spec meter = settings.meter(log)
 
   // The log is cut at every compressor start, and nowhere else.
+  claim every at in 0..log.readings.size { result.starts_at(at) == meter.is_start(at) }
   claim are_true_cycles(meter, result.cycles)
 
   // No cycle begins with a brief spike.
@@ -75,8 +80,7 @@ pub fn analyze(log: TestLog, settings: Settings) -> Analysis {
 
   // The window is whole cycles: it begins at a compressor start, and ends at one.
   claim if result.outcome is :measured(Measurement { span, .. }) {
-    (any run in result.activity.runs { run.is_start and run.span.first == span.first })
-      and any run in result.activity.runs { run.is_start and run.span.first == span.end }
+    result.starts_at(span.first) and result.starts_at(span.end)
   }
 
   // It holds none of the disturbances that were found. And whatever was found, it holds no missing

@@ -6,24 +6,96 @@ spec fn Analysis.measures(self, step: Int) -> Bool {
   @outcome is :measured(measurement) and measurement.span.holds(step)
 }
 
+// Each of the span's steps was logged, and its power passes the test.
+spec fn draws(log: TestLog, settings: Settings, span: Span, passes: fn(Watts) -> Bool) -> Bool {
+  span.end < log.readings.size and every step in span.first..span.end {
+    log.elapsed(step, step + 1) <= settings.sensitivity.max_step
+      and log.readings[step].power is some(watts)
+      and passes(watts)
+  }
+}
+
+spec fn is_plain_defrost(log: TestLog, settings: Settings, span: Span) -> Bool {
+  draws(log, settings, span, watts => watts >= settings.signature.heater_power)
+    and log.elapsed(span.first, span.end) >= settings.signature.min_defrost
+}
+
+spec fn is_plain_rest(log: TestLog, settings: Settings, span: Span) -> Bool {
+  draws(log, settings, span, watts => watts < settings.signature.compressor_power)
+    and log.elapsed(span.first, span.end - 1) >= settings.signature.min_rest
+}
+
+spec fn is_plain_run(log: TestLog, settings: Settings, span: Span) -> Bool {
+  signature = settings.signature
+  draws(log, settings, span, watts => signature.compressor_power <= watts < signature.heater_power)
+    and log.elapsed(span.first, span.end - 1) >= signature.min_run
+}
+
 // The window holds no part of a stretch that's at the heater's power for min_defrost.
 pub proof fn heating_is_never_measured(log: TestLog, settings: Settings, heating: Span) {
-  require heating.end < log.readings.size, has_no_gap(log, heating, settings)
-  require log.elapsed(heating.first, heating.end) >= settings.signature.min_defrost
-  require every at in heating.first..heating.end {
-    log.readings[at].power is some(watts) and watts >= settings.signature.heater_power
-  }
-
+  require is_plain_defrost(log, settings, heating)
   claim if analyze(log, settings) returns found {
     every step in heating.first..heating.end { not found.measures(step) }
   }
 
-  prove every step in heating.first..heating.end { settings.meter(log).level(step) is :surge }
-  prove settings.meter(log).is_defrost(heating.first, heating.end)
+  plain_defrost_counts(log, settings, heating)
 }
 
-spec fn has_no_gap(log: TestLog, span: Span, settings: Settings) -> Bool {
-  every step in span.first..span.end {
-    log.elapsed(step, step + 1) <= settings.sensitivity.max_step
+// A rest and then a run are always a start.
+pub proof fn no_plain_start_is_missed(log: TestLog, settings: Settings, rest: Span, run: Span) {
+  require is_plain_rest(log, settings, rest),
+    is_plain_run(log, settings, run),
+    rest.end == run.first
+  claim if analyze(log, settings) returns found { found.starts_at(run.first) }
+
+  plain_start_counts(log, settings, rest, run)
+}
+
+// Nothing starts until a run has been over for min_rest, unless the heater comes on meanwhile.
+pub proof fn no_dropout_splits_a_cycle(log: TestLog, settings: Settings, run: Span, dropout: Span) {
+  require is_plain_run(log, settings, run), run.end == dropout.first
+  require log.elapsed(dropout.first, dropout.end - 1) < settings.signature.min_rest
+  require dropout.end < log.readings.size and every at in dropout.first..dropout.end {
+    if log.readings[at].power is some(watts) { watts < settings.signature.heater_power }
   }
+
+  claim if analyze(log, settings) returns found { not found.starts_at(dropout.end) }
+
+  no_start_soon_after_a_run(settings.meter(log), run, dropout.end)
+}
+
+// Power that's as high as the heater's until it goes off is no start, however long it lasts.
+pub proof fn no_surge_is_a_start(log: TestLog, settings: Settings, surge: Span) {
+  require draws(log, settings, surge, watts => watts >= settings.signature.heater_power)
+  require is_off_or_missing(log, settings, surge.end)
+  claim if analyze(log, settings) returns found { not found.starts_at(surge.first) }
+
+  prove every end in surge.first..surge.end + 1 {
+    settings.meter(log).running_time(surge.first, end) == 0s
+  }
+
+  prove not settings.meter(log).is_drawing(surge.end)
+  prove not settings.meter(log).is_start(surge.first)
+}
+
+// Power that goes off again within min_run is no start, however high it is.
+pub proof fn no_spike_is_a_start(log: TestLog, settings: Settings, spike: Span) {
+  require is_off_or_missing(log, settings, spike.end)
+  require log.elapsed(spike.first, spike.end - 1) < settings.signature.min_run
+  claim if analyze(log, settings) returns found { not found.starts_at(spike.first) }
+
+  logs.times_rise(log)
+  prove every end in spike.first..spike.end + 1 {
+    settings.meter(log).running_time(spike.first, end) < settings.signature.min_run
+  } by {
+    times_seen(settings.meter(log), spike.first, end)
+  }
+
+  prove not settings.meter(log).is_drawing(spike.end)
+  prove not settings.meter(log).is_start(spike.first)
+}
+
+spec fn is_off_or_missing(log: TestLog, settings: Settings, at: Size) -> Bool {
+  at < log.readings.size
+    and if log.readings[at].power is some(watts) { watts < settings.signature.compressor_power }
 }

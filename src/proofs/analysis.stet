@@ -1,4 +1,4 @@
-// Lemmas for the claims in analysis.stet and harms.stet.
+// Lemmas for the claims in analysis.stet.
 part of analysis
 
 // Clean cycles that follow one another leave no step out between them.

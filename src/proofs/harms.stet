@@ -1,0 +1,126 @@
+// Lemmas for the claims in harms.stet.
+part of analysis
+
+proof fn plain_defrost_counts(log: TestLog, settings: Settings, heating: Span) {
+  require is_plain_defrost(log, settings, heating)
+  claim every step in heating.first..heating.end { settings.meter(log).is_in_defrost(step) }
+
+  prove every step in heating.first..heating.end { settings.meter(log).level(step) is :surge }
+  prove settings.meter(log).is_defrost(heating.first, heating.end)
+}
+
+// A load is seen for at most the time that passed, and for all of it if no other load is seen.
+proof fn times_seen(meter: Meter, first: Int, end: Int) {
+  require 0 <= first <= end <= meter.log.readings.size
+  decreases end - first
+
+  spec passed = meter.log.elapsed(first, end - 1)
+  claim meter.running_time(first, end) <= passed and meter.resting_time(first, end) <= passed
+  claim if (every step in first..end { meter.load(step) is :compressor }) {
+    meter.running_time(first, end) == passed
+  }
+
+  claim if (every step in first..end { meter.load(step) is :idle | :heater }) {
+    meter.resting_time(first, end) == passed
+  }
+
+  if end >= first + 2 {
+    logs.times_rise(meter.log)
+    times_seen(meter, first, end - 1)
+  }
+}
+
+proof fn longer_runs_more(meter: Meter, first: Int, from: Int, to: Int, end: Int) {
+  require first <= from <= to <= end
+  decreases end - from
+  claim meter.running_time(from, to) <= meter.running_time(first, end)
+
+  if to < end {
+    longer_runs_more(meter, first, from, to, end - 1)
+  } else if from < to {
+    longer_runs_more(meter, first, from, to - 1, end - 1)
+  }
+}
+
+// Where the power came on, and where it goes off.
+spec fn burst_first(meter: Meter, at: Int) -> Int {
+  require at >= 0
+  claim 0 <= result <= at and not meter.is_drawing(result - 1)
+  claim every step in result..at { meter.is_drawing(step) }
+
+  if at > 0 and meter.is_drawing(at - 1) { burst_first(meter, at - 1) } else { at }
+}
+
+spec fn burst_end(meter: Meter, at: Int) -> Int {
+  require at < meter.log.readings.size
+  decreases meter.log.readings.size - at
+  claim at <= result < meter.log.readings.size and not meter.is_drawing(result)
+  claim every step in at..result { meter.is_drawing(step) }
+
+  if meter.is_drawing(at) { burst_end(meter, at + 1) } else { at }
+}
+
+spec fn shows_compressor(meter: Meter, run: Span) -> Bool {
+  run.end < meter.log.readings.size
+    and meter.log.elapsed(run.first, run.end - 1) >= meter.signature.min_run
+    and every step in run.first..run.end { meter.level(step) is :compressor }
+}
+
+proof fn steady_stretch_is_in_a_run(meter: Meter, run: Span) {
+  require shows_compressor(meter, run),
+    every step in run.first..run.end { not meter.is_in_defrost(step) }
+  claim meter.is_run(burst_first(meter, run.first), burst_end(meter, run.end))
+
+  times_seen(meter, run.first, run.end)
+  longer_runs_more(
+    meter,
+    burst_first(meter, run.first),
+    run.first,
+    run.end,
+    burst_end(meter, run.end),
+  )
+}
+
+proof fn no_defrost_while_heater_is_off(meter: Meter, first: Int, end: Int) {
+  require meter.is_heater_off(first, end)
+  claim every step in first..end { not meter.is_in_defrost(step) }
+}
+
+proof fn plain_start_counts(log: TestLog, settings: Settings, rest: Span, run: Span) {
+  require is_plain_rest(log, settings, rest),
+    is_plain_run(log, settings, run),
+    rest.end == run.first
+
+  spec meter = settings.meter(log)
+  claim meter.is_start(run.first)
+
+  prove every step in rest.first..rest.end { meter.level(step) is :idle }
+  prove shows_compressor(meter, run)
+  prove meter.is_heater_off(rest.first, run.end) by { logs.times_rise(log) }
+  no_defrost_while_heater_is_off(meter, rest.first, run.end)
+  steady_stretch_is_in_a_run(meter, run)
+  times_seen(meter, rest.first, rest.end)
+  prove every step in rest.first..rest.end { not meter.is_in_run(step) }
+  prove meter.follows_rest(run.first)
+  prove burst_first(meter, run.first) == run.first
+}
+
+proof fn no_start_soon_after_a_run(meter: Meter, run: Span, at: Int) {
+  require shows_compressor(meter, run), run.end <= at < meter.log.readings.size
+  require meter.log.elapsed(run.end, at - 1) < meter.signature.min_rest
+  require every step in run.first..at { meter.level(step) is not :surge }
+  claim not meter.is_start(at)
+
+  // A defrost that took in the run would have to go on past `at`.
+  if not meter.is_in_defrost(at) {
+    prove every step in run.first..run.end { not meter.is_in_defrost(step) }
+    steady_stretch_is_in_a_run(meter, run)
+    prove meter.is_in_run(run.end - 1)
+    logs.times_rise(meter.log)
+    prove every from in run.end..at { meter.resting_time(from, at) < meter.signature.min_rest } by {
+      times_seen(meter, from, at)
+    }
+
+    prove not meter.follows_rest(at)
+  }
+}
