@@ -1,5 +1,6 @@
 // Takes a log through every stage, from readings to an energy figure.
 import ./cycles { Cycle }
+import ./disturbance_rules { Probe, is_door_open }
 import ./disturbances { Disturbance, Sensitivity, is_sound_step, is_undisturbed }
 import ./logs { Span, TestLog, Thousandths, Watts }
 import ./power { Activity, Signature, is_sustained }
@@ -54,6 +55,8 @@ spec fn are_true_cycles(meter: Meter, all: [Cycle]) -> Bool {
 pub fn analyze(log: TestLog, settings: Settings) -> Analysis {
   spec meter = settings.meter(log)
 
+  claim power.are_true_loads(meter, result.activity.loads)
+
   // The log is cut at every compressor start, and nowhere else.
   claim every at in 0..log.readings.size { result.starts_at(at) == meter.is_start(at) }
   claim are_true_cycles(meter, result.cycles)
@@ -97,6 +100,13 @@ pub fn analyze(log: TestLog, settings: Settings) -> Analysis {
     every step in span.first..span.end { not meter.is_in_defrost(step) }
   }
 
+  // It holds no door opening, whether the switch shows it or only a shelf does.
+  claim if result.outcome is :measured(Measurement { span, .. }) {
+    every step in span.first..span.end {
+      not is_door_open(log, result.activity.loads, settings.sensitivity, step)
+    }
+  }
+
   activity = power.recognize(log, settings.signature, settings.sensitivity.max_step)
   found = disturbances.find(log, activity, settings.sensitivity)
   all = cycles.cut(log, activity.starts(), found)
@@ -106,6 +116,7 @@ pub fn analyze(log: TestLog, settings: Settings) -> Analysis {
     proof clean_cycles_join(log, all, found, measurement.window.first, measurement.window.last)
     prove every step in measurement.span.first..measurement.span.end {
       not disturbances.is_found(found, :defrost, step)
+        and not disturbances.is_found(found, :door, step)
     }
   }
 

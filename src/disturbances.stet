@@ -1,8 +1,11 @@
 // Finds the parts of a log that mustn't be measured.
+import ./disturbance_rules { Probe, is_door_open, is_missing }
 import ./logs {
   Celsius, Percent, Reading, Rise, Span, TestLog, Watts, covers, is_within, marked_spans, median,
 }
 import ./power { Activity, Load }
+
+part proofs/disturbances
 
 pub table Kind | label: Str {
   defrost      | "defrost"
@@ -42,23 +45,11 @@ pub spec fn is_found(found: [Disturbance], kind: Kind, step: Int) -> Bool {
   any disturbance in found { disturbance.kind == kind and disturbance.span.holds(step) }
 }
 
-spec fn lacks_a_value(reading: Reading) -> Bool {
-  reading.power is none
-    or reading.is_door_open is none
-    or any shelf in reading.shelves { shelf is none }
-}
-
-spec fn is_missing(log: TestLog, step: Int, max_step: Duration) -> Bool {
-  0 <= step < log.readings.size - 1
-    and (log.elapsed(step, step + 1) > max_step
-      or lacks_a_value(log.readings[step])
-      or lacks_a_value(log.readings[step + 1]))
-}
-
 // The result is in order of time. Disturbances of different kinds may overlap.
 pub fn find(log: TestLog, activity: Activity, sensitivity: Sensitivity) -> List<Disturbance> {
   claim every step in 0..log.readings.size - 1 {
     is_found(result, :defrost, step) == covers(activity.defrosts, step)
+      and is_found(result, :door, step) == is_door_open(log, activity.loads, sensitivity, step)
       and is_found(result, :missing, step) == is_missing(log, step, sensitivity.max_step)
   }
 
@@ -112,8 +103,18 @@ fn missing_data(log: TestLog, max_step: Duration) -> List<Span> {
 }
 
 fn door_openings(log: TestLog, loads: [Load], sensitivity: Sensitivity) -> List<Span> {
+  claim every step in 0..log.readings.size - 1 {
+    covers(result, step) == is_door_open(log, loads, sensitivity, step)
+  }
+
   var is_warming = List.filled(log.step_count(), false)
   for shelf in 0..log.shelf_names.size {
+    invariant every step in 0..log.readings.size - 1 {
+      is_warming[step] == any done in 0..shelf {
+        Probe { log, shelf: done, loads, sensitivity }.is_warming(step, log.readings.size)
+      }
+    }
+
     mark_quick_rises(edit is_warming, log, shelf, loads, sensitivity)
   }
 
@@ -132,26 +133,74 @@ fn mark_quick_rises(
   loads: [Load],
   sensitivity: Sensitivity,
 ) {
+  require marks.size == log.step_count()
+  spec probe = Probe { log, shelf, loads, sensitivity }
+  claim every step in 0..marks.size {
+    marks[step] == ((old marks)[step] or probe.is_warming(step, log.readings.size))
+  }
+
   // The recent readings that are colder than all after them, so the first is the coldest.
   var recent = Deque<(Size, Celsius)>(), marked_to: Size = 0
   for at, reading in log.readings {
+    invariant are_low_points(probe, recent.items(), at - 1, at)
+      and has_low_points(probe, recent.items(), at - 1, at)
+    invariant every step in 0..marks.size {
+      marks[step] == ((old marks)[step] or probe.is_warming(step, at))
+    }
+
+    invariant marked_to <= at and is_marked_from(recent.items(), marked_to, marks)
+
     // A rise across heating or a gap says nothing about the door.
     if at > 0 and loads[at - 1] is :heater | :unknown { recent = Deque() }
+    prove are_low_points(probe, recent.items(), at, at)
+      and has_low_points(probe, recent.items(), at, at)
     degrees = reading.shelves[shelf] else continue
     while recent.first() is some((oldest, _))
         and oldest < at - 1
         and reading.time - log.readings[oldest].time > sensitivity.door_time {
+      invariant are_low_points(probe, recent.items(), at, at)
+        and has_low_points(probe, recent.items(), at, at)
+      invariant is_marked_from(recent.items(), marked_to, marks)
+
       _ = recent.pop_front()
     }
 
+    proof coldest_decides(probe, recent.items(), at, degrees)
     if recent.first() is some((coldest, low)) and degrees - low >= sensitivity.door_rise {
-      for step in max(coldest, marked_to)..at { marks[step] = true }
+      mark(edit marks, max(coldest, marked_to), at)
       marked_to = at
     }
 
-    while recent.last() is some((_, earlier)) and earlier >= degrees { _ = recent.pop_back() }
-    recent.push_back((at, degrees))
+    prove every step in 0..marks.size {
+      marks[step] == ((old marks)[step] or probe.is_warming(step, at + 1))
+    }
+
+    prove is_marked_from(recent.items(), marked_to, marks)
+    spec before = recent.items()
+    add_low_point(edit recent, at, degrees)
+    proof low_points_go_on(probe, before, recent.items(), at, degrees)
   }
+}
+
+fn mark(edit marks: [Bool], first: Size, end: Size) {
+  claim every step in 0..marks.size { marks[step] == ((old marks)[step] or first <= step < end) }
+
+  for step in first..end { marks[step] = true }
+}
+
+fn add_low_point(edit recent: Deque<(Size, Celsius)>, at: Size, degrees: Celsius) {
+  claim keeps_the_colder((old recent).items(), recent.items(), at, degrees)
+
+  while recent.last() is some((_, earlier)) and earlier >= degrees {
+    invariant recent.items().is_prefix_of((old recent).items())
+    invariant every index in recent.size..(old recent).size {
+      (old recent).items()[index].1 >= degrees
+    }
+
+    _ = recent.pop_back()
+  }
+
+  recent.push_back((at, degrees))
 }
 
 // A recovery takes in the first run after a defrost, and lasts until a usual run starts or the next

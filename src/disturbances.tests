@@ -1,3 +1,4 @@
+import ./log_file
 import ./sketches { sketch, span }
 
 fn spans_in(log: TestLog, kind: Kind, settings: Sensitivity = sketches.sensitivity) -> List<Span> {
@@ -35,6 +36,12 @@ test "a rise counts only if it's large and quick" {
 test "a jump is seen even if readings are further apart than door_time" {
   slow = Sensitivity { ..sketches.sensitivity, max_step: 15m }
   expect spans_in(with_shelf([4, 4, 6, 6], step: 10m), :door, slow) == [span(1, 2)]
+}
+
+test "any one shelf can show an opening" {
+  var log = log_file.parse("time,power,a,b,c\n0,2,4,4,4\n60,2,4,4,4\n120,2,4,4,4\n")
+  log.readings[2].shelves[each(0..3)] = 5
+  expect spans_in(log, :door) == [span(1, 2)]
 }
 
 type Quarters = Int where 0 <= it <= 6

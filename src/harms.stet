@@ -41,6 +41,26 @@ pub proof fn heating_is_never_measured(log: TestLog, settings: Settings, heating
   plain_defrost_counts(log, settings, heating)
 }
 
+// In the window, no shelf warms by door_rise within door_time, or from one reading to the next.
+pub proof fn warming_is_never_measured(log: TestLog, settings: Settings, shelf: Size, rise: Span) {
+  require log.temperature(shelf, rise.first) is some(low)
+    and log.temperature(shelf, rise.end) is some(high)
+    and high.units - low.units >= settings.sensitivity.door_rise.units
+  require rise.end == rise.first + 1
+    or log.elapsed(rise.first, rise.end) <= settings.sensitivity.door_time
+  claim if analyze(log, settings) returns found {
+    any step in rise.first..rise.end { not found.measures(step) }
+  }
+
+  if analyze(log, settings) returns found
+      and every step in rise.first..rise.end { found.measures(step) } {
+    probe = Probe { log, shelf, loads: found.activity.loads, sensitivity: settings.sensitivity }
+    prove probe.is_unheated(rise.first, rise.end)
+    quick_rise_ends_warming(probe, rise.first, rise.end)
+    prove is_door_open(log, found.activity.loads, settings.sensitivity, rise.end - 1)
+  }
+}
+
 // A rest and then a run are always a start.
 pub proof fn no_plain_start_is_missed(log: TestLog, settings: Settings, rest: Span, run: Span) {
   require is_plain_rest(log, settings, rest),

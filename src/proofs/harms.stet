@@ -124,3 +124,19 @@ proof fn no_start_soon_after_a_run(meter: Meter, run: Span, at: Int) {
     prove not meter.follows_rest(at)
   }
 }
+
+// If a rise isn't from a low point, then a later one that's at least as large is.
+proof fn quick_rise_ends_warming(probe: Probe, from: Int, to: Int) {
+  require probe.is_quick_rise(from, to)
+  decreases to - from
+  claim probe.is_warming(to - 1, probe.log.readings.size)
+
+  logs.times_rise(probe.log)
+  prove every at in from + 1..to {
+    if probe.is_quick_rise(at, to) { probe.is_warming(to - 1, probe.log.readings.size) }
+  } by {
+    quick_rise_ends_warming(probe, at, to)
+  }
+
+  prove probe.is_low_point(from, to) or any at in from + 1..to { probe.is_quick_rise(at, to) }
+}

@@ -1,0 +1,60 @@
+// What counts as a disturbed step. Only claims use this module, and it calls none of the code that
+// it judges. The loads that it's given are proved to follow power_rules.
+import ./disturbances { Sensitivity }
+import ./logs { Reading, TestLog }
+import ./power { Load }
+
+spec fn lacks_a_value(reading: Reading) -> Bool {
+  reading.power is none
+    or reading.is_door_open is none
+    or any shelf in reading.shelves { shelf is none }
+}
+
+pub spec fn is_missing(log: TestLog, step: Int, max_step: Duration) -> Bool {
+  0 <= step < log.readings.size - 1
+    and (log.elapsed(step, step + 1) > max_step
+      or lacks_a_value(log.readings[step])
+      or lacks_a_value(log.readings[step + 1]))
+}
+
+// One shelf's probe, with what's needed to tell an open door by it.
+pub spec data Probe { log: TestLog, shelf: Int, loads: List<Load>, sensitivity: Sensitivity }
+
+pub spec fn Probe.is_unheated(self, from: Int, to: Int) -> Bool {
+  0 <= from
+    and to <= @loads.size
+    and every step in from..to { @loads[step] is not :heater | :unknown }
+}
+
+// The shelf warms by door_rise within door_time or one step, with no defrost or gap to explain it.
+pub spec fn Probe.is_quick_rise(self, from: Int, to: Int) -> Bool {
+  from < to
+    and (from == to - 1 or @log.elapsed(from, to) <= @sensitivity.door_time)
+    and @is_unheated(from, to)
+    and @log.temperature(@shelf, from) is some(low)
+    and @log.temperature(@shelf, to) is some(high)
+    and high.units - low.units >= @sensitivity.door_rise.units
+}
+
+// Reading `from` is colder than each one after it and before `end`.
+pub spec fn Probe.is_low_point(self, from: Int, end: Int) -> Bool {
+  @log.temperature(@shelf, from) is some(low) and every at in from + 1..end {
+    if @log.temperature(@shelf, at) is some(degrees) { degrees > low }
+  }
+}
+
+// The step lies between a low point and a quick rise from it, which is over before reading `end`.
+pub spec fn Probe.is_warming(self, step: Int, end: Int) -> Bool {
+  any to in step + 1..end {
+    any from in 0..step + 1 { @is_quick_rise(from, to) and @is_low_point(from, to) }
+  }
+}
+
+pub spec fn is_door_open(log: TestLog, loads: [Load], sensitivity: Sensitivity, step: Int) -> Bool {
+  0 <= step < log.readings.size - 1
+    and (log.readings[step].is_door_open == true
+      or log.readings[step + 1].is_door_open == true
+      or any shelf in 0..log.shelf_names.size {
+        Probe { log, shelf, loads, sensitivity }.is_warming(step, log.readings.size)
+      })
+}

@@ -1,0 +1,89 @@
+// Lemmas for the claims in disturbances.stet.
+part of disturbances
+
+// These are low points before reading `end`, in order, with no heating or gap from them to `last`.
+spec fn are_low_points(probe: Probe, recent: [(Size, Celsius)], last: Int, end: Int) -> Bool {
+  (every item in recent {
+    item.0 < end
+      and probe.log.temperature(probe.shelf, item.0) == item.1
+      and probe.is_low_point(item.0, end)
+      and probe.is_unheated(item.0, last)
+  })
+    and every later in 0..recent.size {
+      every earlier in 0..later {
+        recent[earlier].0 < recent[later].0 and recent[earlier].1 < recent[later].1
+      }
+    }
+}
+
+// No such low point is left out, unless it's too old to compare with `last`.
+spec fn has_low_points(probe: Probe, recent: [(Size, Celsius)], last: Int, end: Int) -> Bool {
+  every from in 0..end {
+    if probe.is_low_point(from, end)
+        and probe.is_unheated(from, last)
+        and (from == end - 1 or probe.log.elapsed(from, last) <= probe.sensitivity.door_time) {
+      any item in recent { item.0 == from }
+    }
+  }
+}
+
+// Of the rises that end at a reading, the one from the coldest low point takes in all the others.
+proof fn coldest_decides(probe: Probe, recent: [(Size, Celsius)], at: Int, degrees: Celsius) {
+  require are_low_points(probe, recent, at, at), has_low_points(probe, recent, at, at)
+  require probe.log.temperature(probe.shelf, at) == degrees
+  require if recent.size > 0 {
+    recent[0].0 == at - 1 or probe.log.elapsed(recent[0].0, at) <= probe.sensitivity.door_time
+  }
+
+  spec is_rise =
+    recent.size > 0 and degrees.units - recent[0].1.units >= probe.sensitivity.door_rise.units
+  claim every step in 0..probe.log.readings.size {
+    probe.is_warming(step, at + 1)
+      == (probe.is_warming(step, at) or (is_rise and recent[0].0 <= step < at))
+  }
+
+  prove if is_rise {
+    probe.is_quick_rise(recent[0].0, at) and probe.is_low_point(recent[0].0, at)
+  }
+
+  prove every from in 0..at {
+    if probe.is_quick_rise(from, at) and probe.is_low_point(from, at) {
+      is_rise and recent[0].0 <= from
+    }
+  }
+}
+
+spec fn is_marked_from(recent: [(Size, Celsius)], end: Int, marks: [Bool]) -> Bool {
+  end <= marks.size and every item in recent {
+    every step in item.0..end { marks[step] }
+  }
+}
+
+// `after` is those of `before` that are colder than the new reading, and then that reading.
+spec fn keeps_the_colder(
+  before: [(Size, Celsius)],
+  after: [(Size, Celsius)],
+  at: Int,
+  degrees: Celsius,
+) -> Bool {
+  kept = after.size - 1
+  0 <= kept <= before.size
+    and after[kept].0 == at
+    and after[kept].1 == degrees
+    and (kept == 0 or before[kept - 1].1 < degrees)
+    and (every index in 0..kept { after[index] == before[index] })
+    and every index in kept..before.size { before[index].1 >= degrees }
+}
+
+proof fn low_points_go_on(
+  probe: Probe,
+  before: [(Size, Celsius)],
+  after: [(Size, Celsius)],
+  at: Int,
+  degrees: Celsius,
+) {
+  require are_low_points(probe, before, at, at), has_low_points(probe, before, at, at)
+  require probe.log.temperature(probe.shelf, at) == degrees, at <= probe.loads.size
+  require keeps_the_colder(before, after, at, degrees)
+  claim are_low_points(probe, after, at, at + 1) and has_low_points(probe, after, at, at + 1)
+}
