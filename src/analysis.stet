@@ -1,6 +1,6 @@
 // Takes a log through every stage, from readings to an energy figure.
 import ./cycles { Cycle }
-import ./disturbance_rules { Probe, is_door_open }
+import ./disturbance_rules { Probe, has_recovered, is_door_open, is_recovering, is_recovering_from }
 import ./disturbances { Disturbance, Sensitivity, is_sound_step, is_undisturbed }
 import ./logs { Span, TestLog, Thousandths, Watts }
 import ./power { Activity, Signature, is_sustained }
@@ -54,8 +54,12 @@ spec fn are_true_cycles(meter: Meter, all: [Cycle]) -> Bool {
 
 pub fn analyze(log: TestLog, settings: Settings) -> Analysis {
   spec meter = settings.meter(log)
+  spec margin = settings.sensitivity.recovery_margin
 
+  // What's recognized is what the readings show, so the claims below can speak of it.
   claim power.are_true_loads(meter, result.activity.loads)
+    and power.are_true_defrosts(meter, result.activity.defrosts)
+    and power.are_true_runs(meter, result.activity.runs, log.readings.size - 1)
 
   // The log is cut at every compressor start, and nowhere else.
   claim every at in 0..log.readings.size { result.starts_at(at) == meter.is_start(at) }
@@ -107,6 +111,16 @@ pub fn analyze(log: TestLog, settings: Settings) -> Analysis {
     }
   }
 
+  // It holds no recovery: after each earlier defrost the compressor ran, and then a usual run
+  // began.
+  claim if result.outcome is :measured(Measurement { span, .. }) {
+    every step in 0..span.first {
+      if meter.is_in_defrost(step) {
+        has_recovered(log, result.activity.runs, margin, step + 1, span.first)
+      }
+    }
+  }
+
   activity = power.recognize(log, settings.signature, settings.sensitivity.max_step)
   found = disturbances.find(log, activity, settings.sensitivity)
   all = cycles.cut(log, activity.starts(), found)
@@ -118,6 +132,9 @@ pub fn analyze(log: TestLog, settings: Settings) -> Analysis {
       not disturbances.is_found(found, :defrost, step)
         and not disturbances.is_found(found, :door, step)
     }
+
+    prove not disturbances.is_found(found, :recovery, measurement.span.first)
+    proof earlier_defrosts_are_over(meter, activity, margin, measurement.span.first)
   }
 
   Analysis { activity, disturbances: found, cycles: all, settings, outcome }

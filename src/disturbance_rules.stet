@@ -1,8 +1,9 @@
 // What counts as a disturbed step. Only claims use this module, and it calls none of the code that
 // it judges. The loads that it's given are proved to follow power_rules.
 import ./disturbances { Sensitivity }
-import ./logs { Reading, TestLog }
-import ./power { Load }
+import ./logs { Percent, Reading, Span, TestLog, Watts, median_of }
+import ./power { Activity, Load, Run }
+import ./power_rules { joined_runs }
 
 spec fn lacks_a_value(reading: Reading) -> Bool {
   reading.power is none
@@ -57,4 +58,52 @@ pub spec fn is_door_open(log: TestLog, loads: [Load], sensitivity: Sensitivity, 
       or any shelf in 0..log.shelf_names.size {
         Probe { log, shelf, loads, sensitivity }.is_warming(step, log.readings.size)
       })
+}
+
+pub spec fn median_power(log: TestLog, run: Span) -> Watts {
+  if run.end > log.readings.size { return 0 }
+  median_of(log.readings[run.first..run.end].filter_map(reading => reading.power)) else 0
+}
+
+// The run is no more than `margin` longer than the median of `all`, and no more than that stronger.
+pub spec fn is_usual(log: TestLog, all: [Span], margin: Percent, run: Span) -> Bool {
+  opaque
+  allowed = 100_000 + margin.units
+  median_of(all.map(other => log.elapsed(other.first, other.end))) is some(time)
+    and median_of(all.map(other => median_power(log, other))) is some(watts)
+    and log.elapsed(run.first, run.end).micros() * 100_000 <= time.micros() * allowed
+    and median_power(log, run).units * 100_000 <= watts.units * allowed
+}
+
+pub spec fn is_usual_start(log: TestLog, runs: [Run], margin: Percent, at: Int) -> Bool {
+  opaque
+  any run in joined_runs(runs) {
+    run.first == at and is_usual(log, joined_runs(runs), margin, run)
+  }
+}
+
+// From reading `from` up to reading `to`, the compressor has run, and then begun a usual run.
+pub spec fn has_recovered(log: TestLog, runs: [Run], margin: Percent, from: Int, to: Int) -> Bool {
+  any run in runs {
+    from <= run.span.first
+      and any at in run.span.first + 1..to + 1 { is_usual_start(log, runs, margin, at) }
+  }
+}
+
+// Defrost number `index` is the latest at this step, and it's over but not yet recovered from.
+pub spec fn is_recovering_from(
+  log: TestLog,
+  activity: Activity,
+  margin: Percent,
+  index: Int,
+  step: Int,
+) -> Bool {
+  activity.defrosts.get(index) is some(defrost)
+    and defrost.end <= step
+    and (if activity.defrosts.get(index + 1) is some(next) { step < next.first })
+    and not has_recovered(log, activity.runs, margin, defrost.end, step)
+}
+
+pub spec fn is_recovering(log: TestLog, activity: Activity, margin: Percent, step: Int) -> Bool {
+  any index in 0..activity.defrosts.size { is_recovering_from(log, activity, margin, index, step) }
 }

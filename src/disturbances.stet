@@ -1,9 +1,13 @@
 // Finds the parts of a log that mustn't be measured.
-import ./disturbance_rules { Probe, is_door_open, is_missing }
-import ./logs {
-  Celsius, Percent, Reading, Rise, Span, TestLog, Watts, covers, is_within, marked_spans, median,
+import ./disturbance_rules {
+  Probe, has_recovered, is_door_open, is_missing, is_recovering, is_recovering_from, is_usual,
+  is_usual_start, median_power,
 }
-import ./power { Activity, Load }
+import ./logs {
+  Celsius, Percent, Reading, Rise, Span, TestLog, Watts, covers, is_rising, is_within, marked_spans,
+  median,
+}
+import ./power { Activity, Load, Run, are_in_order }
 
 part proofs/disturbances
 
@@ -47,8 +51,11 @@ pub spec fn is_found(found: [Disturbance], kind: Kind, step: Int) -> Bool {
 
 // The result is in order of time. Disturbances of different kinds may overlap.
 pub fn find(log: TestLog, activity: Activity, sensitivity: Sensitivity) -> List<Disturbance> {
+  proved require are_in_order(activity.runs)
   claim every step in 0..log.readings.size - 1 {
     is_found(result, :defrost, step) == covers(activity.defrosts, step)
+      and is_found(result, :recovery, step)
+        == is_recovering(log, activity, sensitivity.recovery_margin, step)
       and is_found(result, :door, step) == is_door_open(log, activity.loads, sensitivity, step)
       and is_found(result, :missing, step) == is_missing(log, step, sensitivity.max_step)
   }
@@ -206,13 +213,29 @@ fn add_low_point(edit recent: Deque<(Size, Celsius)>, at: Size, degrees: Celsius
 // A recovery takes in the first run after a defrost, and lasts until a usual run starts or the next
 // defrost does.
 fn recoveries(log: TestLog, activity: Activity, margin: Percent) -> List<Span> {
+  proved require are_in_order(activity.runs)
+  claim every step in 0..log.readings.size - 1 {
+    covers(result, step) == is_recovering(log, activity, margin, step)
+  }
+
   usual = usual_starts(log, activity, margin)
   var spans = List<Span>()
   for index, defrost in activity.defrosts {
+    invariant every step in 0..log.readings.size - 1 {
+      covers(spans, step)
+        == any done in 0..index { is_recovering_from(log, activity, margin, done, step) }
+    }
+
     var end = activity.defrosts.get(index + 1)?.first else log.step_count()
-    if activity.runs.first_where(run => run.span.first >= defrost.end) is some(first_run)
-        and usual.first_where(start => start > first_run.span.first) is some(recovered) {
-      end = min(end, recovered)
+    recovered = recovered_start(activity.runs, usual, defrost.end)
+    prove every step in 0..log.readings.size - 1 {
+      has_recovered(log, activity.runs, margin, defrost.end, step)
+        == (recovered is some(start) and start <= step)
+    }
+
+    if recovered is some(start) { end = min(end, start) }
+    prove every step in 0..log.readings.size - 1 {
+      is_recovering_from(log, activity, margin, index, step) == (defrost.end <= step < end)
     }
 
     if defrost.end < end { spans.push(Span { first: defrost.end, end }) }
@@ -221,21 +244,57 @@ fn recoveries(log: TestLog, activity: Activity, margin: Percent) -> List<Span> {
   spans
 }
 
+// The first usual start that has another run between reading `from` and itself.
+fn recovered_start(runs: [Run], usual: [Size], from: Size) -> Size? {
+  proved require are_in_order(runs) and is_rising(usual)
+  claim if result is some(start) {
+    usual.has(start) and any run in runs { from <= run.span.first < start }
+  }
+
+  claim every run in runs {
+    every other in usual {
+      if from <= run.span.first < other { result is some(start) and start <= other }
+    }
+  }
+
+  first_run = try runs.first_where(run => run.span.first >= from)
+  usual.first_where(start => start > first_run.span.first)
+}
+
 // The starts of the runs that are neither much longer nor much stronger than the median run.
 fn usual_starts(log: TestLog, activity: Activity, margin: Percent) -> List<Size> {
-  runs = activity.started_runs()
+  claim if are_in_order(activity.runs) { is_rising(result) }
+  claim every start in result { is_usual_start(log, activity.runs, margin, start) }
+  claim every at in 0..log.readings.size {
+    if is_usual_start(log, activity.runs, margin, at) {
+      any start in result { start == at }
+    }
+  }
+
+  usual_runs(log, activity.started_runs(), margin).map(run => run.first)
+}
+
+fn usual_runs(log: TestLog, runs: [Span], margin: Percent) -> List<Span> {
+  claim if logs.begin_in_order(runs) { logs.begin_in_order(result) }
+  claim every run in result { runs.has(run) and is_usual(log, runs, margin, run) }
+  claim every run in runs {
+    if is_usual(log, runs, margin, run) { result.has(run) }
+  }
+
   if runs.is_empty() { return [] }
-  usual_time = median(runs.map(run => log.duration(run)))
-  usual_power = median(runs.map(run => running_power(log, run)))
-  usual = runs.filter(run => {
+  (times, powers) = (runs.map(run => log.duration(run)), runs.map(run => running_power(log, run)))
+  prove times == runs.map(run => log.elapsed(run.first, run.end))
+  prove powers == runs.map(run => median_power(log, run))
+  (usual_time, usual_power) = (median(times), median(powers))
+  runs.filter(run => {
     is_within(log.duration(run).micros(), usual_time.micros(), margin)
       and is_within(running_power(log, run).units, usual_power.units, margin)
   })
-
-  usual.map(run => run.first)
 }
 
 // The median, so that inrush and dropouts don't count.
 fn running_power(log: TestLog, run: Span) -> Watts {
+  claim result == median_power(log, run)
+
   median(log.readings[run.first..run.end].filter_map(reading => reading.power))
 }

@@ -41,6 +41,44 @@ pub proof fn heating_is_never_measured(log: TestLog, settings: Settings, heating
   plain_defrost_counts(log, settings, heating)
 }
 
+// Nor does it hold the wait after a defrost, the run after that, or the rest after that.
+pub proof fn recovery_is_never_measured(
+  log: TestLog,
+  settings: Settings,
+  heating: Span,
+  wait: Span,
+  run: Span,
+  rest: Span,
+) {
+  spec least = settings.signature.compressor_power
+
+  require is_plain_defrost(log, settings, heating)
+  require wait.first == heating.end, draws(log, settings, wait, watts => watts < least)
+  require run.first == wait.end, is_plain_run(log, settings, run)
+  require rest.first == run.end, draws(log, settings, rest, watts => watts < least)
+
+  claim if analyze(log, settings) returns found {
+    every step in wait.first..rest.end { not found.measures(step) }
+  }
+
+  meter = settings.meter(log)
+  plain_defrost_counts(log, settings, heating)
+  prove meter.is_in_defrost(heating.end - 1)
+  prove every step in wait.first..rest.end {
+    meter.level(step) == if run.holds(step) { :compressor } else { :idle }
+  }
+
+  if analyze(log, settings) returns found {
+    prove every other in found.activity.runs {
+      if wait.first <= other.span.first < rest.end { other.span.first == run.first }
+    } by {
+      no_run_begins_midway(meter, other.span)
+    }
+
+    prove not found.measures(heating.end - 1)
+  }
+}
+
 // In the window, no shelf warms by door_rise within door_time, or from one reading to the next.
 pub proof fn warming_is_never_measured(log: TestLog, settings: Settings, shelf: Size, rise: Span) {
   require log.temperature(shelf, rise.first) is some(low)

@@ -48,6 +48,12 @@ pub spec fn are_apart(spans: [Span]) -> Bool {
   }
 }
 
+pub spec fn begin_in_order(spans: [Span]) -> Bool {
+  every later in 0..spans.size {
+    every earlier in 0..later { spans[earlier].first < spans[later].first }
+  }
+}
+
 pub spec fn is_rising(positions: [Size]) -> Bool {
   every later in 0..positions.size {
     every earlier in 0..later { positions[earlier] < positions[later] }
@@ -93,11 +99,42 @@ pub fn TestLog.usual_step(self) -> Duration {
   median(List.filled_by(@step_count(), step => @step_time(step)))
 }
 
+// Fewer than half of the values are below it, and at least half aren't above it.
+pub spec fn is_median<T: Exact + Ordered>(values: [T], middle: T) -> Bool {
+  2 * values.count(value => value < middle)
+    < values.size
+    <= 2 * values.count(value => value <= middle)
+}
+
+pub spec fn median_of<T: Exact + Ordered>(values: [T]) -> T? {
+  values.first_where(value => is_median(values, value))
+}
+
 // Of two middle values, this is the lower.
 pub fn median<T: Ordered + Copy>(values: [T]) -> T {
   require values.size > 0
+  claim median_of(values) == result
 
-  values.sorted()[(values.size - 1) / 2]
+  (sorted, at) = (values.sorted(), (values.size - 1) / 2)
+  spec middle = sorted[at]
+  prove sorted[at..].count(value => value < middle) == 0
+  prove sorted.count(value => value < middle) <= at
+  prove sorted[..at + 1].count(value => value <= middle) == at + 1
+  prove sorted.count(value => value <= middle) > at
+  prove is_median(values, middle) and values.has(middle)
+  prove every other in values {
+    if other < middle {
+      values.count(value => value <= other) <= values.count(value => value < middle)
+    }
+  }
+
+  prove every other in values {
+    if middle < other {
+      values.count(value => value <= middle) <= values.count(value => value < other)
+    }
+  }
+
+  sorted[at]
 }
 
 // Whether readings were lost during this step.

@@ -1,8 +1,9 @@
 // Recognizes defrosts, compressor runs and spikes, from the power's level and how long it lasts.
 import ./logs {
-  Period, Span, TestLog, Watts, are_apart, covers, is_rising, marked_spans, times_rise,
+  Period, Span, TestLog, Watts, are_apart, begin_in_order, covers, is_rising, marked_spans,
+  times_rise,
 }
-import ./power_rules { Meter }
+import ./power_rules { Meter, joined_runs }
 
 part proofs/power
 
@@ -275,8 +276,24 @@ pub fn Activity.starts(self) -> List<Size> {
 
 // Each run whose start was seen, together with whatever resumed it after a dropout.
 pub fn Activity.started_runs(self) -> List<Span> {
+  claim result == joined_runs(@runs)
+  claim every span in result {
+    any run in @runs { run.is_start and run.span.first == span.first }
+  }
+
+  claim if are_in_order(@runs) { begin_in_order(result) }
+
   var spans = List<Span>()
-  for run in @runs {
+  for at, run in @runs {
+    invariant spans == joined_runs(@runs[..at])
+    invariant every span in spans {
+      any done in 0..at {
+        @runs[done].is_start and @runs[done].span.first == span.first
+      }
+    }
+
+    invariant if are_in_order(@runs) { begin_in_order(spans) }
+
     if run.is_start {
       spans.push(run.span)
     } else if spans.pop() is some(earlier) {

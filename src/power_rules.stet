@@ -1,7 +1,7 @@
 // What counts as a defrost, a run and a start, said of the log's readings alone. Only claims use
 // this module, and it calls none of the code that it judges.
-import ./logs { TestLog }
-import ./power { Load, Signature }
+import ./logs { Span, TestLog }
+import ./power { Load, Run, Signature }
 
 // A log, with the settings by which its power is read.
 pub spec data Meter { log: TestLog, signature: Signature, max_step: Duration }
@@ -118,4 +118,14 @@ pub spec fn Meter.is_cycle(self, first: Int, end: Int) -> Bool {
     and @is_start(first)
     and @is_start(end)
     and every at in first + 1..end { not @is_start(at) }
+}
+
+// Each run whose start was seen, up to the end of the last run before the next start.
+pub spec fn joined_runs(runs: [Run]) -> [Span] {
+  last = runs.last() else return []
+  earlier = joined_runs(runs[..runs.size - 1])
+  if last.is_start { return earlier + [last.span] }
+  resumed = earlier.last() else return []
+  earlier[..earlier.size - 1]
+    + [Span { first: min(resumed.first, last.span.end), end: last.span.end }]
 }

@@ -41,3 +41,48 @@ proof fn true_starts_give_true_cycles(meter: Meter, starts: [Size], all: [Cycle]
     }
   }
 }
+
+proof fn earlier_defrosts_are_over(
+  meter: Meter,
+  activity: Activity,
+  margin: logs.Percent,
+  at: Int,
+) {
+  require power.are_true_defrosts(meter, activity.defrosts), at < meter.log.readings.size - 1
+  require not meter.is_in_defrost(at), not is_recovering(meter.log, activity, margin, at)
+  claim every step in 0..at {
+    if meter.is_in_defrost(step) {
+      has_recovered(meter.log, activity.runs, margin, step + 1, at)
+    }
+  }
+
+  prove every index, defrost in activity.defrosts {
+    if defrost.first <= at {
+      has_recovered(meter.log, activity.runs, margin, defrost.end, at)
+    }
+  } by {
+    defrost_is_over(meter.log, activity, margin, index, at)
+  }
+}
+
+// To have recovered from the latest defrost is to have recovered from those before it.
+proof fn defrost_is_over(
+  log: TestLog,
+  activity: Activity,
+  margin: logs.Percent,
+  index: Int,
+  at: Int,
+) {
+  spec defrosts = activity.defrosts
+
+  require logs.are_apart(defrosts), 0 <= index < defrosts.size, defrosts[index].first <= at
+  require not logs.covers(defrosts, at), not is_recovering(log, activity, margin, at)
+  decreases defrosts.size - index
+
+  claim has_recovered(log, activity.runs, margin, defrosts[index].end, at)
+
+  prove not is_recovering_from(log, activity, margin, index, at)
+  if index + 1 < defrosts.size and defrosts[index + 1].first <= at {
+    defrost_is_over(log, activity, margin, index + 1, at)
+  }
+}

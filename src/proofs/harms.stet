@@ -140,3 +140,11 @@ proof fn quick_rise_ends_warming(probe: Probe, from: Int, to: Int) {
 
   prove probe.is_low_point(from, to) or any at in from + 1..to { probe.is_quick_rise(at, to) }
 }
+
+proof fn no_run_begins_midway(meter: Meter, run: Span) {
+  require meter.is_run(run.first, run.end)
+  claim meter.level(run.first) is not :idle and meter.level(run.first - 1) is not :compressor
+
+  prove meter.is_drawing(run.first)
+  prove if meter.level(run.first - 1) is :compressor { not meter.is_in_defrost(run.first - 1) }
+}
