@@ -1,7 +1,9 @@
 // Takes a log through every stage, from readings to an energy figure.
 import ./cycles { Cycle }
-import ./disturbance_rules { Probe, has_recovered, is_door_open, is_recovering, is_recovering_from }
-import ./disturbances { Disturbance, Sensitivity, is_sound_step, is_undisturbed }
+import ./disturbance_rules {
+  Probe, has_recovered, is_disturbed_by, is_door_open, is_recovering, is_recovering_from,
+}
+import ./disturbances { Disturbance, Kind, Sensitivity, is_found, is_sound_step, is_undisturbed }
 import ./logs { Span, TestLog, Thousandths, Watts }
 import ./power { Activity, Signature, is_sustained }
 import ./power_rules { Meter }
@@ -52,6 +54,23 @@ spec fn are_true_cycles(meter: Meter, all: [Cycle]) -> Bool {
     }
 }
 
+spec fn is_judged_fairly(
+  log: TestLog,
+  activity: Activity,
+  sensitivity: Sensitivity,
+  cycle: Cycle,
+) -> Bool {
+  Span { first, end } = cycle.span
+  match cycle.condition {
+    :disturbed(kind) => any step in first..end {
+      is_disturbed_by(log, activity, sensitivity, kind, step)
+    }
+    :clean(_) => every step in first..end {
+      every kind: Kind { not is_disturbed_by(log, activity, sensitivity, kind, step) }
+    }
+  }
+}
+
 pub fn analyze(log: TestLog, settings: Settings) -> Analysis {
   spec meter = settings.meter(log)
   spec margin = settings.sensitivity.recovery_margin
@@ -74,6 +93,11 @@ pub fn analyze(log: TestLog, settings: Settings) -> Analysis {
 
   // The times and means that the limits judge are those of the log's readings.
   claim every cycle in result.cycles { cycle.is_true_to(log, result.disturbances) }
+
+  // A cycle is called disturbed just if the readings show it, and by something that they show.
+  claim every cycle in result.cycles {
+    is_judged_fairly(log, result.activity, settings.sensitivity, cycle)
+  }
 
   // There's an energy figure exactly when a run is stable, and it's for the longest such run.
   claim is_longest_stable(result.cycles, settings.limits, result.outcome.measured_window())
@@ -125,15 +149,18 @@ pub fn analyze(log: TestLog, settings: Settings) -> Analysis {
   found = disturbances.find(log, activity, settings.sensitivity)
   all = cycles.cut(log, activity.starts(), found)
   proof true_starts_give_true_cycles(meter, activity.starts(), all)
+  prove every cycle in all { is_judged_fairly(log, activity, settings.sensitivity, cycle) } by {
+    true_finds_judge_fairly(log, activity, settings.sensitivity, found, cycle)
+  }
+
   outcome = measure(log, all, settings.limits)
   if outcome is :measured(measurement) {
     proof clean_cycles_join(log, all, found, measurement.window.first, measurement.window.last)
     prove every step in measurement.span.first..measurement.span.end {
-      not disturbances.is_found(found, :defrost, step)
-        and not disturbances.is_found(found, :door, step)
+      not is_found(found, :defrost, step) and not is_found(found, :door, step)
     }
 
-    prove not disturbances.is_found(found, :recovery, measurement.span.first)
+    prove not is_found(found, :recovery, measurement.span.first)
     proof earlier_defrosts_are_over(meter, activity, margin, measurement.span.first)
   }
 

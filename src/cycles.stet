@@ -24,14 +24,17 @@ pub type Condition = clean(Averages) | disturbed(Kind)
 // A cycle lasts from one compressor start to the next.
 pub data Cycle { span: Span, start: Duration, end: Duration, condition: Condition }
 
-// Its times and means are the log's, and it's clean only if none of its steps is disturbed.
+// Its times and means are the log's, and it's clean just if none of its steps is disturbed.
 pub spec fn Cycle.is_true_to(self, log: TestLog, found: [Disturbance]) -> Bool {
   @span.end < log.readings.size
     and @start == log.readings[@span.first].time
     and @end == log.readings[@span.end].time
-    and if @condition is :clean(means) {
-      means.are_true_to(log, @span)
+    and match @condition {
+      :clean(means) => means.are_true_to(log, @span)
         and every step in @span.first..@span.end { is_undisturbed(found, step) }
+      :disturbed(kind) => any other in found {
+        other.kind == kind and other.span.first < @span.end and @span.first < other.span.end
+      }
     }
 }
 

@@ -1,7 +1,7 @@
 // What counts as a disturbed step. Only claims use this module, and it calls none of the code that
-// it judges. The loads that it's given are proved to follow power_rules.
-import ./disturbances { Sensitivity }
-import ./logs { Percent, Reading, Span, TestLog, Watts, median_of }
+// it judges. The activity that it's given is proved to follow power_rules.
+import ./disturbances { Kind, Sensitivity }
+import ./logs { Percent, Reading, Span, TestLog, Watts, covers, median_of }
 import ./power { Activity, Load, Run }
 import ./power_rules { joined_runs }
 
@@ -106,4 +106,19 @@ pub spec fn is_recovering_from(
 
 pub spec fn is_recovering(log: TestLog, activity: Activity, margin: Percent, step: Int) -> Bool {
   any index in 0..activity.defrosts.size { is_recovering_from(log, activity, margin, index, step) }
+}
+
+pub spec fn is_disturbed_by(
+  log: TestLog,
+  activity: Activity,
+  sensitivity: Sensitivity,
+  kind: Kind,
+  step: Int,
+) -> Bool {
+  match kind {
+    :defrost => covers(activity.defrosts, step)
+    :recovery => is_recovering(log, activity, sensitivity.recovery_margin, step)
+    :door => is_door_open(log, activity.loads, sensitivity, step)
+    :missing => is_missing(log, step, sensitivity.max_step)
+  }
 }

@@ -1,7 +1,7 @@
 // Finds the parts of a log that mustn't be measured.
 import ./disturbance_rules {
-  Probe, has_recovered, is_door_open, is_missing, is_recovering, is_recovering_from, is_usual,
-  is_usual_start, median_power,
+  Probe, has_recovered, is_disturbed_by, is_door_open, is_missing, is_recovering,
+  is_recovering_from, is_usual, is_usual_start, median_power,
 }
 import ./logs {
   Celsius, Percent, Reading, Rise, Span, TestLog, Watts, covers, is_rising, is_within, marked_spans,
@@ -52,12 +52,14 @@ pub spec fn is_found(found: [Disturbance], kind: Kind, step: Int) -> Bool {
 // The result is in order of time. Disturbances of different kinds may overlap.
 pub fn find(log: TestLog, activity: Activity, sensitivity: Sensitivity) -> List<Disturbance> {
   proved require are_in_order(activity.runs)
+  claim if (every span in activity.defrosts { span.first < span.end }) {
+    every disturbance in result { disturbance.span.first < disturbance.span.end }
+  }
+
   claim every step in 0..log.readings.size - 1 {
-    is_found(result, :defrost, step) == covers(activity.defrosts, step)
-      and is_found(result, :recovery, step)
-        == is_recovering(log, activity, sensitivity.recovery_margin, step)
-      and is_found(result, :door, step) == is_door_open(log, activity.loads, sensitivity, step)
-      and is_found(result, :missing, step) == is_missing(log, step, sensitivity.max_step)
+    every kind: Kind {
+      is_found(result, kind, step) == is_disturbed_by(log, activity, sensitivity, kind, step)
+    }
   }
 
   claim every step in 0..log.readings.size - 1 {
@@ -78,6 +80,13 @@ fn in_order(
   openings: [Span],
   holes: [Span],
 ) -> List<Disturbance> {
+  claim every item in result {
+    defrosts.has(item.span)
+      or recovering.has(item.span)
+      or openings.has(item.span)
+      or holes.has(item.span)
+  }
+
   claim every step: Int {
     is_found(result, :defrost, step) == covers(defrosts, step)
       and is_found(result, :recovery, step) == covers(recovering, step)
@@ -98,6 +107,7 @@ fn tagged(kind: Kind, spans: [Span]) -> List<Disturbance> {
 
 // A missed value spoils the step on each side of its reading.
 fn missing_data(log: TestLog, max_step: Duration) -> List<Span> {
+  claim every span in result { span.first < span.end }
   claim every step in 0..log.readings.size - 1 {
     covers(result, step) == is_missing(log, step, max_step)
   }
@@ -110,6 +120,7 @@ fn missing_data(log: TestLog, max_step: Duration) -> List<Span> {
 }
 
 fn door_openings(log: TestLog, loads: [Load], sensitivity: Sensitivity) -> List<Span> {
+  claim every span in result { span.first < span.end }
   claim every step in 0..log.readings.size - 1 {
     covers(result, step) == is_door_open(log, loads, sensitivity, step)
   }
@@ -214,6 +225,7 @@ fn add_low_point(edit recent: Deque<(Size, Celsius)>, at: Size, degrees: Celsius
 // defrost does.
 fn recoveries(log: TestLog, activity: Activity, margin: Percent) -> List<Span> {
   proved require are_in_order(activity.runs)
+  claim every span in result { span.first < span.end }
   claim every step in 0..log.readings.size - 1 {
     covers(result, step) == is_recovering(log, activity, margin, step)
   }

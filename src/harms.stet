@@ -31,6 +31,13 @@ spec fn is_plain_run(log: TestLog, settings: Settings, span: Span) -> Bool {
     and log.elapsed(span.first, span.end - 1) >= signature.min_run
 }
 
+spec fn warms_quickly(log: TestLog, settings: Settings, shelf: Int, from: Int, to: Int) -> Bool {
+  log.temperature(shelf, from) is some(low)
+    and log.temperature(shelf, to) is some(high)
+    and high.units - low.units >= settings.sensitivity.door_rise.units
+    and (to == from + 1 or log.elapsed(from, to) <= settings.sensitivity.door_time)
+}
+
 // The window holds no part of a stretch that's at the heater's power for min_defrost.
 pub proof fn heating_is_never_measured(log: TestLog, settings: Settings, heating: Span) {
   require is_plain_defrost(log, settings, heating)
@@ -81,11 +88,7 @@ pub proof fn recovery_is_never_measured(
 
 // In the window, no shelf warms by door_rise within door_time, or from one reading to the next.
 pub proof fn warming_is_never_measured(log: TestLog, settings: Settings, shelf: Size, rise: Span) {
-  require log.temperature(shelf, rise.first) is some(low)
-    and log.temperature(shelf, rise.end) is some(high)
-    and high.units - low.units >= settings.sensitivity.door_rise.units
-  require rise.end == rise.first + 1
-    or log.elapsed(rise.first, rise.end) <= settings.sensitivity.door_time
+  require warms_quickly(log, settings, shelf, rise.first, rise.end)
   claim if analyze(log, settings) returns found {
     any step in rise.first..rise.end { not found.measures(step) }
   }
@@ -156,4 +159,82 @@ pub proof fn no_spike_is_a_start(log: TestLog, settings: Settings, spike: Span) 
 spec fn is_off_or_missing(log: TestLog, settings: Settings, at: Size) -> Bool {
   at < log.readings.size
     and if log.readings[at].power is some(watts) { watts < settings.signature.compressor_power }
+}
+
+// Nothing is missing, the door stays shut, the heater stays off, and no shelf warms quickly.
+spec fn is_quiet(log: TestLog, settings: Settings) -> Bool {
+  steps = log.readings.size - 1
+  (every step in 0..steps {
+    is_sound_step(log, step, settings.sensitivity.max_step)
+      and log.readings[step].power is some(watts)
+      and watts < settings.signature.heater_power
+  })
+    and every shelf in 0..log.shelf_names.size {
+      every to in 0..steps + 1 {
+        every from in 0..to { not warms_quickly(log, settings, shelf, from, to) }
+      }
+    }
+}
+
+pub proof fn a_quiet_log_is_undisturbed(log: TestLog, settings: Settings) {
+  require is_quiet(log, settings)
+  claim if analyze(log, settings) returns found {
+    every cycle in found.cycles { cycle.condition is :clean(_) }
+  }
+
+  if analyze(log, settings) returns found {
+    prove every step in 0..log.readings.size - 1 {
+      every kind: Kind {
+        not is_disturbed_by(log, found.activity, settings.sensitivity, kind, step)
+      }
+    } by {
+      quiet_step_is_undisturbed(log, settings, found.activity, kind, step)
+    }
+  }
+}
+
+// If the limits accept a single cycle, then one plain cycle in a quiet log gets a figure.
+pub proof fn a_plain_cycle_is_measured(
+  log: TestLog,
+  settings: Settings,
+  wait: Span,
+  run: Span,
+  rest: Span,
+  next: Span,
+) {
+  spec limits = settings.limits
+
+  require is_quiet(log, settings), is_plain_rest(log, settings, wait)
+  require run.first == wait.end, is_plain_run(log, settings, run)
+  require rest.first == run.end, is_plain_rest(log, settings, rest)
+  require next.first == rest.end, is_plain_run(log, settings, next)
+  require limits.min_cycles == 1, limits.min_length <= log.elapsed(run.first, next.first)
+  require limits.spread.temperature >= 0, limits.drift.temperature >= 0
+
+  claim if analyze(log, settings) returns found { found.outcome is :measured(_) }
+
+  meter = settings.meter(log)
+  plain_start_counts(log, settings, wait, run)
+  plain_start_counts(log, settings, rest, next)
+  prove every step in run.first..rest.end {
+    meter.level(step) == if run.holds(step) { :compressor } else { :idle }
+  }
+
+  prove every at in run.first + 1..next.first {
+    every end in at + 1..log.readings.size {
+      if meter.is_run(at, end) { false }
+    }
+  } by {
+    no_run_begins_midway(meter, Span { first: at, end })
+  }
+
+  prove meter.is_cycle(run.first, next.first)
+  a_quiet_log_is_undisturbed(log, settings)
+  if analyze(log, settings) returns found {
+    prove every at, cycle in found.cycles {
+      if cycle.span.first == run.first and cycle.span.end == next.first {
+        window.is_stable(found.cycles, at, at, limits)
+      }
+    }
+  }
 }

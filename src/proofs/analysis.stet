@@ -86,3 +86,27 @@ proof fn defrost_is_over(
     defrost_is_over(log, activity, margin, index + 1, at)
   }
 }
+
+proof fn true_finds_judge_fairly(
+  log: TestLog,
+  activity: Activity,
+  sensitivity: Sensitivity,
+  found: [Disturbance],
+  cycle: Cycle,
+) {
+  require cycle.is_true_to(log, found), cycle.span.first < cycle.span.end
+  require every other in found { other.span.first < other.span.end }
+  require every step in 0..log.readings.size - 1 {
+    every kind: Kind {
+      is_found(found, kind, step) == is_disturbed_by(log, activity, sensitivity, kind, step)
+    }
+  }
+
+  claim is_judged_fairly(log, activity, sensitivity, cycle)
+
+  prove every other in found {
+    if other.span.overlaps(cycle.span) {
+      is_found(found, other.kind, max(other.span.first, cycle.span.first))
+    }
+  }
+}

@@ -148,3 +148,24 @@ proof fn no_run_begins_midway(meter: Meter, run: Span) {
   prove meter.is_drawing(run.first)
   prove if meter.level(run.first - 1) is :compressor { not meter.is_in_defrost(run.first - 1) }
 }
+
+proof fn quiet_step_is_undisturbed(
+  log: TestLog,
+  settings: Settings,
+  activity: Activity,
+  kind: Kind,
+  step: Int,
+) {
+  spec meter = settings.meter(log)
+
+  require is_quiet(log, settings), power.are_true_defrosts(meter, activity.defrosts)
+  require 0 <= step < log.readings.size - 1
+
+  claim not is_disturbed_by(log, activity, settings.sensitivity, kind, step)
+
+  prove every at in 0..log.readings.size - 1 { not meter.is_in_defrost(at) }
+  prove every defrost in activity.defrosts { logs.covers(activity.defrosts, defrost.first) }
+  prove activity.defrosts.is_empty()
+  prove is_sound_step(log, step, settings.sensitivity.max_step)
+  prove not is_door_open(log, activity.loads, settings.sensitivity, step)
+}
