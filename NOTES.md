@@ -1,6 +1,9 @@
 # Notes
 
 ## Open questions
+- **Should the cycle after missing data be kept out too?** A gap, or the start of the log, can hide
+  so much of a defrost that the heating which is seen spans less than `--min-defrost`. Its recovery
+  then isn't recognized, and only the limits on spread and drift keep it out of the window.
 - **What are the lab's limits?** SPEC.md names none. They're options, and their defaults are
   plausible values, not those of any standard.
 - **How does a door opening show in the log?** SPEC.md logs only power and temperatures. So a quick
@@ -27,7 +30,7 @@
 - A spike's energy counts, so a large one can put its cycle outside the limit on power spread.
 - A spike that runs straight into a start can't be told from inrush, and begins that cycle.
 - A run or a rest is timed between readings that show it, so a lone reading is never either.
-- Heating that pauses for less than `--min-rest` is one defrost.
+- Heating that's seen to pause for less than `--min-rest` is one defrost. Missing data isn't a pause.
 - A start that missing data hides isn't guessed: the cycles on each side count as one disturbed one.
 - A missing value or an open door switch disturbs the step on each side of its reading.
 - A shelf that warms while the heater is on, or across a gap, isn't a door opening.

@@ -28,6 +28,12 @@ const lax = Settings {
   limits: Limits { min_cycles: 1, min_length: 0s, spread: anything, drift: anything },
 }
 
+test "a hole in a defrost doesn't let its recovery into the window" {
+  log = sketch("...{plain}{each("^^^^^^^^^", "^^^???^^^", "^^^^_^^^^")}...{plain.repeat(4)}")
+  :measured(Measurement { span, .. }) = analyze(log, lax).outcome else panic("there's a window")
+  expect (log.readings[span.first].time, log.readings[span.end].time) == (35m, 55m)
+}
+
 table Piece | marks: Str     | is_clean: Bool {
   usual     | "####......"   | true
   spiked    | "####..^..."   | true

@@ -118,10 +118,13 @@ fn mark_heater(edit loads: [Load], defrosts: [Span]) {
   }
 }
 
+spec fn are_levels(meter: Meter, loads: [Load]) -> Bool {
+  loads.size == meter.log.readings.size - 1
+    and every step, load in loads { load == meter.level(step) }
+}
+
 fn levels(log: TestLog, signature: Signature, max_step: Duration) -> List<Load> {
-  spec meter = Meter { log, signature, max_step }
-  claim result.size == log.readings.size - 1
-  claim every step, load in result { load == meter.level(step) }
+  claim are_levels(Meter { log, signature, max_step }, result)
 
   List.filled_by(log.step_count(), step => level(log, step, signature, max_step))
 }
@@ -166,12 +169,14 @@ spec fn are_spells(meter: Meter, spells: [Span], end: Int) -> Bool {
     and every at in 1..spells.size { meter.is_heater_off(spells[at - 1].end, spells[at].first) }
 }
 
-// Surges that are less than a rest apart count as one, since a heater may be pulsed.
+// Surges that are less than a rest apart count as one, since a heater may be pulsed. Missing data
+// is no rest, or one lost row could hide a defrost, and let its recovery into the window.
 fn heating_spells(log: TestLog, signature: Signature, max_step: Duration) -> List<Span> {
   spec meter = Meter { log, signature, max_step }
   claim are_spells(meter, result, log.readings.size - 1)
 
-  surges = marked_spans(levels(log, signature, max_step).map(load => load is :surge))
+  loads = levels(log, signature, max_step)
+  surges = marked_spans(loads.map(load => load is :surge))
   prove every surge in surges { meter.is_heating(surge.first, surge.end) }
   prove every step in 0..log.readings.size - 1 {
     if meter.level(step) is :surge { covers(surges, step) }
@@ -189,7 +194,8 @@ fn heating_spells(log: TestLog, signature: Signature, max_step: Duration) -> Lis
 
     prove every step in (spells.last()?.end else 0)..surge.first { meter.level(step) is not :surge }
     if spells.last() is some(spell)
-        and log.duration(Span { first: spell.end, end: surge.first }) < signature.min_rest {
+        and logged_time(log, loads, Span { first: spell.end, end: surge.first })
+          < signature.min_rest {
       proof brief_pause_joins(meter, spell, surge)
       spells[spells.size - 1] = Span { first: spell.first, end: surge.end }
     } else {
@@ -198,6 +204,27 @@ fn heating_spells(log: TestLog, signature: Signature, max_step: Duration) -> Lis
   }
 
   spells
+}
+
+fn logged_time(log: TestLog, loads: [Load], span: Span) -> Duration {
+  claim every meter: Meter {
+    if meter.log == log and are_levels(meter, loads) {
+      result == meter.logged_time(span.first, span.end)
+    }
+  }
+
+  var total = 0s
+  for step in span.first..span.end {
+    invariant every meter: Meter {
+      if meter.log == log and are_levels(meter, loads) {
+        total == meter.logged_time(span.first, step)
+      }
+    }
+
+    if loads[step] is not :unknown { total += log.step_time(step) }
+  }
+
+  total
 }
 
 // A burst that missing data, a defrost or an end of the log cuts short may be a piece of a run.

@@ -73,3 +73,9 @@ test "a heater that's off for min_rest begins another spell" {
   expect seen("...^^^..^^^...").defrosts == []
   expect seen("...^^^^^..^^^^^.").defrosts == [sketches.span(3, 8), sketches.span(10, 15)]
 }
+
+test "missing data doesn't split a defrost, but a rest that was seen does" {
+  expect seen("...^^^???^^^...").defrosts == [sketches.span(3, 12)]
+  expect seen("...^^^^_^^^^...").defrosts == [sketches.span(3, 11)]
+  expect seen("...^^^.???.^^^...").defrosts == []
+}

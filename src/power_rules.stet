@@ -18,9 +18,19 @@ pub spec fn Meter.level(self, step: Int) -> Load {
   }
 }
 
-// The power stays below the heater's for min_rest or more.
+// The time of those steps in `first..end` whose power is known.
+pub spec fn Meter.logged_time(self, first: Int, end: Int) -> Duration {
+  decreases end - first
+  claim result >= 0s
+
+  if end <= first { return 0s }
+  earlier = @logged_time(first, end - 1)
+  if @level(end - 1) is :unknown { earlier } else { earlier + @log.elapsed(end - 1, end) }
+}
+
+// The power is seen to be below the heater's for min_rest or more, and never to reach it.
 pub spec fn Meter.is_heater_off(self, first: Int, end: Int) -> Bool {
-  @log.elapsed(first, end) >= @signature.min_rest
+  @logged_time(first, end) >= @signature.min_rest
     and every step in first..end { @level(step) is not :surge }
 }
 

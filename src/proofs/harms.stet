@@ -81,6 +81,17 @@ proof fn steady_stretch_is_in_a_run(meter: Meter, run: Span) {
   )
 }
 
+proof fn all_time_is_logged(meter: Meter, first: Int, end: Int) {
+  require first <= end, every step in first..end { meter.level(step) is not :unknown }
+  decreases end - first
+  claim meter.logged_time(first, end) == meter.log.elapsed(first, end)
+
+  if first < end {
+    logs.times_rise(meter.log)
+    all_time_is_logged(meter, first, end - 1)
+  }
+}
+
 proof fn no_defrost_while_heater_is_off(meter: Meter, first: Int, end: Int) {
   require meter.is_heater_off(first, end)
   claim every step in first..end { not meter.is_in_defrost(step) }
@@ -96,7 +107,11 @@ proof fn plain_start_counts(log: TestLog, settings: Settings, rest: Span, run: S
 
   prove every step in rest.first..rest.end { meter.level(step) is :idle }
   prove shows_compressor(meter, run)
-  prove meter.is_heater_off(rest.first, run.end) by { logs.times_rise(log) }
+  prove meter.is_heater_off(rest.first, run.end) by {
+    logs.times_rise(log)
+    all_time_is_logged(meter, rest.first, run.end)
+  }
+
   no_defrost_while_heater_is_off(meter, rest.first, run.end)
   steady_stretch_is_in_a_run(meter, run)
   times_seen(meter, rest.first, rest.end)

@@ -23,10 +23,26 @@ proof fn defrost_is_in_a_spell(meter: Meter, spells: [Span], first: Int, end: In
 proof fn brief_pause_joins(meter: Meter, spell: Span, surge: Span) {
   require meter.is_heating(spell.first, spell.end), meter.is_heating(surge.first, surge.end)
   require spell.end <= surge.first,
-    meter.log.elapsed(spell.end, surge.first) < meter.signature.min_rest
+    meter.logged_time(spell.end, surge.first) < meter.signature.min_rest
   claim meter.is_heating(spell.first, surge.end)
 
-  times_rise(meter.log)
+  prove every from in spell.end..surge.first + 1 {
+    every to in from..surge.first + 1 { not meter.is_heater_off(from, to) }
+  } by {
+    longer_logs_more(meter, spell.end, from, to, surge.first)
+  }
+}
+
+proof fn longer_logs_more(meter: Meter, first: Int, from: Int, to: Int, end: Int) {
+  require first <= from <= to <= end
+  decreases end - from
+  claim meter.logged_time(from, to) <= meter.logged_time(first, end)
+
+  if to < end {
+    longer_logs_more(meter, first, from, to, end - 1)
+  } else if from < to {
+    longer_logs_more(meter, first, from, to - 1, end - 1)
+  }
 }
 
 spec fn are_bursts(meter: Meter, bursts: [Span]) -> Bool {
