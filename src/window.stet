@@ -49,6 +49,7 @@ pub spec fn is_stable(all: [Cycle], first: Int, last: Int, limits: Limits) -> Bo
 }
 
 // If the cycles `first..=last` are stable, then `best` is a window that lasts at least as long.
+// If the two tie, it doesn't end before them.
 pub spec fn is_no_better(
   all: [Cycle],
   first: Int,
@@ -60,6 +61,8 @@ pub spec fn is_no_better(
     best is some(leader)
       and leader.last < all.size
       and all[last].end - all[first].start <= all[leader.last].end - all[leader.first].start
+      and (last <= leader.last
+        or all[last].end - all[first].start < all[leader.last].end - all[leader.first].start)
   }
 }
 
