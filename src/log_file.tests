@@ -14,6 +14,31 @@ test "columns are found by name, in any order and case" {
     == Reading { line: 3, time: 30.5s, power: 2, shelves: [4.4, -18.1], is_door_open: true }
 }
 
+type Milliseconds = Int where 1 <= it <= 86_400_000
+
+data Row { wait: Milliseconds, power: Watts?, top: Celsius?, low: Celsius?, is_door_open: Bool? }
+
+fn written(value: Thousandths?) -> Text { value.map(number => "{number}") else "" }
+
+test "every value that's logged is read back exactly" (first: Row, second: Row, rest: List<Row>) {
+  var text = "top,door,time,low,power\n", expected = List<Reading>(), now = 0
+  for row in [first, second] + rest {
+    now += row.wait
+    door = row.is_door_open.map(is_open => if is_open { "1" } else { "0" }) else ""
+    stamp = Thousandths.units(1_800_000_000_000 + now)
+    text += "{written(row.top)},{door},{stamp},{written(row.low)},{written(row.power)}\n"
+    expected.push(Reading {
+      line: expected.size + 2,
+      time: 1ms * (now - first.wait),
+      power: row.power,
+      shelves: [row.top, row.low],
+      is_door_open: row.is_door_open,
+    })
+  }
+
+  expect parse(text).readings == expected
+}
+
 test "semicolons and tabs separate cells too" {
   log = parse("time,power,top\r\n0,1,4\r\n60,2,5\r\n".replace(",", each(";", "\t")))
   expect log.readings[1]

@@ -25,6 +25,16 @@ const exit_no_window: u8 = 1
 const exit_error: u8 = 2
 
 fn measure(file: cli.FileOrDash, output: Output, given: Options) -> u8 {
+  // The picture never replaces the log that's named.
+  claim before io.save(saved, _, _) {
+    if file.path() is some(path) { io.is_same_file(path, saved) returned false }
+  }
+
+  // It exits with 0 just if there's an energy figure.
+  claim if succeeds {
+    (result == 0) == any analysis.analyze(_, _) returned found { found.outcome is :measured(_) }
+  }
+
   if output.svg is some(out) and file.path() is some(path) and io.is_same_file(path, out.path()) {
     return cli.report(cli.invalid("fridge", "--svg would overwrite the log"))
   }

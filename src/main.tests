@@ -49,6 +49,54 @@ test "a damaged log is refused or reported on" (position: u16, new_byte: u8?) {
   expect report.text(log, found).contains("kWh") == (found.outcome is :measured(_))
 }
 
+type Choice = Int where 0 <= it <= 7
+
+// Some rows that have the same power and step. Each field chooses from a list in `uneven_log`.
+data Stretch { power: Choice, step: Choice, rows: Choice, warmth: Choice }
+
+// The compressor mostly goes off and on by turns. Values are at and beside the default thresholds.
+fn uneven_log(stretches: [Stretch]) -> Text {
+  off = ["2", "2", "0", "0", "29.999", "29.999", "150", ""]
+  on = ["100", "100", "30", "30", "149.999", "149.999", "150", "100000"]
+  var out = "time,power,top,freezer\n", now = 0
+  for at, stretch in stretches {
+    watts = if at % 2 == 0 { off[stretch.power] } else { on[stretch.power] }
+    freezer = ["-18", "-18", "-18", "-18.2", "-18.5", "-17.001", "-17", ""][stretch.warmth]
+    for _ in 0..[4, 4, 5, 6, 9, 3, 2, 1][stretch.rows] {
+      out += "{now},{watts},4,{freezer}\n"
+      now += [60, 60, 59, 61, 40, 1, 90, 91][stretch.step]
+    }
+  }
+
+  out + "{now},2,4,-18\n{now + 60},2,4,-18\n"
+}
+
+test "the report and the picture give an uneven log's figure, or none" (stretches: List<Stretch>) {
+  log = log_file.parse(uneven_log(stretches))
+  given = Options {
+    ignore: [],
+    max_step: 90s,
+    min_cycles: each(1, 2),
+    min_length: 1s,
+    power_spread: 50,
+    power_drift: 25,
+  }
+
+  found = analysis.analyze(log, given.settings(log))
+  shown = [report.text(log, found), picture.svg("uneven", log, found)]
+  if found.outcome is :measured(analysis.Measurement { span, kwh_per_day, .. }) {
+    expect report.checks(found).all(item => item.is_met)
+    for text in shown {
+      expect text.count("kWh") == 1 and text.contains("{kwh_per_day} kWh/day")
+      expect text.contains("lines {span.first + 2} to {span.end + 2}")
+    }
+  } else {
+    expect not shown.any(text => text.contains("kWh"))
+    expect report.checks(found).any(item => not item.is_met)
+      == found.cycles.any(cycle => cycle.condition is :clean(_))
+  }
+}
+
 test "the sample's events are recognized, and its energy matches the window's rows" with scenarios {
   with_tool(() => {
     log = run_command("sample").stdout
@@ -74,6 +122,14 @@ test "the picture is saved whether or not there's a window" with scenarios {
   with_tool(() => {
     expect run_command("measure log.csv -o out.svg --min-length {length}").exit_code == exit_code
     expect read_file("out.svg") is some(saved) and saved.contains("Refrigerator cycles: log.csv")
+  })
+}
+
+test "the picture is titled with the log's name, without its folder" with scenarios {
+  (file, name) = each(("./log.csv", "log.csv"), ("-", "standard input"))
+  with_tool(() => {
+    expect run_command("measure {file} -o out.svg", input: steady_log()).exit_code == 0
+    expect read_file("out.svg") is some(saved) and saved.contains(">Refrigerator cycles: {name}<")
   })
 }
 

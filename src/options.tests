@@ -29,6 +29,15 @@ test "each option reaches its own setting" {
   }
 }
 
+test "the defaults are those in README.md" {
+  line = """
+    --compressor-power 30 --heater-power 150 --min-run 2m --min-rest 2m --min-defrost 5m
+    --door-rise 1 --door-time 2m --recovery-margin 20 --min-cycles 3 --min-length 6h
+    --power-spread 5 --temp-spread 0.5 --power-drift 2 --temp-drift 0.2
+    """
+  expect settings_from("") == settings_from(line)
+}
+
 test "the longest step follows the log by default" {
   expect settings_from("").sensitivity.max_step == 15s
 }

@@ -43,3 +43,12 @@ test "the limit that the closest run misses is marked" {
   expect checks(found).filter(item => not item.is_met).map(item => item.name) == ["cycles"]
   expect check_rows(found).contains("1  (at least 2)  NOT MET\n")
 }
+
+test "the temperature rows show whichever shelf varies most" {
+  var readings = sketch("...{plain.repeat(4)}").readings
+  for edit reading in readings { reading.shelves = [4, 4, 4] }
+  readings[18].shelves[each(0..3)] = 4.9  // This lifts the middle cycle's mean by 0.09 K.
+  printed = report_of(TestLog { shelf_names: ["a", "b", "c"], readings })
+  expect printed.contains("temperature spread   0.090 K")
+  expect printed.contains("temperature drift    0.000 K")
+}
