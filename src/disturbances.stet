@@ -176,10 +176,6 @@ fn mark_quick_rises(
     while recent.first() is some((oldest, _))
         and oldest < at - 1
         and reading.time - log.readings[oldest].time > sensitivity.door_time {
-      invariant are_low_points(probe, recent.items(), at, at)
-        and has_low_points(probe, recent.items(), at, at)
-      invariant is_marked_from(recent.items(), marked_to, marks)
-
       _ = recent.pop_front()
     }
 
@@ -189,11 +185,6 @@ fn mark_quick_rises(
       marked_to = at
     }
 
-    prove every step in 0..marks.size {
-      marks[step] == ((old marks)[step] or probe.is_warming(step, at + 1))
-    }
-
-    prove is_marked_from(recent.items(), marked_to, marks)
     spec before = recent.items()
     add_low_point(edit recent, at, degrees)
     proof low_points_go_on(probe, before, recent.items(), at, degrees)
@@ -209,15 +200,7 @@ fn mark(edit marks: [Bool], first: Size, end: Size) {
 fn add_low_point(edit recent: Deque<(Size, Celsius)>, at: Size, degrees: Celsius) {
   claim keeps_the_colder((old recent).items(), recent.items(), at, degrees)
 
-  while recent.last() is some((_, earlier)) and earlier >= degrees {
-    invariant recent.items().is_prefix_of((old recent).items())
-    invariant every index in recent.size..(old recent).size {
-      (old recent).items()[index].1 >= degrees
-    }
-
-    _ = recent.pop_back()
-  }
-
+  while recent.last() is some((_, earlier)) and earlier >= degrees { _ = recent.pop_back() }
   recent.push_back((at, degrees))
 }
 
@@ -239,17 +222,7 @@ fn recoveries(log: TestLog, activity: Activity, margin: Percent) -> List<Span> {
     }
 
     var end = activity.defrosts.get(index + 1)?.first else log.step_count()
-    recovered = recovered_start(activity.runs, usual, defrost.end)
-    prove every step in 0..log.readings.size - 1 {
-      has_recovered(log, activity.runs, margin, defrost.end, step)
-        == (recovered is some(start) and start <= step)
-    }
-
-    if recovered is some(start) { end = min(end, start) }
-    prove every step in 0..log.readings.size - 1 {
-      is_recovering_from(log, activity, margin, index, step) == (defrost.end <= step < end)
-    }
-
+    if recovered_start(activity.runs, usual, defrost.end) is some(start) { end = min(end, start) }
     if defrost.end < end { spans.push(Span { first: defrost.end, end }) }
   }
 

@@ -1,5 +1,5 @@
-// What must never happen to a lab. These claims speak of plain readings, and use none of the
-// definitions that `analyze` is proved to follow, so they also catch a mistake in a definition.
+// What must never happen to a lab. These claims speak of plain readings, and not in the terms of
+// power_rules or disturbance_rules, so they also catch a mistake in those.
 part of analysis
 
 spec fn Analysis.measures(self, step: Int) -> Bool {
@@ -71,9 +71,6 @@ pub proof fn recovery_is_never_measured(
   meter = settings.meter(log)
   plain_defrost_counts(log, settings, heating)
   prove meter.is_in_defrost(heating.end - 1)
-  prove every step in wait.first..rest.end {
-    meter.level(step) == if run.holds(step) { :compressor } else { :idle }
-  }
 
   if analyze(log, settings) returns found {
     prove every other in found.activity.runs {
@@ -81,8 +78,6 @@ pub proof fn recovery_is_never_measured(
     } by {
       no_run_begins_midway(meter, other.span)
     }
-
-    prove not found.measures(heating.end - 1)
   }
 }
 
@@ -134,9 +129,6 @@ pub proof fn no_surge_is_a_start(log: TestLog, settings: Settings, surge: Span) 
   prove every end in surge.first..surge.end + 1 {
     settings.meter(log).running_time(surge.first, end) == 0s
   }
-
-  prove not settings.meter(log).is_drawing(surge.end)
-  prove not settings.meter(log).is_start(surge.first)
 }
 
 // Power that goes off again within min_run is no start, however high it is.
@@ -146,14 +138,9 @@ pub proof fn no_spike_is_a_start(log: TestLog, settings: Settings, spike: Span) 
   claim if analyze(log, settings) returns found { not found.starts_at(spike.first) }
 
   logs.times_rise(log)
-  prove every end in spike.first..spike.end + 1 {
-    settings.meter(log).running_time(spike.first, end) < settings.signature.min_run
-  } by {
-    times_seen(settings.meter(log), spike.first, end)
-  }
 
+  // A run from here would have to be over by the spike's end.
   prove not settings.meter(log).is_drawing(spike.end)
-  prove not settings.meter(log).is_start(spike.first)
 }
 
 spec fn is_off_or_missing(log: TestLog, settings: Settings, at: Size) -> Bool {
@@ -216,9 +203,6 @@ pub proof fn a_plain_cycle_is_measured(
   meter = settings.meter(log)
   plain_start_counts(log, settings, wait, run)
   plain_start_counts(log, settings, rest, next)
-  prove every step in run.first..rest.end {
-    meter.level(step) == if run.holds(step) { :compressor } else { :idle }
-  }
 
   prove every at in run.first + 1..next.first {
     every end in at + 1..log.readings.size {

@@ -117,11 +117,11 @@ pub fn median<T: Ordered + Copy>(values: [T]) -> T {
 
   (sorted, at) = (values.sorted(), (values.size - 1) / 2)
   spec middle = sorted[at]
-  prove sorted[at..].count(value => value < middle) == 0
   prove sorted.count(value => value < middle) <= at
   prove sorted[..at + 1].count(value => value <= middle) == at + 1
-  prove sorted.count(value => value <= middle) > at
-  prove is_median(values, middle) and values.has(middle)
+
+  // So it's a median. No other value is one too, as the last two steps show.
+  prove is_median(values, middle)
   prove every other in values {
     if other < middle {
       values.count(value => value <= other) <= values.count(value => value < middle)

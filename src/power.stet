@@ -85,7 +85,6 @@ pub fn recognize(log: TestLog, signature: Signature, max_step: Duration) -> Acti
   bursts = marked_spans(loads.map(load => load is :compressor | :surge))
   prove are_bursts(meter, bursts)
   for at, burst in bursts {
-    invariant every run in runs { is_sustained(log, run.span, signature) }
     invariant are_true_runs(meter, runs, end_before(bursts, at))
 
     proof next_burst(meter, bursts, at, runs)
@@ -109,11 +108,7 @@ fn mark_heater(edit loads: [Load], defrosts: [Span]) {
     load == if covers(defrosts, step) { :heater } else { (old loads)[step] }
   }
 
-  for at, defrost in defrosts {
-    invariant every other, load in loads {
-      load == if covers(defrosts[..at], other) { :heater } else { (old loads)[other] }
-    }
-
+  for defrost in defrosts {
     for step in defrost.first..defrost.end { loads[step] = :heater }
   }
 }
@@ -192,7 +187,6 @@ fn heating_spells(log: TestLog, signature: Signature, max_step: Duration) -> Lis
         and are_spells(meter, spells, surges[at - 1].end)
     }
 
-    prove every step in (spells.last()?.end else 0)..surge.first { meter.level(step) is not :surge }
     if spells.last() is some(spell)
         and logged_time(log, loads, Span { first: spell.end, end: surge.first })
           < signature.min_rest {
@@ -215,12 +209,6 @@ fn logged_time(log: TestLog, loads: [Load], span: Span) -> Duration {
 
   var total = 0s
   for step in span.first..span.end {
-    invariant every meter: Meter {
-      if meter.log == log and are_levels(meter, loads) {
-        total == meter.logged_time(span.first, step)
-      }
-    }
-
     if loads[step] is not :unknown { total += log.step_time(step) }
   }
 
@@ -311,16 +299,7 @@ pub fn Activity.started_runs(self) -> List<Span> {
   claim if are_in_order(@runs) { begin_in_order(result) }
 
   var spans = List<Span>()
-  for at, run in @runs {
-    invariant spans == joined_runs(@runs[..at])
-    invariant every span in spans {
-      any done in 0..at {
-        @runs[done].is_start and @runs[done].span.first == span.first
-      }
-    }
-
-    invariant if are_in_order(@runs) { begin_in_order(spans) }
-
+  for run in @runs {
     if run.is_start {
       spans.push(run.span)
     } else if spans.pop() is some(earlier) {

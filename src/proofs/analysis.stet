@@ -27,19 +27,6 @@ proof fn true_starts_give_true_cycles(meter: Meter, starts: [Size], all: [Cycle]
   }
 
   claim are_true_cycles(meter, all)
-
-  prove every first in 0..meter.log.readings.size {
-    every end in 0..meter.log.readings.size {
-      if meter.is_cycle(first, end) {
-        any cycle in all { cycle.span.first == first and cycle.span.end == end }
-      }
-    }
-  } by {
-    if starts.find_where(start => start == first) is some(at) {
-      prove at + 1 < starts.size and starts[at + 1] == end
-      prove all[at].span.first == first and all[at].span.end == end
-    }
-  }
 }
 
 proof fn earlier_defrosts_are_over(
@@ -81,7 +68,6 @@ proof fn defrost_is_over(
 
   claim has_recovered(log, activity.runs, margin, defrosts[index].end, at)
 
-  prove not is_recovering_from(log, activity, margin, index, at)
   if index + 1 < defrosts.size and defrosts[index + 1].first <= at {
     defrost_is_over(log, activity, margin, index + 1, at)
   }

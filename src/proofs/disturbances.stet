@@ -41,16 +41,6 @@ proof fn coldest_decides(probe: Probe, recent: [(Size, Celsius)], at: Int, degre
     probe.is_warming(step, at + 1)
       == (probe.is_warming(step, at) or (is_rise and recent[0].0 <= step < at))
   }
-
-  prove if is_rise {
-    probe.is_quick_rise(recent[0].0, at) and probe.is_low_point(recent[0].0, at)
-  }
-
-  prove every from in 0..at {
-    if probe.is_quick_rise(from, at) and probe.is_low_point(from, at) {
-      is_rise and recent[0].0 <= from
-    }
-  }
 }
 
 spec fn is_marked_from(recent: [(Size, Celsius)], end: Int, marks: [Bool]) -> Bool {

@@ -5,7 +5,6 @@ proof fn plain_defrost_counts(log: TestLog, settings: Settings, heating: Span) {
   require is_plain_defrost(log, settings, heating)
   claim every step in heating.first..heating.end { settings.meter(log).is_in_defrost(step) }
 
-  prove every step in heating.first..heating.end { settings.meter(log).level(step) is :surge }
   prove settings.meter(log).is_defrost(heating.first, heating.end)
 }
 
@@ -24,10 +23,7 @@ proof fn times_seen(meter: Meter, first: Int, end: Int) {
     meter.resting_time(first, end) == passed
   }
 
-  if end >= first + 2 {
-    logs.times_rise(meter.log)
-    times_seen(meter, first, end - 1)
-  }
+  if end >= first + 2 { times_seen(meter, first, end - 1) }
 }
 
 proof fn longer_runs_more(meter: Meter, first: Int, from: Int, to: Int, end: Int) {
@@ -86,10 +82,7 @@ proof fn all_time_is_logged(meter: Meter, first: Int, end: Int) {
   decreases end - first
   claim meter.logged_time(first, end) == meter.log.elapsed(first, end)
 
-  if first < end {
-    logs.times_rise(meter.log)
-    all_time_is_logged(meter, first, end - 1)
-  }
+  if first < end { all_time_is_logged(meter, first, end - 1) }
 }
 
 proof fn no_defrost_while_heater_is_off(meter: Meter, first: Int, end: Int) {
@@ -106,9 +99,7 @@ proof fn plain_start_counts(log: TestLog, settings: Settings, rest: Span, run: S
   claim meter.is_start(run.first)
 
   prove every step in rest.first..rest.end { meter.level(step) is :idle }
-  prove shows_compressor(meter, run)
   prove meter.is_heater_off(rest.first, run.end) by {
-    logs.times_rise(log)
     all_time_is_logged(meter, rest.first, run.end)
   }
 
@@ -116,8 +107,6 @@ proof fn plain_start_counts(log: TestLog, settings: Settings, rest: Span, run: S
   steady_stretch_is_in_a_run(meter, run)
   times_seen(meter, rest.first, rest.end)
   prove every step in rest.first..rest.end { not meter.is_in_run(step) }
-  prove meter.follows_rest(run.first)
-  prove burst_first(meter, run.first) == run.first
 }
 
 proof fn no_start_soon_after_a_run(meter: Meter, run: Span, at: Int) {
@@ -146,22 +135,16 @@ proof fn quick_rise_ends_warming(probe: Probe, from: Int, to: Int) {
   decreases to - from
   claim probe.is_warming(to - 1, probe.log.readings.size)
 
-  logs.times_rise(probe.log)
   prove every at in from + 1..to {
     if probe.is_quick_rise(at, to) { probe.is_warming(to - 1, probe.log.readings.size) }
   } by {
     quick_rise_ends_warming(probe, at, to)
   }
-
-  prove probe.is_low_point(from, to) or any at in from + 1..to { probe.is_quick_rise(at, to) }
 }
 
 proof fn no_run_begins_midway(meter: Meter, run: Span) {
   require meter.is_run(run.first, run.end)
   claim meter.level(run.first) is not :idle and meter.level(run.first - 1) is not :compressor
-
-  prove meter.is_drawing(run.first)
-  prove if meter.level(run.first - 1) is :compressor { not meter.is_in_defrost(run.first - 1) }
 }
 
 proof fn quiet_step_is_undisturbed(
@@ -178,9 +161,5 @@ proof fn quiet_step_is_undisturbed(
 
   claim not is_disturbed_by(log, activity, settings.sensitivity, kind, step)
 
-  prove every at in 0..log.readings.size - 1 { not meter.is_in_defrost(at) }
   prove every defrost in activity.defrosts { logs.covers(activity.defrosts, defrost.first) }
-  prove activity.defrosts.is_empty()
-  prove is_sound_step(log, step, settings.sensitivity.max_step)
-  prove not is_door_open(log, activity.loads, settings.sensitivity, step)
 }

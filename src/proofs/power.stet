@@ -8,16 +8,6 @@ proof fn defrost_is_in_a_spell(meter: Meter, spells: [Span], first: Int, end: In
   }
 
   times_rise(meter.log)
-  prove covers(spells, first) and covers(spells, end - 1)
-  if spells.find_where(spell => spell.holds(first)) is some(at) {
-    if at + 1 < spells.size {
-      prove meter.is_heater_off(spells[at].end, spells[at + 1].first)
-      prove end <= spells[at + 1].first
-    }
-
-    prove end <= spells[at].end
-    prove meter.is_defrost(spells[at].first, spells[at].end)
-  }
 }
 
 proof fn brief_pause_joins(meter: Meter, spell: Span, surge: Span) {
@@ -70,20 +60,7 @@ proof fn next_burst(meter: Meter, bursts: [Span], at: Int, runs: [Run]) {
     == (meter.load(burst.first - 1) is not :unknown
       and meter.resting_time(runs.last()?.span.end else 0, burst.first) >= meter.signature.min_rest)
 
-  prove every step in end_before(bursts, at)..burst.first { not meter.is_drawing(step) }
-  prove every step in end_before(bursts, at)..burst.first { not meter.is_in_run(step) }
-  prove every step in burst.first..burst.end {
-    meter.is_in_run(step) == meter.is_run(burst.first, burst.end)
-  } by {
-    burst_is_the_run(meter, burst, step)
-  }
-
   rest_counts_from_last_run(meter, runs, burst.first)
-}
-
-proof fn burst_is_the_run(meter: Meter, burst: Span, step: Int) {
-  require meter.is_burst(burst.first, burst.end), burst.holds(step)
-  claim meter.is_in_run(step) == meter.is_run(burst.first, burst.end)
 }
 
 proof fn rest_counts_from_last_run(meter: Meter, runs: [Run], at: Int) {
@@ -95,7 +72,6 @@ proof fn rest_counts_from_last_run(meter: Meter, runs: [Run], at: Int) {
       and meter.resting_time(stopped, at) >= meter.signature.min_rest)
 
   prove stopped == 0 or meter.is_in_run(stopped - 1)
-  prove every step in stopped..at { not meter.is_in_run(step) }
   prove every from in stopped..at {
     meter.resting_time(from, at) <= meter.resting_time(stopped, at)
   } by {
@@ -114,16 +90,4 @@ proof fn longer_rests_more(meter: Meter, first: Int, from: Int, end: Int) {
 proof fn true_runs_give_true_starts(meter: Meter, activity: Activity) {
   require are_true_runs(meter, activity.runs, meter.log.readings.size - 1)
   claim are_true_starts(meter, activity.starts())
-
-  prove every first in 0..meter.log.readings.size {
-    every end in 0..meter.log.readings.size {
-      if meter.is_run(first, end) {
-        any run in activity.runs { run.span.first == first }
-      }
-    }
-  } by {
-    prove meter.is_in_run(first)
-  }
-
-  prove every run in activity.runs { run.is_start == meter.is_start(run.span.first) }
 }
