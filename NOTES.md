@@ -30,6 +30,8 @@
 - A spike's energy counts, so a large one can put its cycle outside the limit on power spread.
 - A spike that runs straight into a start can't be told from inrush, and begins that cycle.
 - A run or a rest is timed between readings that show it, so a lone reading is never either.
+- A rest adds up on both sides of a spike, and so do dropouts with less than `--min-run` between them.
+- The log's last reading, and the last before a gap, show no load, since their steps weren't seen.
 - Heating that's seen to pause for less than `--min-rest` is one defrost. Missing data isn't a pause.
 - A start that missing data hides isn't guessed: the cycles on each side count as one disturbed one.
 - A missing value or an open door switch disturbs the step on each side of its reading.

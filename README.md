@@ -63,17 +63,38 @@ taken for the compressor.
 | Missing data | a missing cell, or rows over 1.5 times the median step apart | `--max-step` |
 
 ## What's proved, and what's tested
-Proved of every analysis that finishes:
-- The window begins and ends at a compressor start that was found. Finding them all is only tested.
+Proved of every analysis that finishes, from the log's readings:
+- The log is cut at every compressor start, and nowhere else. The window begins and ends at a start.
 - No cycle begins with a brief spike: from its start, every reading for at least `--min-run` reaches
-  `--compressor-power`. That a spike or a dropout doesn't split a run is only tested.
-- The window holds no missing value, gap or open door switch, and none of the disturbances that were
-  found. Finding defrosts, recoveries and the door openings that only warm a shelf is only tested.
+  `--compressor-power`.
+- A cycle is called disturbed exactly when it holds some of a defrost, a recovery, a door opening or
+  missing data. The window holds none of those.
+- An undisturbed cycle's mean power, and its mean on each shelf, are those of its readings over
+  time, to the nearest 0.001.
 - The window meets every limit, no run of undisturbed cycles that does is longer, and there's a
-  figure exactly when some such run does. Each cycle's means are only tested, and so is that a good
-  cycle isn't called disturbed.
+  figure exactly when some such run does. Of two that tie, the later is taken.
 - The figure is the window's energy scaled to 24 hours, to the nearest watt-hour.
 
-Reading the log and the options, the printed report and the picture are only tested, as is the
-absence of crashes. A test runs two weeks of one-second readings, which take about 2 seconds and
-300 MB.
+The events there are those of the table above, which src/power_rules.stet and
+src/disturbance_rules.stet define exactly. In case a definition is wrong, src/harms.stet proves these
+too, of plain stretches of readings that stay at one load for its least time:
+- The window holds no part of such heating, nor of the wait, run and rest that follow it.
+- No shelf warms by `--door-rise` within `--door-time` inside the window.
+- A rest and then a run are always a start. Power that goes off within `--min-run`, or is as high as
+  the heater's until it goes off, never is.
+- After a run, a dropout that's briefer than `--min-rest` gives no start, unless the heater's power
+  is reached in it.
+- A log with no missing data, open door, quick warming or reading at the heater's power has no
+  disturbed cycle. With `--min-cycles 1`, one cycle of `--min-length` in it is enough for a figure.
+
+It's also proved that `measure` exits with 0 only if there's a figure, and never saves the picture
+over the log that's named, as far as the system can tell that two names are one file.
+
+The proofs stop at what the log shows. They can't say that the options suit your refrigerator, or
+see a door opening that warms no shelf, or a defrost that a gap hides.
+
+Only tested: reading the log and the options, the default `--max-step`, the counts of events, the
+closest run that's shown when there's no window, and the absence of crashes. So are the report and
+the picture, including that they show the figure that was worked out, and none without a window.
+That the log's times rise, and that each reading has every shelf and is in range, is checked on every
+run. A test runs two weeks of one-second readings, which take about a second and 200 MB.
