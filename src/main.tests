@@ -140,6 +140,14 @@ test "the picture never replaces the log" with scenarios {
   })
 }
 
+test "the picture doesn't replace a log that comes through standard input" with scenarios {
+  with_tool(() => {
+    exit_code = run_command("measure - -o log.csv", input: steady_log()).exit_code
+    expect read_file("log.csv") == steady_log()
+    expect exit_code == 2
+  })
+}
+
 test "whatever fails, the picture is whole or absent" with scenarios {
   scenarios.run(main, autostart: false, files: [("log.csv", sketch_csv("...###...###."))], () => {
     check_all_or_nothing("measure log.csv -o out.svg --min-cycles 1 --min-length 1m")
