@@ -30,6 +30,14 @@ fn measure(file: cli.FileOrDash, output: Output, given: Options) -> u8 {
     if file.path() is some(path) { io.is_same_file(path, saved) returned false }
   }
 
+  // Nor does it replace anything else, apart from an earlier picture.
+  claim before io.save(saved, _, _) {
+    (last io.stat(saved) returned found and found?.kind != :file)
+      or (last io.read(saved) returned earlier and (earlier.is_empty() or picture.is_svg(earlier)))
+  }
+
+  claim never uses files except [files.read, io.save]
+
   // It exits with 0 just if there's an energy figure.
   claim if succeeds {
     (result == 0) == any analysis.analyze(_, _) returned found { found.outcome is :measured(_) }

@@ -1,5 +1,5 @@
 // These tests run the real main on a simulated machine.
-import server/scenarios { CommandResult, check_all_or_nothing, read_file, run_command }
+import server/scenarios { CommandResult, check_all_or_nothing, read_file, run_command, write_file }
 import ./sketches { sketch_csv }
 
 // Eight complete cycles of an hour each, at 100 W for 20 minutes and 2 W for 40.
@@ -145,6 +145,26 @@ test "the picture doesn't replace a log that comes through standard input" with 
     exit_code = run_command("measure - -o log.csv", input: steady_log()).exit_code
     expect read_file("log.csv") == steady_log()
     expect exit_code == 2
+  })
+}
+
+test "whatever else is saved under the picture's name is kept" with scenarios {
+  contents = each(steady_log(), "Test 7\n{steady_log()}", "<log>", "top,<svg>", "\n")
+  log = each("log.csv", "-")
+  with_tool(() => {
+    write_file("kept", contents)
+    exit_code = run_command("measure {log} -o kept", input: steady_log()).exit_code
+    expect exit_code == 2 and read_file("kept") == contents
+  })
+}
+
+test "an earlier picture or an empty file is replaced" with scenarios {
+  earlier = each("", "<svg/>", "<?xml version='1.0'?>\n<!-- Edited -->\n<svg/>")
+  with_tool(() => {
+    write_file("out.svg", earlier)
+    expect run_command("measure log.csv -o out.svg").exit_code == 0
+    expect run_command("measure log.csv -o out.svg --min-length 9h").exit_code == 1
+    expect read_file("out.svg") is some(saved) and saved.contains("Not measured")
   })
 }
 
