@@ -43,4 +43,5 @@
 - Columns' names ignore case, and a column with no name isn't read.
 - The overlay cuts a cycle off at 1.5 times the median length. A surge that's off the power scale is
   drawn at its top.
-- The picture never replaces the log that's named on the command line.
+- The picture replaces only an empty file or an SVG, which is one that begins with `<` and holds
+  `<svg`. Any other file is kept, and the exit code is 2.

@@ -87,8 +87,8 @@ too, of plain stretches of readings that stay at one load for its least time:
 - A log with no missing data, open door, quick warming or reading at the heater's power has no
   disturbed cycle. With `--min-cycles 1`, one cycle of `--min-length` in it is enough for a figure.
 
-It's also proved that `measure` exits with 0 only if there's a figure, and never saves the picture
-over the log that's named, as far as the system can tell that two names are one file.
+It's also proved that `measure` exits with 0 only if there's a figure, and saves the picture over
+a file only if that was empty or looked like an SVG just before.
 
 The proofs stop at what the log shows. They can't say that the options suit your refrigerator, or
 see a door opening that warms no shelf, or a defrost that a gap hides.

@@ -21,6 +21,8 @@ data Output {
 Command is cli.Cli
 Output is cli.Cli { svg as "-o --svg" }
 
+type NotAPicture {}
+
 const exit_no_window: u8 = 1
 const exit_error: u8 = 2
 
@@ -52,10 +54,22 @@ fn measure(file: cli.FileOrDash, output: Output, given: Options) -> u8 {
   // A logger may write a heading's degree sign in another encoding, and that harms no number.
   log = log_file.parse(input.utf8_lossy(), given.ignore)
   found = analysis.analyze(log, given.settings(log))
-  if output.svg is some(out) { io.save(out.path(), picture.svg(log_name(file), log, found)) }
+  if output.svg is some(out) {
+    save_picture(out.path(), picture.svg(log_name(file), log, found))
+  }
 
   io.with_stdout(add => add(report.text(log, found)))
   if found.outcome is :measured(_) { 0 } else { exit_no_window }
+}
+
+// A piped log has no name to compare, so this goes by what the file holds. A device isn't read.
+fn save_picture(path: Path, svg: Str) {
+  if io.stat(path)?.kind == :file {
+    earlier = io.read(path)
+    if not earlier.is_empty() and not picture.is_svg(earlier) { fail NotAPicture {} }
+  }
+
+  io.save(path, svg)
 }
 
 fn log_name(file: cli.FileOrDash) -> Text {
@@ -78,6 +92,7 @@ fn main() -> u8 {
   run(command) catch e {
     message = match e {
       log_file.Invalid(invalid) => invalid.message
+      NotAPicture(_) => "--svg would overwrite a file that isn't an SVG"
       io.Error(reason) => "{reason}"
     }
 
