@@ -34,6 +34,13 @@ test "a hole in a defrost doesn't let its recovery into the window" {
   expect (log.readings[span.first].time, log.readings[span.end].time) == (35m, 55m)
 }
 
+test "a hole at the end of a long run doesn't end the recovery" {
+  long = "######...."
+  log = sketch("...{plain}^^^^^...{long}####{each("??", "__")}....{long}{plain.repeat(6)}")
+  :measured(Measurement { span, .. }) = analyze(log, lax).outcome else panic("there's a window")
+  expect (log.readings[span.first].time, log.readings[span.end].time) == (51m, 101m)
+}
+
 table Piece | marks: Str     | is_clean: Bool {
   usual     | "####......"   | true
   spiked    | "####..^..."   | true
