@@ -41,6 +41,38 @@ test "a hole at the end of a long run doesn't end the recovery" {
   expect (log.readings[span.first].time, log.readings[span.end].time) == (51m, 101m)
 }
 
+table HardCycle | marks: Str {
+  long          | "######...."
+  longer        | "#########....."
+  strong        | "++++......"
+}
+
+type Position = Int where 0 <= it < 60
+
+data Hole { at: Position, minutes: Minutes, loses_rows: Bool }
+
+test "wherever data is missing in a recovery, none of it is measured" (
+  hard: [HardCycle; 3],
+  holes: List<Hole>,
+) {
+  // This defrost is seen even if the next row is lost. NOTES.md asks about one that isn't.
+  before = "...{plain}^^^^^^"
+  var recovery = "...{hard.map(cycle => cycle.marks).join("")}".into_bytes()
+  for hole in holes.first_items(3) {
+    first = hole.at % recovery.size
+    for at in first..min(first + hole.minutes, recovery.size) {
+      recovery[at] = if hole.loses_rows { '_' } else { '?' }
+    }
+  }
+
+  log = sketch("{before}{recovery.utf8_lossy()}{plain.repeat(8)}")
+  :measured(Measurement { span, .. }) = analyze(log, lax).outcome else panic("there's a window")
+
+  // A hole can cost the first usual cycle too, but no more.
+  recovered = 1m * (before.size + recovery.size)
+  expect recovered <= log.readings[span.first].time <= recovered + 10m
+}
+
 table Piece | marks: Str     | is_clean: Bool {
   usual     | "####......"   | true
   spiked    | "####..^..."   | true
