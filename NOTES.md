@@ -33,6 +33,7 @@
 - A rest adds up on both sides of a spike, and so do dropouts with less than `--min-run` between them.
 - The log's last reading, and the last before a gap, show no load, since their steps weren't seen.
 - Heating that's seen to pause for less than `--min-rest` is one defrost. Missing data isn't a pause.
+- A run that ends in missing data, or with the log, may have been long, so it doesn't end a recovery.
 - A start that missing data hides isn't guessed: the cycles on each side count as one disturbed one.
 - A missing value or an open door switch disturbs the step on each side of its reading.
 - A shelf that warms while the heater is on, or across a gap, isn't a door opening.

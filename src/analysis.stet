@@ -140,7 +140,7 @@ pub fn analyze(log: TestLog, settings: Settings) -> Analysis {
   claim if result.outcome is :measured(Measurement { span, .. }) {
     every step in 0..span.first {
       if meter.is_in_defrost(step) {
-        has_recovered(log, result.activity.runs, margin, step + 1, span.first)
+        has_recovered(log, result.activity, margin, step + 1, span.first)
       }
     }
   }

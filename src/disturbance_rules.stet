@@ -2,7 +2,7 @@
 // it judges. The activity that it's given is proved to follow power_rules.
 import ./disturbances { Kind, Sensitivity }
 import ./logs { Percent, Reading, Span, TestLog, Watts, covers, median_of }
-import ./power { Activity, Load, Run }
+import ./power { Activity, Load }
 import ./power_rules { joined_runs }
 
 spec fn lacks_a_value(reading: Reading) -> Bool {
@@ -75,18 +75,29 @@ pub spec fn is_usual(log: TestLog, all: [Span], margin: Percent, run: Span) -> B
     and median_power(log, run).units * 100_000 <= watts.units * allowed
 }
 
-pub spec fn is_usual_start(log: TestLog, runs: [Run], margin: Percent, at: Int) -> Bool {
+// A usual run begins at this reading, and missing data doesn't hide where it ends.
+pub spec fn is_usual_start(log: TestLog, activity: Activity, margin: Percent, at: Int) -> Bool {
   opaque
-  any run in joined_runs(runs) {
-    run.first == at and is_usual(log, joined_runs(runs), margin, run)
+  all = joined_runs(activity.runs)
+  any run in all {
+    run.first == at
+      and is_usual(log, all, margin, run)
+      and run.end < activity.loads.size
+      and activity.loads[run.end] is not :unknown
   }
 }
 
 // From reading `from` up to reading `to`, the compressor has run, and then begun a usual run.
-pub spec fn has_recovered(log: TestLog, runs: [Run], margin: Percent, from: Int, to: Int) -> Bool {
-  any run in runs {
+pub spec fn has_recovered(
+  log: TestLog,
+  activity: Activity,
+  margin: Percent,
+  from: Int,
+  to: Int,
+) -> Bool {
+  any run in activity.runs {
     from <= run.span.first
-      and any at in run.span.first + 1..to + 1 { is_usual_start(log, runs, margin, at) }
+      and any at in run.span.first + 1..to + 1 { is_usual_start(log, activity, margin, at) }
   }
 }
 
@@ -101,7 +112,7 @@ pub spec fn is_recovering_from(
   activity.defrosts.get(index) is some(defrost)
     and defrost.end <= step
     and (if activity.defrosts.get(index + 1) is some(next) { step < next.first })
-    and not has_recovered(log, activity.runs, margin, defrost.end, step)
+    and not has_recovered(log, activity, margin, defrost.end, step)
 }
 
 pub spec fn is_recovering(log: TestLog, activity: Activity, margin: Percent, step: Int) -> Bool {

@@ -246,17 +246,20 @@ fn recovered_start(runs: [Run], usual: [Size], from: Size) -> Size? {
   usual.first_where(start => start > first_run.span.first)
 }
 
-// The starts of the runs that are neither much longer nor much stronger than the median run.
+// The starts of the runs that are neither much longer nor much stronger than the median run. One
+// that runs into missing data may have gone on for any time, so it isn't among them.
 fn usual_starts(log: TestLog, activity: Activity, margin: Percent) -> List<Size> {
   claim if are_in_order(activity.runs) { is_rising(result) }
-  claim every start in result { is_usual_start(log, activity.runs, margin, start) }
+  claim every start in result { is_usual_start(log, activity, margin, start) }
   claim every at in 0..log.readings.size {
-    if is_usual_start(log, activity.runs, margin, at) {
+    if is_usual_start(log, activity, margin, at) {
       any start in result { start == at }
     }
   }
 
-  usual_runs(log, activity.started_runs(), margin).map(run => run.first)
+  usual_runs(log, activity.started_runs(), margin)
+    .filter(run => run.end < activity.loads.size and activity.loads[run.end] is not :unknown)
+    .map(run => run.first)
 }
 
 fn usual_runs(log: TestLog, runs: [Span], margin: Percent) -> List<Span> {

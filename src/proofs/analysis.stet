@@ -38,15 +38,11 @@ proof fn earlier_defrosts_are_over(
   require power.are_true_defrosts(meter, activity.defrosts), at < meter.log.readings.size - 1
   require not meter.is_in_defrost(at), not is_recovering(meter.log, activity, margin, at)
   claim every step in 0..at {
-    if meter.is_in_defrost(step) {
-      has_recovered(meter.log, activity.runs, margin, step + 1, at)
-    }
+    if meter.is_in_defrost(step) { has_recovered(meter.log, activity, margin, step + 1, at) }
   }
 
   prove every index, defrost in activity.defrosts {
-    if defrost.first <= at {
-      has_recovered(meter.log, activity.runs, margin, defrost.end, at)
-    }
+    if defrost.first <= at { has_recovered(meter.log, activity, margin, defrost.end, at) }
   } by {
     defrost_is_over(meter.log, activity, margin, index, at)
   }
@@ -66,7 +62,7 @@ proof fn defrost_is_over(
   require not logs.covers(defrosts, at), not is_recovering(log, activity, margin, at)
   decreases defrosts.size - index
 
-  claim has_recovered(log, activity.runs, margin, defrosts[index].end, at)
+  claim has_recovered(log, activity, margin, defrosts[index].end, at)
 
   if index + 1 < defrosts.size and defrosts[index + 1].first <= at {
     defrost_is_over(log, activity, margin, index + 1, at)
