@@ -66,6 +66,16 @@ test "ignored and unnamed columns aren't read" {
   expect parse("time,power,Note,top,\n0,1,hello,4,\n1,1,,4,\n", ["note"]).shelf_names == ["top"]
 }
 
+test "a column is left out however its name is written" {
+  (header, ignored) = each(("Room,room", "room"), ("unit,unit", "unit"), ("Tür, ", "TÜR"))
+  expect parse("time,power,top,{header}\n0,1,4,20,20\n1,1,4,20,20\n", [ignored]).shelf_names
+    == ["top"]
+}
+
+test "any number of columns can have no name" {
+  expect parse("time, power, top, , \n0, 1, 4, , \n1, 1, 4, , \n").shelf_names == ["top"]
+}
+
 test "the usual step isn't swayed by a gap" {
   expect parse("time,power,top\n0,1,4\n10,1,4\n900,1,4\n910,1,4\n").usual_step() == 10s
 }
