@@ -76,6 +76,27 @@ test "any number of columns can have no name" {
   expect parse("time, power, top, , \n0, 1, 4, , \n1, 1, 4, , \n").shelf_names == ["top"]
 }
 
+table Extra | spellings: [Str; 3] {
+  room      | ["room", "Room", " ROOM "]
+  kuehlfach | ["kühlfach", "KÜHLFACH", "Kühlfach\u{a0}"]
+  unnamed   | ["", " ", "\u{a0}"]
+}
+
+type Spelling = Int where 0 <= it < 3
+
+test "columns that are ignored or unnamed change nothing" (
+  extras: List<(Extra, Spelling)>,
+  typed: Spelling,
+) {
+  names = extras.map(((extra, spelling)) => "{extra.spellings[spelling]},").join("")
+  ignored = extras
+    .filter(((extra, _)) => extra != :unnamed)
+    .map(((extra, _)) => Text(extra.spellings[typed]))
+  cells = "20,".repeat(extras.size)
+  expect parse("time,{names}power,top\n0,{cells}1,4\n1,{cells}2,5\n", ignored)
+    == parse("time,power,top\n0,1,4\n1,2,5\n")
+}
+
 test "the usual step isn't swayed by a gap" {
   expect parse("time,power,top\n0,1,4\n10,1,4\n900,1,4\n910,1,4\n").usual_step() == 10s
 }
