@@ -41,7 +41,8 @@
 - A log is refused, with the line, if a time doesn't increase, a power is outside 0 to 100,000 W, or
   a temperature is outside -273.15 to 500 °C. So an error code such as -999 has to be blanked first.
 - A date with no zone is taken as written: a clock put forward is a gap, and one put back is refused.
-- Columns' names ignore case, and a column with no name isn't read.
+- Columns' names ignore case, and a column with no name isn't read. `--ignore` leaves out every
+  column of its name, and any other name that's repeated gets the log refused.
 - The overlay cuts a cycle off at 1.5 times the median length. A surge that's off the power scale is
   drawn at its top.
 - The picture replaces only an empty file or an SVG, which is one that begins with `<` and holds

@@ -1,6 +1,7 @@
 // Reads a test log from CSV.
 import csv
 import time
+import unicode
 import ./logs { Celsius, Reading, TestLog, Thousandths, Watts }
 
 pub data Invalid { message: Text }
@@ -17,10 +18,16 @@ pub fn parse(text: Str, ignored: [Text] = []) -> TestLog {
 }
 
 fn parse_rows(text: Str, ignored: [Text]) -> TestLog {
-  var rows = csv.named_reader(text, csv.guess_separator(text))
-  columns = find_columns(rows.names, ignored)
+  // csv.named_reader would refuse a repeated name, even if its columns aren't read.
+  var rows = csv.reader(text, csv.guess_separator(text))
+  header = if rows.next() { copy rows.row } else { [] }
+  columns = find_columns(header, ignored)
   var readings = List<Reading>(), origin: Stamp? = none
   while rows.next() {
+    if rows.row.size != header.size {
+      fail csv.ParseError { line: rows.line, kind: :wrong_cell_count }
+    }
+
     stamp = parse_stamp(rows.row[columns.time].trim())
       else fail invalid(rows.line, "the time must be in seconds, or like 2027-01-07 14:30:00")
     first = origin else stamp
@@ -37,21 +44,20 @@ fn parse_rows(text: Str, ignored: [Text]) -> TestLog {
     fail Invalid { message: "the log needs at least two readings" }
   }
 
-  TestLog { shelf_names: columns.shelves.map(at => Text(rows.names[at].trim())), readings }
+  TestLog { shelf_names: columns.shelves.map(at => Text(unicode.trim(header[at]))), readings }
 }
 
 fn invalid(line: Size, reason: Str) -> Invalid { Invalid { message: "line {line}: {reason}" } }
 
-fn column_key(name: Str) -> Text { name.trim().lower_ascii() }
-
 fn find_columns(header: [Text], ignored: [Text]) -> Columns {
-  // A column with no name is left out, like the one after a trailing comma.
-  var names = header.map(name => column_key(name))
-  for name in ignored {
-    at = header.find_where(heading => column_key(heading) == column_key(name))
-      else fail Invalid { message: "there's no column \"{name}\" to ignore" }
-    names[at] = ""
+  keys = header.map(name => unicode.name_key(name))
+  ignored_keys = ignored.map(name => unicode.name_key(name))
+  if ignored_keys.find_where(key => not keys.has(key)) is some(at) {
+    fail Invalid { message: "there's no column \"{ignored[at]}\" to ignore" }
   }
+
+  // A column with no name is left out, like the one after a trailing comma.
+  names = keys.map(key => if ignored_keys.has(key) { "" } else { key })
 
   var shelves = List<Size>()
   for at, name in names {

@@ -105,7 +105,7 @@ test "a bad header is refused" {
   expect refusal("") == "there's no column \"time\""
   expect refusal("time,top\n") == "there's no column \"power\""
   expect refusal("time,power,door\n") == "there's no column for a shelf"
-  expect refusal("time,power,top,Top\n") == "two columns are named \"top\""
+  expect refusal("time,power,top,{each("top", "Top")}\n") == "two columns are named \"top\""
   expect refusal("time,power,top\n", ["volts"]) == "there's no column \"volts\" to ignore"
   expect refusal("time,power,top\n0,1,4\n") == "the log needs at least two readings"
 }
@@ -125,5 +125,5 @@ test "a bad value is refused, with its line" {
   expect row_refusal("1,1,{cell},0")
     == "line 3: a shelf temperature must be a number from -273.15 to 500, or empty"
   expect row_refusal("1,1,4,{cell}") == "line 3: the door must be 0, 1, closed, open or empty"
-  expect row_refusal("1,1").starts_with("line 3: ")
+  expect row_refusal(each("1,1", "1,1,4,5,0")).starts_with("line 3: ")
 }
