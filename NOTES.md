@@ -3,7 +3,21 @@
 ## Open questions
 - **Should the cycle after missing data be kept out too?** A gap, or the start of the log, can hide
   so much of a defrost that the heating which is seen spans less than `--min-defrost`. Its recovery
-  then isn't recognized, and only the limits on spread and drift keep it out of the window.
+  then isn't recognized, and only the limits on spread and drift keep it out of the window. That
+  can give a figure to a log that should have none. Treating every gap and the log's start as a
+  defrost would prevent it, at the cost of at least one cycle each.
+- **Should a train of spikes count as a defrost?** Surges that are less than `--min-rest` apart are
+  taken for a pulsed heater. So four 10 s spikes, 2 minutes apart, are a defrost, and if the
+  compressor was running, a new cycle begins after them. That cycle is never measured, but it's
+  counted. The alternative is a least share of the time that a heater must be on.
+- **Should one reading count as a defrost?** It does if its step lasts `--min-defrost`. So in a log
+  of 5-minute steps, every inrush that's caught is one, unless `--min-defrost` is raised. Asking for
+  two readings would let a short defrost pass for a spike.
+- **Should the logger's step be a required option?** By default it's taken from the log. So if most
+  steps have lost a row, no gap is seen, and if the logger slows down for part of a test, that part
+  may be all gaps. `--max-step` settles both.
+- **Must the overlay show every cycle?** It does, so two weeks of noisy one-second readings with
+  2,000 cycles make a 46 MB picture, which is slow to open. Four days with 115 cycles make 5 MB.
 - **What are the lab's limits?** SPEC.md names none. They're options, and their defaults are
   plausible values, not those of any standard.
 - **How does a door opening show in the log?** SPEC.md logs only power and temperatures. So a quick

@@ -24,7 +24,8 @@ Energy   0.748 kWh/day (steady state, without defrosts)
 ```
 
 If no window is stable enough, it exits with 1, says why, and draws the picture with no energy
-figure. It exits with 2 for a bad option or log, or a file that it can't read or save.
+figure. It exits with 2 for a bad option or log, or a file that it can't read or save. `-o` replaces
+an earlier SVG, and refuses to overwrite anything else.
 
 ## The log
 A CSV file with a header, or `-` for standard input. Commas, semicolons or tabs separate its cells,
@@ -56,7 +57,7 @@ taken for the compressor.
 | Event | Is recognized by | Options |
 |-|-|-|
 | Compressor start | 30 W or more, but below the heater, for 2m, after 2m off | `--compressor-power`, `--min-run`, `--min-rest` |
-| Defrost | 150 W or more for 5m | `--heater-power`, `--min-defrost` |
+| Defrost | 150 W or more, steady or in pulses less than 2m apart, over 5m | `--heater-power`, `--min-defrost` |
 | Power spike | anything briefer than those | |
 | Recovery | the first cycle after a defrost, and those that follow while their runs are over 20 % longer or stronger than the median run | `--recovery-margin` |
 | Door opening | the `door` column, or a shelf that warms by 1 K within 2m | `--door-rise`, `--door-time` |
@@ -91,10 +92,15 @@ It's also proved that `measure` exits with 0 only if there's a figure, and saves
 a file only if that was empty or looked like an SVG just before.
 
 The proofs stop at what the log shows. They can't say that the options suit your refrigerator, or
-see a door opening that warms no shelf, or a defrost that a gap hides.
+see a door opening that warms no shelf, or a defrost that a gap or the log's start hides. The
+recovery from such a defrost can be measured. Nor can they tell a train of spikes from a pulsed
+heater, or a run's dropouts from a rest if they come close together and add up to `--min-rest`.
+Either can add a cycle.
 
-Only tested: reading the log and the options, the default `--max-step`, the counts of events, the
-closest run that's shown when there's no window, and the absence of crashes. So are the report and
-the picture, including that they show the figure that was worked out, and none without a window.
+Only tested: reading the log and the options, the default `--max-step`, telling an SVG from another
+file, the counts of events, the closest run that's shown when there's no window, and the absence of
+crashes. So are the report and the picture, including that they show the figure that was worked out,
+and none without a window.
 That the log's times rise, and that each reading has every shelf and is in range, is checked on every
-run. A test runs two weeks of one-second readings, which take about a second and 200 MB.
+run. A test runs two weeks of one-second readings, which take about a second and 200 MB. Noisy
+readings take a few seconds, and make a much larger picture.
