@@ -173,3 +173,98 @@ test "whatever fails, the picture is whole or absent" with scenarios {
     check_all_or_nothing("measure log.csv -o out.svg --min-cycles 1 --min-length 1m")
   })
 }
+
+table lab_power(mark: u8) -> Str {
+  '-'  => "70"
+  '#'  => "90"
+  '+'  => "91"
+  '!'  => "150"
+  '^'  => "200"
+  '?'  => ""
+  else => "2"
+}
+
+// The report on a log that has a row for each mark, except for `_`.
+fn expect_report(marks: Str, step: Duration, report_text: Str) {
+  var input = "time,power,shelf\n"
+  for at, mark in marks.bytes {
+    if mark != '_' { input += "{(step * at).seconds()},{lab_power(mark)},4\n" }
+  }
+
+  with_tool(() => {
+    expect run_command("measure - --min-length 30m", input: input)
+      == CommandResult { exit_code: 0, stdout: report_text }
+  })
+}
+
+// The end of a report whose shelf never changes, and whose power drifts as far as it spreads.
+fn result_rows(cycles: Int, hours: Str, percent: Str, kwh: Str) -> Text {
+  """
+             cycles                     {cycles}  (at least 3)
+             length                {hours} h  (at least 0.50 h)
+             power spread         {percent} %  (at most 5 %)
+             power drift          {percent} %  (at most 2 %)
+             temperature spread   0.000 K  (at most 0.5 K)
+             temperature drift    0.000 K  (at most 0.2 K)
+    Energy   {kwh} kWh/day (steady state, without defrosts)
+
+    """
+}
+
+const lab_cycle = "####......"
+
+test "the cycle after a defrost that a gap hides isn't measured" with scenarios {
+  expect_report("{lab_cycle}^^___...++++......{lab_cycle.repeat(3)}####..", 1m, """
+    Log      61 readings over 1.05 h
+    Shelves  shelf
+    Cycles   4 complete, 3 undisturbed
+    Events   0 defrosts, 0 door openings, 1 gap in the data, 0 power spikes
+    Window   0.47 h to 0.97 h, lines 27 to 57
+    {result_rows(3, "0.50", "0.000", "0.893")}
+    """)
+}
+
+test "a gap that's too short to hide a defrost costs no later cycle" with scenarios {
+  expect_report("{lab_cycle}^^__...++++......{lab_cycle.repeat(3)}####..", 1m, """
+    Log      61 readings over 1.03 h
+    Shelves  shelf
+    Cycles   4 complete, 4 undisturbed
+    Events   0 defrosts, 0 door openings, 1 gap in the data, 0 power spikes
+    Window   0.28 h to 0.95 h, lines 17 to 57
+    {result_rows(4, "0.67", "1.075", "0.895")}
+    """)
+}
+
+test "the recovery after blank power cells lasts while runs are long" with scenarios {
+  long = "######........."
+  expect_report("{lab_cycle}?????...{long}{long}{lab_cycle.repeat(3)}####..", 1m, """
+    Log      84 readings over 1.38 h
+    Shelves  shelf
+    Cycles   5 complete, 3 undisturbed
+    Events   0 defrosts, 0 door openings, 1 gap in the data, 0 power spikes
+    Window   0.80 h to 1.30 h, lines 50 to 80
+    {result_rows(3, "0.50", "0.000", "0.893")}
+    """)
+}
+
+test "the first cycle of a log that begins in a defrost isn't measured" with scenarios {
+  expect_report("^^^^...++++......{lab_cycle.repeat(3)}####..", 1m, """
+    Log      53 readings over 0.87 h
+    Shelves  shelf
+    Cycles   4 complete, 3 undisturbed
+    Events   0 defrosts, 0 door openings, 0 gaps in the data, 0 power spikes
+    Window   0.28 h to 0.78 h, lines 19 to 49
+    {result_rows(3, "0.50", "0.000", "0.893")}
+    """)
+}
+
+test "a log that begins early in a run loses no cycle" with scenarios {
+  expect_report("{lab_cycle.repeat(4)}####..", 1m, """
+    Log      46 readings over 0.75 h
+    Shelves  shelf
+    Cycles   3 complete, 3 undisturbed
+    Events   0 defrosts, 0 door openings, 0 gaps in the data, 0 power spikes
+    Window   0.17 h to 0.67 h, lines 12 to 42
+    {result_rows(3, "0.50", "0.000", "0.893")}
+    """)
+}
