@@ -73,6 +73,20 @@ test "wherever data is missing in a recovery, none of it is measured" (
   expect recovered <= log.readings[span.first].time <= recovered + 10m
 }
 
+type Sight = Int where 0 <= it <= 2
+
+test "however much of a defrost is hidden, the window begins where its recovery ends" (
+  minutes: [Sight; 5],
+  hard: [HardCycle; 2],
+) {
+  heating = minutes.map(minute => ["^", "?", "_"][minute]).join("")
+  before = each("...{plain}{heating}", "{heating.replace("_", "")}", "")
+  recovery = "{each("", "...")}{hard.map(cycle => cycle.marks).join("")}"
+  log = sketch("{before}{recovery}{plain.repeat(6)}")
+  :measured(Measurement { span, .. }) = analyze(log, lax).outcome else panic("there's a window")
+  expect log.readings[span.first].time == 1m * (before.size + recovery.size)
+}
+
 table Piece | marks: Str     | is_clean: Bool {
   usual     | "####......"   | true
   spiked    | "####..^..."   | true

@@ -20,6 +20,16 @@ spec fn is_plain_defrost(log: TestLog, settings: Settings, span: Span) -> Bool {
     and log.elapsed(span.first, span.end) >= settings.signature.min_defrost
 }
 
+// The power is never seen below the heater's, either for min_defrost or since the log began.
+spec fn may_be_defrost(log: TestLog, settings: Settings, span: Span) -> Bool {
+  span.end < log.readings.size
+    and (span.first == 0 or log.elapsed(span.first, span.end) >= settings.signature.min_defrost)
+    and every step in span.first..span.end {
+      log.elapsed(step, step + 1) > settings.sensitivity.max_step
+        or if log.readings[step].power is some(watts) { watts >= settings.signature.heater_power }
+    }
+}
+
 spec fn is_plain_rest(log: TestLog, settings: Settings, span: Span) -> Bool {
   draws(log, settings, span, watts => watts < settings.signature.compressor_power)
     and log.elapsed(span.first, span.end - 1) >= settings.signature.min_rest
@@ -48,7 +58,8 @@ pub proof fn heating_is_never_measured(log: TestLog, settings: Settings, heating
   plain_defrost_counts(log, settings, heating)
 }
 
-// Nor does it hold the wait after a defrost, the run after that, or the rest after that.
+// Nor does it hold the wait after a defrost, the run after that, or the rest after that. That's so
+// even if missing data or the log's start hides all of the defrost.
 pub proof fn recovery_is_never_measured(
   log: TestLog,
   settings: Settings,
@@ -59,7 +70,7 @@ pub proof fn recovery_is_never_measured(
 ) {
   spec least = settings.signature.compressor_power
 
-  require is_plain_defrost(log, settings, heating)
+  require may_be_defrost(log, settings, heating)
   require wait.first == heating.end, draws(log, settings, wait, watts => watts < least)
   require run.first == wait.end, is_plain_run(log, settings, run)
   require rest.first == run.end, draws(log, settings, rest, watts => watts < least)
@@ -77,6 +88,18 @@ pub proof fn recovery_is_never_measured(
       if wait.first <= other.span.first < rest.end { other.span.first == run.first }
     } by {
       no_run_begins_midway(meter, other.span)
+    }
+  }
+}
+
+// Whatever follows a possible defrost, a whole run comes between it and any later window.
+pub proof fn first_run_is_never_measured(log: TestLog, settings: Settings, heating: Span) {
+  require may_be_defrost(log, settings, heating)
+  claim if analyze(log, settings) returns found
+      and found.outcome is :measured(Measurement { span, .. })
+      and heating.end < span.end {
+    any run in found.activity.runs {
+      heating.first <= run.span.first and heating.end < run.span.end <= span.first
     }
   }
 }
