@@ -1,11 +1,6 @@
 # Notes
 
 ## Open questions
-- **Should the cycle after missing data be kept out too?** A gap, or the start of the log, can hide
-  so much of a defrost that the heating which is seen spans less than `--min-defrost`. Its recovery
-  then isn't recognized, and only the limits on spread and drift keep it out of the window. That
-  can give a figure to a log that should have none. Treating every gap and the log's start as a
-  defrost would prevent it, at the cost of at least one cycle each.
 - **Should a train of spikes count as a defrost?** Surges that are less than `--min-rest` apart are
   taken for a pulsed heater. So four 10 s spikes, 2 minutes apart, are a defrost, and if the
   compressor was running, a new cycle begins after them. That cycle is never measured, but it's
@@ -35,6 +30,8 @@
 4. The window meets all of the lab's limits, and no longer run of cycles does.
 5. If no window is stable enough, no energy figure is printed or drawn. If one is, it's found.
 6. The daily energy is what the window used, scaled to 24 hours.
+7. The window never holds the first run after the log's start, or after `--min-defrost` or more of
+   unknown power.
 
 ## Other rules
 - A reading holds until the next one, so the window's last line closes it and adds no energy.
@@ -48,6 +45,7 @@
 - The log's last reading, and the last before a gap, show no load, since their steps weren't seen.
 - Heating that's seen to pause for less than `--min-rest` is one defrost. Missing data isn't a pause.
 - A run that ends in missing data, or with the log, may have been long, so it doesn't end a recovery.
+- A gap's power is unknown from the row before it, and a missing cell's from its own row.
 - A start that missing data hides isn't guessed: the cycles on each side count as one disturbed one.
 - A missing value or an open door switch disturbs the step on each side of its reading.
 - A shelf that warms while the heater is on, or across a gap, isn't a door opening.

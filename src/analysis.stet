@@ -78,6 +78,7 @@ pub fn analyze(log: TestLog, settings: Settings) -> Analysis {
   // What's recognized is what the readings show, so the claims below can speak of it.
   claim power.are_true_loads(meter, result.activity.loads)
     and power.are_true_defrosts(meter, result.activity.defrosts)
+    and power.are_possible_ends(meter, result.activity.possible_ends)
     and power.are_true_runs(meter, result.activity.runs, log.readings.size - 1)
 
   // The log is cut at every compressor start, and nowhere else.
@@ -142,6 +143,13 @@ pub fn analyze(log: TestLog, settings: Settings) -> Analysis {
       if meter.is_in_defrost(step) {
         has_recovered(log, result.activity, margin, step + 1, span.first)
       }
+    }
+  }
+
+  // The same goes for each earlier place where a defrost may have ended unseen.
+  claim if result.outcome is :measured(Measurement { span, .. }) {
+    every at in 0..span.first + 1 {
+      if meter.may_end_defrost(at) { has_recovered(log, result.activity, margin, at, span.first) }
     }
   }
 

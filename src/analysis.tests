@@ -1,4 +1,4 @@
-import ./sketches { sketch }
+import ./sketches { opening, sketch }
 import ./window { Tolerance }
 
 const plain = "####......"
@@ -7,16 +7,17 @@ fn outcome_of(marks: Str) -> Outcome { analyze(sketch(marks), sketches.settings)
 
 test "steady cycles give their mean power over a day" {
   // Four minutes at 100 W and six at 2 W average 41.2 W, which is 988.8 Wh a day.
-  expect outcome_of("...{plain.repeat(4)}") == :measured(Measurement {
+  expect outcome_of("{opening}{plain.repeat(4)}") == :measured(Measurement {
     window: Window { first: 0, last: 2 },
-    span: sketches.span(3, 33),
+    span: sketches.span(6, 36),
     kwh_per_day: 0.989,
   })
 }
 
 test "a log without enough steady cycles isn't measured" {
-  expect outcome_of("...{plain}####..........{plain}") == :too_short(Window { first: 1, last: 1 })
-  expect outcome_of("...####...D..{plain}") == :no_clean_cycle
+  expect outcome_of("{opening}{plain}####..........{plain}")
+    == :too_short(Window { first: 1, last: 1 })
+  expect outcome_of("{opening}####...D..{plain}") == :no_clean_cycle
   expect outcome_of(each(".", "#", "^", "?").repeat(each(2, 100))) == :no_clean_cycle
 }
 
@@ -55,8 +56,8 @@ test "wherever data is missing in a recovery, none of it is measured" (
   hard: [HardCycle; 3],
   holes: List<Hole>,
 ) {
-  // This defrost is seen even if the next row is lost. NOTES.md asks about one that isn't.
-  before = "...{plain}^^^^^^"
+  // If the next row is lost, the shorter defrost is only a possible one.
+  before = "...{plain}{each("^^^^^", "^^^^^^")}"
   var recovery = "...{hard.map(cycle => cycle.marks).join("")}".into_bytes()
   for hole in holes.first_items(3) {
     first = hole.at % recovery.size
@@ -101,7 +102,7 @@ table Piece | marks: Str     | is_clean: Bool {
 }
 
 test "the window is the longest stretch of undisturbed pieces" (pieces: List<Piece>) {
-  var expected: (Duration, Duration)? = none, from = 3m, now = 3m, longest = 0s
+  var expected: (Duration, Duration)? = none, from = 6m, now = 6m, longest = 0s
   for at, piece in pieces {
     now += 1m * piece.marks.size
     if not piece.is_clean or (at > 0 and pieces[at - 1] is :defrosted) {
@@ -111,7 +112,7 @@ test "the window is the longest stretch of undisturbed pieces" (pieces: List<Pie
     }
   }
 
-  log = sketch("...{pieces.map(piece => piece.marks).join("")}{plain}")
+  log = sketch("{opening}{pieces.map(piece => piece.marks).join("")}{plain}")
   found = analyze(log, lax)
   expect found.cycles.size == pieces.size
   if found.outcome is :measured(Measurement { span, .. }) {
@@ -127,7 +128,7 @@ type Minutes = Int where 1 <= it <= 7
 test "whatever the log, a window lies between starts and is undisturbed" (
   stretches: List<(Mark, Minutes)>,
 ) {
-  var marks = "..."
+  var marks = "{each("...", opening)}"
   for (mark, minutes) in stretches { marks += ".#.#.#.#.#+^?tD."[mark..mark + 1].repeat(minutes) }
   :measured(Measurement { span, .. }) = analyze(sketch(marks), lax).outcome else return
   inside = marks[span.first..span.end + 1]

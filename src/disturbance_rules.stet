@@ -101,22 +101,22 @@ pub spec fn has_recovered(
   }
 }
 
-// Defrost number `index` is the latest at this step, and it's over but not yet recovered from.
+// A recovery from reading `from` still goes on at this step, with no defrost in between.
 pub spec fn is_recovering_from(
   log: TestLog,
   activity: Activity,
   margin: Percent,
-  index: Int,
+  from: Int,
   step: Int,
 ) -> Bool {
-  activity.defrosts.get(index) is some(defrost)
-    and defrost.end <= step
-    and (if activity.defrosts.get(index + 1) is some(next) { step < next.first })
-    and not has_recovered(log, activity, margin, defrost.end, step)
+  from <= step
+    and (every defrost in activity.defrosts { defrost.end <= from or step < defrost.first })
+    and not has_recovered(log, activity, margin, from, step)
 }
 
 pub spec fn is_recovering(log: TestLog, activity: Activity, margin: Percent, step: Int) -> Bool {
-  any index in 0..activity.defrosts.size { is_recovering_from(log, activity, margin, index, step) }
+  (any span in activity.defrosts { is_recovering_from(log, activity, margin, span.end, step) })
+    or any end in activity.possible_ends { is_recovering_from(log, activity, margin, end, step) }
 }
 
 pub spec fn is_disturbed_by(

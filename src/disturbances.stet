@@ -13,7 +13,7 @@ part proofs/disturbances
 
 pub table Kind | label: Str {
   defrost      | "defrost"
-  recovery     | "recovery"
+  recovery     | "recovery or possible recovery"
   door         | "door opening"
   missing      | "missing data"
 }
@@ -49,9 +49,9 @@ pub spec fn is_found(found: [Disturbance], kind: Kind, step: Int) -> Bool {
   any disturbance in found { disturbance.kind == kind and disturbance.span.holds(step) }
 }
 
-// The result is in order of time. Disturbances of different kinds may overlap.
+// The result is in order of time. Disturbances may overlap.
 pub fn find(log: TestLog, activity: Activity, sensitivity: Sensitivity) -> List<Disturbance> {
-  proved require are_in_order(activity.runs)
+  proved require are_in_order(activity.runs) and logs.are_apart(activity.defrosts)
   claim if (every span in activity.defrosts { span.first < span.end }) {
     every disturbance in result { disturbance.span.first < disturbance.span.end }
   }
@@ -204,26 +204,29 @@ fn add_low_point(edit recent: Deque<(Size, Celsius)>, at: Size, degrees: Celsius
   recent.push_back((at, degrees))
 }
 
-// A recovery takes in the first run after a defrost, and lasts until a usual run starts or the next
-// defrost does.
+// A recovery takes in the first run after a defrost or a possible one, and lasts until a usual run
+// starts or the next defrost does.
 fn recoveries(log: TestLog, activity: Activity, margin: Percent) -> List<Span> {
-  proved require are_in_order(activity.runs)
+  proved require are_in_order(activity.runs) and logs.are_apart(activity.defrosts)
   claim every span in result { span.first < span.end }
   claim every step in 0..log.readings.size - 1 {
     covers(result, step) == is_recovering(log, activity, margin, step)
   }
 
   usual = usual_starts(log, activity, margin)
+  beginnings = activity.defrosts.map(defrost => defrost.end) + activity.possible_ends
   var spans = List<Span>()
-  for index, defrost in activity.defrosts {
+  for index, first in beginnings {
     invariant every step in 0..log.readings.size - 1 {
-      covers(spans, step)
-        == any done in 0..index { is_recovering_from(log, activity, margin, done, step) }
+      covers(spans, step) == any done in 0..index {
+        is_recovering_from(log, activity, margin, beginnings[done], step)
+      }
     }
 
-    var end = activity.defrosts.get(index + 1)?.first else log.step_count()
-    if recovered_start(activity.runs, usual, defrost.end) is some(start) { end = min(end, start) }
-    if defrost.end < end { spans.push(Span { first: defrost.end, end }) }
+    next = activity.defrosts.first_where(defrost => defrost.end > first)
+    var end = next?.first else log.step_count()
+    if recovered_start(activity.runs, usual, first) is some(start) { end = min(end, start) }
+    if first < end { spans.push(Span { first, end }) }
   }
 
   spans

@@ -80,8 +80,7 @@ pub proof fn recovery_is_never_measured(
   }
 
   meter = settings.meter(log)
-  plain_defrost_counts(log, settings, heating)
-  prove meter.is_in_defrost(heating.end - 1)
+  first_run_is_never_measured(log, settings, heating)
 
   if analyze(log, settings) returns found {
     prove every other in found.activity.runs {
@@ -101,6 +100,14 @@ pub proof fn first_run_is_never_measured(log: TestLog, settings: Settings, heati
     any run in found.activity.runs {
       heating.first <= run.span.first and heating.end < run.span.end <= span.first
     }
+  }
+
+  if analyze(log, settings) returns found
+      and found.outcome is :measured(Measurement { span, .. })
+      and heating.end < span.end {
+    meter = settings.meter(log)
+    prove every step in heating.first..heating.end { meter.level(step) is :unknown | :surge }
+    a_run_comes_between(meter, found.activity, settings.sensitivity.recovery_margin, heating, span)
   }
 }
 
@@ -186,16 +193,27 @@ spec fn is_quiet(log: TestLog, settings: Settings) -> Bool {
     }
 }
 
+// The log's first run is over, and a usual one has begun, by reading `at`.
+spec fn has_settled(log: TestLog, settings: Settings, activity: Activity, at: Int) -> Bool {
+  has_recovered(log, activity, settings.sensitivity.recovery_margin, 0, at)
+}
+
 pub proof fn a_quiet_log_is_undisturbed(log: TestLog, settings: Settings) {
   require is_quiet(log, settings)
   claim if analyze(log, settings) returns found {
-    every cycle in found.cycles { cycle.condition is :clean(_) }
+    every cycle in found.cycles {
+      if has_settled(log, settings, found.activity, cycle.span.first) {
+        cycle.condition is :clean(_)
+      }
+    }
   }
 
   if analyze(log, settings) returns found {
     prove every step in 0..log.readings.size - 1 {
       every kind: Kind {
-        not is_disturbed_by(log, found.activity, settings.sensitivity, kind, step)
+        if has_settled(log, settings, found.activity, step) {
+          not is_disturbed_by(log, found.activity, settings.sensitivity, kind, step)
+        }
       }
     } by {
       quiet_step_is_undisturbed(log, settings, found.activity, kind, step)
@@ -203,7 +221,8 @@ pub proof fn a_quiet_log_is_undisturbed(log: TestLog, settings: Settings) {
   }
 }
 
-// If the limits accept a single cycle, then one plain cycle in a quiet log gets a figure.
+// If the limits accept a single cycle, then one plain cycle in a quiet log gets a figure, so long
+// as the log's opening recovery is over.
 pub proof fn a_plain_cycle_is_measured(
   log: TestLog,
   settings: Settings,
@@ -221,7 +240,9 @@ pub proof fn a_plain_cycle_is_measured(
   require limits.min_cycles == 1, limits.min_length <= log.elapsed(run.first, next.first)
   require limits.spread.temperature >= 0, limits.drift.temperature >= 0
 
-  claim if analyze(log, settings) returns found { found.outcome is :measured(_) }
+  claim if analyze(log, settings) returns found {
+    if has_settled(log, settings, found.activity, run.first) { found.outcome is :measured(_) }
+  }
 
   meter = settings.meter(log)
   plain_start_counts(log, settings, wait, run)
@@ -237,7 +258,8 @@ pub proof fn a_plain_cycle_is_measured(
 
   prove meter.is_cycle(run.first, next.first)
   a_quiet_log_is_undisturbed(log, settings)
-  if analyze(log, settings) returns found {
+  if analyze(log, settings) returns found
+      and has_settled(log, settings, found.activity, run.first) {
     prove every at, cycle in found.cycles {
       if cycle.span.first == run.first and cycle.span.end == next.first {
         window.is_stable(found.cycles, at, at, limits)

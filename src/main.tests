@@ -1,10 +1,10 @@
 // These tests run the real main on a simulated machine.
 import server/scenarios { CommandResult, check_all_or_nothing, read_file, run_command, write_file }
-import ./sketches { sketch_csv }
+import ./sketches { opening, sketch_csv }
 
 // Eight complete cycles of an hour each, at 100 W for 20 minutes and 2 W for 40.
 fn steady_log() -> Text {
-  sketch_csv("..." + ("#".repeat(20) + ".".repeat(40)).repeat(9))
+  sketch_csv(opening + ("#".repeat(20) + ".".repeat(40)).repeat(9))
 }
 
 fn with_tool(scene: fn()) {
@@ -15,7 +15,7 @@ test "a steady log is measured, from a file or a pipe" with scenarios {
   with_tool(() => {
     result = run_command("measure log.csv")
     expect result.exit_code == 0 and result.stderr == ""
-    expect result.stdout.contains("Window   0.05 h to 8.05 h, lines 5 to 485\n")
+    expect result.stdout.contains("Window   0.10 h to 8.10 h, lines 8 to 488\n")
     expect result.stdout.contains("Energy   0.832 kWh/day")
     expect run_command("measure -", input: steady_log()) == result
   })
@@ -40,7 +40,7 @@ test "bad input is reported with exit code 2" with scenarios {
 }
 
 test "a damaged log is refused or reported on" (position: u16, new_byte: u8?) {
-  var input = sketch_csv("...###..^..###^^^^^###.D?.###...###...###...###.").into_bytes()
+  var input = sketch_csv("{opening}###..^..###^^^^^###.D?.###...###...###...###.").into_bytes()
   index = Int(position) % input.size
   if new_byte is some(byte) { input[index] = byte } else { input.truncate(index) }
   log = log_file.parse(input.utf8_lossy()) catch _ { return }
@@ -169,9 +169,14 @@ test "an earlier picture or an empty file is replaced" with scenarios {
 }
 
 test "whatever fails, the picture is whole or absent" with scenarios {
-  scenarios.run(main, autostart: false, files: [("log.csv", sketch_csv("...###...###."))], () => {
-    check_all_or_nothing("measure log.csv -o out.svg --min-cycles 1 --min-length 1m")
-  })
+  scenarios.run(
+    main,
+    autostart: false,
+    files: [("log.csv", sketch_csv("{opening}###...###."))],
+    () => {
+      check_all_or_nothing("measure log.csv -o out.svg --min-cycles 1 --min-length 1m")
+    },
+  )
 }
 
 table lab_power(mark: u8) -> Str {

@@ -1,10 +1,10 @@
-import ./sketches { sketch, span }
+import ./sketches { opening, sketch, span }
 
 const plain = "####......"
 const square = Area { left: 0.0, top: 0.0, width: 100.0, height: 100.0 }
 
 test "equal cycles are drawn exactly over one another, with the window's on top" {
-  log = sketch("...{plain.repeat(3)}####..D...{plain}")
+  log = sketch("{opening}{plain.repeat(3)}####..D...{plain}")
   found = analysis.analyze(log, sketches.settings)
   for drawn in [power(square, log, found), temperatures(square, log, found)] {
     lines = drawn.text().lines().filter(line => line.contains("line overlaid"))

@@ -1,4 +1,4 @@
-import ./sketches { sketch }
+import ./sketches { opening, sketch }
 
 const plain = "####......"
 
@@ -12,12 +12,19 @@ test "the window is shaded on both traces, from its first start to its last" {
   expect picture.contains("class='band door' x='224' y='140' width='40'")
 }
 
+test "a possible recovery is drawn as recovery, and the key says so" {
+  picture = drawn(sketch("{each("", "{opening}?????")}...{plain.repeat(4)}"))
+  expect picture.contains("class='band recovery'")
+  expect picture.count("class='line overlaid recovery'") == 2
+  expect picture.contains(">recovery or possible recovery<")
+}
+
 test "the daily energy is shown" {
-  expect drawn(sketch("...{plain.repeat(4)}")).contains(">0.989 kWh/day<")
+  expect drawn(sketch("{opening}{plain.repeat(4)}")).contains(">0.989 kWh/day<")
 }
 
 test "with no window, nothing is shaded as one and there's no energy figure" {
-  picture = drawn(sketch("...{each("", plain, "####..D...")}{plain}"))
+  picture = drawn(sketch("{opening}{each("", plain, "####..D...")}{plain}"))
   expect picture.contains("Not measured")
   expect not picture.contains("class='band window'") and not picture.contains("kWh")
 }

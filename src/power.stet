@@ -23,7 +23,13 @@ pub type Load = unknown | idle | compressor | surge | heater
 // follows missing data, or only resumes after a dropout.
 pub data Run { span: Span, is_start: Bool }
 
-pub data Activity { loads: List<Load>, defrosts: List<Span>, runs: List<Run>, spikes: List<Span> }
+pub data Activity {
+  loads: List<Load>,
+  defrosts: List<Span>,
+  possible_ends: List<Size>,  // the readings at which a defrost that wasn't seen may have ended
+  runs: List<Run>,
+  spikes: List<Span>,
+}
 
 // All of the span's readings reach the compressor's power, and they stretch over min_run or more.
 pub spec fn is_sustained(log: TestLog, span: Span, signature: Signature) -> Bool {
@@ -46,6 +52,14 @@ pub spec fn are_true_defrosts(meter: Meter, spans: [Span]) -> Bool {
     and every step in 0..meter.log.readings.size - 1 {
       covers(spans, step) == meter.is_in_defrost(step)
     }
+}
+
+pub spec fn are_possible_ends(meter: Meter, ends: [Size]) -> Bool {
+  (every end in ends { meter.may_end_defrost(end) }) and every at in 0..meter.log.readings.size {
+    if meter.may_end_defrost(at) {
+      any end in ends { end == at }
+    }
+  }
 }
 
 // These are the runs before reading `end`, in order, and each is a start just if it follows a rest.
@@ -72,6 +86,7 @@ pub spec fn are_in_order(runs: [Run]) -> Bool {
 pub fn recognize(log: TestLog, signature: Signature, max_step: Duration) -> Activity {
   spec meter = Meter { log, signature, max_step }
   claim are_true_loads(meter, result.loads) and are_true_defrosts(meter, result.defrosts)
+  claim are_possible_ends(meter, result.possible_ends)
   claim are_true_runs(meter, result.runs, log.readings.size - 1)
   claim are_true_starts(meter, result.starts())
   claim every run in result.runs { is_sustained(log, run.span, signature) }
@@ -98,7 +113,8 @@ pub fn recognize(log: TestLog, signature: Signature, max_step: Duration) -> Acti
     spikes += surges_after_inrush(loads, burst)
   }
 
-  activity = Activity { loads, defrosts, runs, spikes }
+  possible_ends = possible_defrost_ends(log, signature, max_step)
+  activity = Activity { loads, defrosts, possible_ends, runs, spikes }
   proof true_runs_give_true_starts(meter, activity)
   activity
 }
@@ -213,6 +229,48 @@ fn logged_time(log: TestLog, loads: [Load], span: Span) -> Duration {
   }
 
   total
+}
+
+// The log's start can hide a defrost. So can unknown power, together with any heating beside it.
+fn possible_defrost_ends(log: TestLog, signature: Signature, max_step: Duration) -> List<Size> {
+  spec meter = Meter { log, signature, max_step }
+  claim are_possible_ends(meter, result)
+
+  loads = levels(log, signature, max_step)
+  stretches = marked_spans(loads.map(load => load is :unknown | :surge))
+  possible = stretches.filter(stretch => log.duration(stretch) >= signature.min_defrost)
+  proof long_stretches_hold_the_ends(meter, stretches, possible)
+
+  var ends: List<Size> = [0]
+  for index, stretch in possible {
+    invariant every at: Size {
+      ends.has(at)
+        == (at == 0
+          or (meter.may_end_defrost(at)
+            and any done in 0..index { possible[done].first < at <= possible[done].end }))
+    }
+
+    ends += ends_of_unknown_power(loads, stretch)
+  }
+
+  ends
+}
+
+fn ends_of_unknown_power(loads: [Load], span: Span) -> List<Size> {
+  claim every at: Size {
+    result.has(at)
+      == (span.first < at <= span.end
+        and at < loads.size
+        and loads[at - 1] is :unknown
+        and loads[at] is not :unknown)
+  }
+
+  var ends = List<Size>()
+  for at in span.first + 1..min(span.end + 1, loads.size) {
+    if loads[at - 1] is :unknown and loads[at] is not :unknown { ends.push(at) }
+  }
+
+  ends
 }
 
 // A burst that missing data, a defrost or an end of the log cuts short may be a piece of a run.

@@ -59,6 +59,21 @@ pub spec fn Meter.is_in_defrost(self, step: Int) -> Bool {
   }
 }
 
+// For min_defrost or more, the power is unknown or at the heater's.
+pub spec fn Meter.may_be_defrost(self, first: Int, end: Int) -> Bool {
+  @log.elapsed(first, end) >= @signature.min_defrost
+    and every step in first..end { @level(step) is :unknown | :surge }
+}
+
+// The log begins at this reading, or unknown power ends at it and may have hidden a defrost.
+pub spec fn Meter.may_end_defrost(self, at: Int) -> Bool {
+  opaque
+  at == 0
+    or (@level(at - 1) is :unknown and @level(at) is not :unknown and any first in 0..at {
+      any end in at..@log.readings.size { @may_be_defrost(first, end) }
+    })
+}
+
 pub spec fn Meter.load(self, step: Int) -> Load {
   if @is_in_defrost(step) { :heater } else { @level(step) }
 }

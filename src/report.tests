@@ -1,21 +1,21 @@
-import ./sketches { sketch }
+import ./sketches { opening, sketch }
 
 const plain = "####......"
 
 fn report_of(log: TestLog) -> Text { text(log, analysis.analyze(log, sketches.settings)) }
 
 test "a measured log shows its window, its limits and its energy" {
-  var log = sketch("...####..D...{plain.repeat(4)}^.")
-  log.readings[28].power = 18.48  // This lifts the middle cycle's mean by 4 percent.
-  log.readings[28].shelves = [4.9]
-  log.readings[38].power = 6.12  // This lifts the last cycle's by 1 percent.
-  log.readings[38].shelves = [3.8]
+  var log = sketch("{opening}####..D...{plain.repeat(4)}^.")
+  log.readings[31].power = 18.48  // This lifts the middle cycle's mean by 4 percent.
+  log.readings[31].shelves = [4.9]
+  log.readings[41].power = 6.12  // This lifts the last cycle's by 1 percent.
+  log.readings[41].shelves = [3.8]
   expect report_of(log) == """
-    Log      55 readings over 0.90 h
+    Log      58 readings over 0.95 h
     Shelves  top
     Cycles   4 complete, 3 undisturbed
     Events   0 defrosts, 1 door opening, 0 gaps in the data, 1 power spike
-    Window   0.22 h to 0.72 h, lines 15 to 45
+    Window   0.27 h to 0.77 h, lines 18 to 48
              cycles                     3  (at least 2)
              length                0.50 h  (at least 0.17 h)
              power spread         4.000 %  (at most 5 %)
@@ -29,9 +29,9 @@ test "a measured log shows its window, its limits and its energy" {
 
 test "a log with no window gets a reason and no energy figure" {
   (marks, reason) = each(
-    ("...####......####.", "the longest steady run is too short"),
-    ("...####..?...####.", "every cycle is disturbed"),
-    ("...####......", "no complete cycle was found"),
+    ("{opening}####......####.", "the longest steady run is too short"),
+    ("{opening}####..?...####.", "every cycle is disturbed"),
+    ("{opening}####......", "no complete cycle was found"),
   )
   printed = report_of(sketch(marks))
   expect printed.contains("Window   none is stable enough: {reason}\n")
@@ -39,15 +39,15 @@ test "a log with no window gets a reason and no energy figure" {
 }
 
 test "the limit that the closest run misses is marked" {
-  found = analysis.analyze(sketch("...{plain}{plain}"), sketches.settings)
+  found = analysis.analyze(sketch("{opening}{plain}{plain}"), sketches.settings)
   expect checks(found).filter(item => not item.is_met).map(item => item.name) == ["cycles"]
   expect check_rows(found).contains("1  (at least 2)  NOT MET\n")
 }
 
 test "the temperature rows show whichever shelf varies most" {
-  var readings = sketch("...{plain.repeat(4)}").readings
+  var readings = sketch("{opening}{plain.repeat(4)}").readings
   for edit reading in readings { reading.shelves = [4, 4, 4] }
-  readings[18].shelves[each(0..3)] = 4.9  // This lifts the middle cycle's mean by 0.09 K.
+  readings[21].shelves[each(0..3)] = 4.9  // This lifts the middle cycle's mean by 0.09 K.
   printed = report_of(TestLog { shelf_names: ["a", "b", "c"], readings })
   expect printed.contains("temperature spread   0.090 K")
   expect printed.contains("temperature drift    0.000 K")

@@ -10,6 +10,9 @@ import ./logs { Celsius, Reading, Span, TestLog, Watts }
 import ./power { Signature }
 import ./window { Limits, Tolerance }
 
+// A run that's under way, and a rest. A usual run after this ends the log's opening recovery.
+pub const opening = "###..."
+
 pub const signature = Signature {
   compressor_power: 30,
   heater_power: 150,

@@ -35,10 +35,15 @@ proof fn earlier_defrosts_are_over(
   margin: logs.Percent,
   at: Int,
 ) {
-  require power.are_true_defrosts(meter, activity.defrosts), at < meter.log.readings.size - 1
+  require power.are_true_defrosts(meter, activity.defrosts), 0 <= at < meter.log.readings.size - 1
+  require power.are_possible_ends(meter, activity.possible_ends)
   require not meter.is_in_defrost(at), not is_recovering(meter.log, activity, margin, at)
   claim every step in 0..at {
     if meter.is_in_defrost(step) { has_recovered(meter.log, activity, margin, step + 1, at) }
+  }
+
+  claim every from in 0..at + 1 {
+    if meter.may_end_defrost(from) { has_recovered(meter.log, activity, margin, from, at) }
   }
 
   prove every index, defrost in activity.defrosts {

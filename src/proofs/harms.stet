@@ -8,6 +8,83 @@ proof fn plain_defrost_counts(log: TestLog, settings: Settings, heating: Span) {
   prove settings.meter(log).is_defrost(heating.first, heating.end)
 }
 
+proof fn a_run_comes_between(
+  meter: Meter,
+  activity: Activity,
+  margin: logs.Percent,
+  heating: Span,
+  measured: Span,
+) {
+  spec log = meter.log
+
+  require power.are_true_runs(meter, activity.runs, log.readings.size - 1)
+  require every step in heating.first..heating.end { meter.level(step) is :unknown | :surge }
+  require heating.first == 0 or meter.may_be_defrost(heating.first, heating.end)
+  require heating.end < measured.end, measured.first < measured.end
+  require any run in activity.runs { run.span.first == measured.first }
+  require every step in measured.first..measured.end {
+    meter.level(step) is not :unknown and not meter.is_in_defrost(step)
+  }
+
+  require every step in 0..measured.first {
+    if meter.is_in_defrost(step) {
+      has_recovered(log, activity, margin, step + 1, measured.first)
+    }
+  }
+
+  require every at in 0..measured.first + 1 {
+    if meter.may_end_defrost(at) { has_recovered(log, activity, margin, at, measured.first) }
+  }
+
+  claim any run in activity.runs {
+    heating.first <= run.span.first and heating.end < run.span.end <= measured.first
+  }
+
+  if heating.first == 0 {
+    prove meter.may_end_defrost(0)
+  } else if every step in heating.first..heating.end { meter.level(step) is :surge } {
+    prove meter.is_defrost(heating.first, heating.end)
+    prove meter.is_in_defrost(heating.end - 1)
+  } else {
+    prove every step in heating.first..heating.end {
+      if meter.level(step) is :unknown {
+        any at in step + 1..measured.first + 1 { meter.may_end_defrost(at) }
+      }
+    } by {
+      unknown_power_ends(meter, heating.first, heating.end, step, measured.first)
+    }
+  }
+
+  prove has_recovered(log, activity, margin, heating.first, measured.first)
+  prove every run in activity.runs {
+    if heating.first <= run.span.first { heating.end < run.span.end }
+  } by {
+    no_run_without_compressor(meter, run.span.first, run.span.end)
+  }
+}
+
+// Unknown power in a possible defrost ends by the next step that's known.
+proof fn unknown_power_ends(meter: Meter, first: Int, end: Int, step: Int, known: Int) {
+  require meter.may_be_defrost(first, end), first <= step < end, step < known
+  require meter.level(step) is :unknown, meter.level(known) is not :unknown
+  decreases known - step
+  claim any at in step + 1..known + 1 { meter.may_end_defrost(at) }
+
+  if meter.level(step + 1) is :unknown {
+    unknown_power_ends(meter, first, max(end, step + 2), step + 1, known)
+  } else {
+    prove meter.may_end_defrost(step + 1)
+  }
+}
+
+proof fn no_run_without_compressor(meter: Meter, first: Int, end: Int) {
+  decreases end - first
+  claim meter.running_time(first, end) == 0s
+    or any step in first..end { meter.level(step) is :compressor }
+
+  if end >= first + 2 { no_run_without_compressor(meter, first, end - 1) }
+}
+
 // A load is seen for at most the time that passed, and for all of it if no other load is seen.
 proof fn times_seen(meter: Meter, first: Int, end: Int) {
   require 0 <= first <= end <= meter.log.readings.size
@@ -157,9 +234,12 @@ proof fn quiet_step_is_undisturbed(
   spec meter = settings.meter(log)
 
   require is_quiet(log, settings), power.are_true_defrosts(meter, activity.defrosts)
-  require 0 <= step < log.readings.size - 1
+  require power.are_possible_ends(meter, activity.possible_ends), 0 <= step < log.readings.size - 1
 
-  claim not is_disturbed_by(log, activity, settings.sensitivity, kind, step)
+  claim if has_settled(log, settings, activity, step) {
+    not is_disturbed_by(log, activity, settings.sensitivity, kind, step)
+  }
 
+  prove every end in activity.possible_ends { end == 0 }
   prove every defrost in activity.defrosts { logs.covers(activity.defrosts, defrost.first) }
 }

@@ -35,6 +35,33 @@ proof fn longer_logs_more(meter: Meter, first: Int, from: Int, to: Int, end: Int
   }
 }
 
+// Any possible defrost lies inside one of the unbroken stretches, which is then long enough too.
+proof fn long_stretches_hold_the_ends(meter: Meter, stretches: [Span], long: [Span]) {
+  spec steps = meter.log.readings.size - 1
+
+  require are_apart(stretches), every span in stretches { span.end <= steps }
+  require every step in 0..steps {
+    covers(stretches, step) == (meter.level(step) is :unknown | :surge)
+  }
+
+  require every span in stretches {
+    if meter.log.elapsed(span.first, span.end) >= meter.signature.min_defrost { long.has(span) }
+  }
+
+  require every span in long {
+    span.end <= steps and meter.may_be_defrost(span.first, span.end)
+  }
+
+  claim every at in 1..steps + 1 {
+    meter.may_end_defrost(at)
+      == (meter.level(at - 1) is :unknown
+        and meter.level(at) is not :unknown
+        and any span in long { span.first < at <= span.end })
+  }
+
+  times_rise(meter.log)
+}
+
 spec fn are_bursts(meter: Meter, bursts: [Span]) -> Bool {
   are_apart(bursts)
     and (every burst in bursts { meter.is_burst(burst.first, burst.end) })
