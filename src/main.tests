@@ -273,3 +273,30 @@ test "a log that begins early in a run loses no cycle" with scenarios {
     {result_rows(3, "0.50", "0.000", "0.893")}
     """)
 }
+
+// Eighteen minutes, in steps of 30 s.
+const long_cycle: Text = "#".repeat(24) + ".".repeat(12)
+
+test "four spikes in a run are no defrost, and add no cycle" with scenarios {
+  spiked = "######{"!---".repeat(4)}##{".".repeat(12)}"
+  expect_report("{long_cycle.repeat(2)}{spiked}{long_cycle}########..", 30s, """
+    Log      154 readings over 1.27 h
+    Shelves  shelf
+    Cycles   3 complete, 3 undisturbed
+    Events   0 defrosts, 0 door openings, 0 gaps in the data, 4 power spikes
+    Window   0.30 h to 1.20 h, lines 38 to 146
+    {result_rows(3, "0.90", "0.000", "1.456")}
+    """)
+}
+
+test "pulses that add up to exactly half of --min-defrost are a defrost" with scenarios {
+  defrosted = "{long_cycle}{"^...".repeat(5)}"
+  expect_report("{defrosted}{long_cycle.repeat(4)}########..", 30s, """
+    Log      210 readings over 1.74 h
+    Shelves  shelf
+    Cycles   4 complete, 3 undisturbed
+    Events   1 defrost, 0 door openings, 0 gaps in the data, 0 power spikes
+    Window   0.77 h to 1.67 h, lines 94 to 202
+    {result_rows(3, "0.90", "0.000", "1.456")}
+    """)
+}
