@@ -48,11 +48,13 @@ spec fn warms_quickly(log: TestLog, settings: Settings, shelf: Int, from: Int, t
     and (to == from + 1 or log.elapsed(from, to) <= settings.sensitivity.door_time)
 }
 
-// The window holds no part of a stretch that's at the heater's power for min_defrost.
+// A stretch that's at the heater's power for min_defrost is a defrost, and none of it is measured.
 pub proof fn heating_is_never_measured(log: TestLog, settings: Settings, heating: Span) {
   require is_plain_defrost(log, settings, heating)
   claim if analyze(log, settings) returns found {
-    every step in heating.first..heating.end { not found.measures(step) }
+    every step in heating.first..heating.end {
+      logs.covers(found.activity.defrosts, step) and not found.measures(step)
+    }
   }
 
   plain_defrost_counts(log, settings, heating)
@@ -171,6 +173,22 @@ pub proof fn no_spike_is_a_start(log: TestLog, settings: Settings, spike: Span) 
 
   // A run from here would have to be over by the spike's end.
   prove not settings.meter(log).is_drawing(spike.end)
+}
+
+// Where no power is missing, surges that add up to less than half of min_defrost are no defrost.
+pub proof fn brief_surges_are_no_defrost(log: TestLog, settings: Settings, train: Span) {
+  require draws(log, settings, train, _ => true)
+  require 2 * surge_micros(log, settings, train.first, train.end)
+    < settings.signature.min_defrost.micros()
+  claim if analyze(log, settings) returns found { not found.activity.defrosts.has(train) }
+}
+
+// The time of those steps in `first..end` that reach the heater's power.
+spec fn surge_micros(log: TestLog, settings: Settings, first: Int, end: Int) -> Int {
+  if not (0 <= first < end < log.readings.size) { return 0 }
+  is_surge = log.readings[end - 1].power is some(watts) and watts >= settings.signature.heater_power
+  earlier = surge_micros(log, settings, first, end - 1)
+  if is_surge { earlier + log.elapsed(end - 1, end).micros() } else { earlier }
 }
 
 spec fn is_off_or_missing(log: TestLog, settings: Settings, at: Size) -> Bool {

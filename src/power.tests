@@ -79,3 +79,27 @@ test "missing data doesn't split a defrost, but a rest that was seen does" {
   expect seen("...^^^^_^^^^...").defrosts == [sketches.span(3, 11)]
   expect seen("...^^^.???.^^^...").defrosts == []
 }
+
+// These count steps of 10 s, so a pause is always briefer than min_rest.
+type PulseSteps = Int where 1 <= it <= 5
+type PauseSteps = Int where 1 <= it <= 11
+
+test "a train is a defrost if it's long and on for long, and otherwise only spikes" (
+  pulses: List<(PulseSteps, PauseSteps)>,
+) {
+  load = each("#", ".")
+  train = pulses
+    .map(((on, off)) => "^".repeat(on) + load.repeat(off))
+    .join("")
+    .trim_chars(ascii_set("#."))
+  (rest, run) = (".".repeat(20), "#".repeat(20))
+  log = sketch("{rest}{run}{load}{train}{rest}{run}.", step: 10s)
+  activity = recognize(log, sketches.signature, 15s)
+  if 10s * train.size >= 5m and 10s * train.count("^") >= 150s {
+    expect activity.defrosts == [sketches.span(41, 41 + train.size)] and activity.spikes == []
+  } else {
+    expect activity.defrosts == [] and activity.spikes.size == pulses.size
+  }
+
+  expect activity.starts() == [20, 61 + train.size]
+}
