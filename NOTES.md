@@ -1,10 +1,6 @@
 # Notes
 
 ## Open questions
-- **Should a train of spikes count as a defrost?** Surges that are less than `--min-rest` apart are
-  taken for a pulsed heater. So four 10 s spikes, 2 minutes apart, are a defrost, and if the
-  compressor was running, a new cycle begins after them. That cycle is never measured, but it's
-  counted. The alternative is a least share of the time that a heater must be on.
 - **Should one reading count as a defrost?** It does if its step lasts `--min-defrost`. So in a log
   of 5-minute steps, every inrush that's caught is one, unless `--min-defrost` is raised. Asking for
   two readings would let a short defrost pass for a spike.
@@ -32,6 +28,9 @@
 6. The daily energy is what the window used, scaled to 24 hours.
 7. The window never holds the first run after the log's start, or after `--min-defrost` or more of
    unknown power.
+8. In a log with no missing data, surges that add up to less than half of `--min-defrost` are never
+   a defrost.
+9. Unbroken heating for `--min-defrost` is always a defrost, and is never measured.
 
 ## Other rules
 - A reading holds until the next one, so the window's last line closes it and adds no energy.

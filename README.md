@@ -57,17 +57,19 @@ taken for the compressor.
 | Event | Is recognized by | Options |
 |-|-|-|
 | Compressor start | 30 W or more, but below the heater, for 2m, after 2m off | `--compressor-power`, `--min-run`, `--min-rest` |
-| Defrost | 150 W or more, steady or in pulses less than 2m apart, over 5m | `--heater-power`, `--min-defrost` |
+| Defrost | 150 W or more, steady or in pulses less than 2m apart, over 5m, and on for at least half of 5m | `--heater-power`, `--min-defrost` |
 | Power spike | anything briefer than those | |
 | Possible defrost | the log's start, or unknown power that lasts 5m, counting any heating that touches it | `--heater-power`, `--min-defrost` |
 | Recovery | the first cycle after a defrost or a possible one, and those that follow while their runs are over 20 % longer or stronger than the median run | `--recovery-margin` |
 | Door opening | the `door` column, or a shelf that warms by 1 K within 2m | `--door-rise`, `--door-time` |
 | Missing data | a missing cell, or rows over 1.5 times the median step apart | `--max-step` |
 
-Power is unknown in a gap between rows, and where a power cell is missing. A possible defrost isn't
-counted among the events, but its recovery is drawn and kept out like any other. A run that's
-already under way is the first of that recovery if `--min-run` of it is seen, so a log that begins
-early in a run usually loses no cycle.
+Power is unknown in a gap between rows, and where a power cell is missing. Between a heater's pulses,
+that counts as time on.
+
+A possible defrost isn't counted among the events, but its recovery is drawn and kept out like any
+other. A run that's already under way is the first of that recovery if `--min-run` of it is seen, so
+a log that begins early in a run usually loses no cycle.
 
 ## What's proved, and what's tested
 Proved of every analysis that finishes, from the log's readings:
@@ -85,9 +87,10 @@ Proved of every analysis that finishes, from the log's readings:
 The events there are those of the table above, which src/power_rules.stet and
 src/disturbance_rules.stet define exactly. In case a definition is wrong, src/harms.stet proves these
 too, of plain stretches of readings that stay at one load for its least time:
-- The window holds no part of such heating, nor of the wait, run and rest that follow it.
+- Such heating is a defrost. The window holds no part of it, nor of the wait, run and rest after it.
 - Nor does it hold the first run after the log's start, or after `--min-defrost` in which the power
   is unknown or at the heater's.
+- Where no power is missing, surges that add up to less than half of `--min-defrost` are no defrost.
 - No shelf warms by `--door-rise` within `--door-time` inside the window.
 - A rest and then a run are always a start. Power that goes off within `--min-run`, or is as high as
   the heater's until it goes off, never is.
@@ -102,9 +105,9 @@ a file only if that was empty or looked like an SVG just before.
 
 The proofs stop at what the log shows. They can't say that the options suit your refrigerator, or
 see a door opening that warms no shelf, or a pulsed defrost that a gap shorter than `--min-defrost`
-leaves too little of. The recovery from such a defrost can be measured. Nor can they tell a train of
-spikes from a pulsed heater, or a run's dropouts from a rest if they come close together and add up
-to `--min-rest`. Either can add a cycle.
+leaves too little of. The recovery from such a defrost can be measured. Nor can they tell a pulsed
+heater from a train of spikes that's on for half of `--min-defrost`, or a run's dropouts from a rest
+if they come close together and add up to `--min-rest`. Either can add a cycle.
 
 Only tested: reading the log and the options, the default `--max-step`, telling an SVG from another
 file, the counts of events, the closest run that's shown when there's no window, and the absence of

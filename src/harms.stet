@@ -181,6 +181,8 @@ pub proof fn brief_surges_are_no_defrost(log: TestLog, settings: Settings, train
   require 2 * surge_micros(log, settings, train.first, train.end)
     < settings.signature.min_defrost.micros()
   claim if analyze(log, settings) returns found { not found.activity.defrosts.has(train) }
+
+  surges_are_the_remainder(log, settings, train)
 }
 
 // The time of those steps in `first..end` that reach the heater's power.

@@ -48,7 +48,9 @@ pub spec fn are_true_loads(meter: Meter, loads: [Load]) -> Bool {
 // The spans are the log's defrosts: each one whole, and none left out.
 pub spec fn are_true_defrosts(meter: Meter, spans: [Span]) -> Bool {
   are_apart(spans)
-    and (every span in spans { span.first < span.end < meter.log.readings.size })
+    and (every span in spans {
+      span.first < span.end < meter.log.readings.size and meter.is_defrost(span.first, span.end)
+    })
     and every step in 0..meter.log.readings.size - 1 {
       covers(spans, step) == meter.is_in_defrost(step)
     }
@@ -153,7 +155,8 @@ fn find_defrosts(log: TestLog, signature: Signature, max_step: Duration) -> List
   claim are_true_defrosts(meter, result)
 
   spells = heating_spells(log, signature, max_step)
-  defrosts = spells.filter(spell => log.duration(spell) >= signature.min_defrost)
+  loads = levels(log, signature, max_step)
+  defrosts = spells.filter(spell => is_long_enough(log, loads, spell, signature.min_defrost))
   prove every span in defrosts { meter.is_defrost(span.first, span.end) }
   prove every first in 0..log.readings.size {
     every end in 0..log.readings.size {
@@ -166,6 +169,21 @@ fn find_defrosts(log: TestLog, signature: Signature, max_step: Duration) -> List
   }
 
   defrosts
+}
+
+// A train of spikes can last as long as a defrost, but it's on for little of that time.
+fn is_long_enough(log: TestLog, loads: [Load], spell: Span, min_defrost: Duration) -> Bool {
+  claim every meter: Meter {
+    if meter.log == log
+        and are_levels(meter, loads)
+        and meter.signature.min_defrost == min_defrost {
+      meter.is_defrost(spell.first, spell.end)
+        == (result and meter.is_heating(spell.first, spell.end))
+    }
+  }
+
+  time_on = log.duration(spell) - time_below_heater(log, loads, spell)
+  log.duration(spell) >= min_defrost and time_on * 2 >= min_defrost
 }
 
 // The spans hold every surge before `end`, and the heater is off for min_rest between any two.
@@ -204,7 +222,7 @@ fn heating_spells(log: TestLog, signature: Signature, max_step: Duration) -> Lis
     }
 
     if spells.last() is some(spell)
-        and logged_time(log, loads, Span { first: spell.end, end: surge.first })
+        and time_below_heater(log, loads, Span { first: spell.end, end: surge.first })
           < signature.min_rest {
       proof brief_pause_joins(meter, spell, surge)
       spells[spells.size - 1] = Span { first: spell.first, end: surge.end }
@@ -216,16 +234,16 @@ fn heating_spells(log: TestLog, signature: Signature, max_step: Duration) -> Lis
   spells
 }
 
-fn logged_time(log: TestLog, loads: [Load], span: Span) -> Duration {
+fn time_below_heater(log: TestLog, loads: [Load], span: Span) -> Duration {
   claim every meter: Meter {
     if meter.log == log and are_levels(meter, loads) {
-      result == meter.logged_time(span.first, span.end)
+      result == meter.time_below_heater(span.first, span.end)
     }
   }
 
   var total = 0s
   for step in span.first..span.end {
-    if loads[step] is not :unknown { total += log.step_time(step) }
+    if loads[step] is :idle | :compressor { total += log.step_time(step) }
   }
 
   total

@@ -103,3 +103,16 @@ test "a train is a defrost if it's long and on for long, and otherwise only spik
 
   expect activity.starts() == [20, 61 + train.size]
 }
+
+fn pulsed(marks: Str) -> Activity { recognize(sketch(marks, step: 30s), sketches.signature, 45s) }
+
+test "unknown power counts towards the time that a heater is on" {
+  expect pulsed(".^...^...^...^.").defrosts == []
+  expect pulsed(".^...^.?.^...^.").defrosts == [sketches.span(1, 14)]
+  expect pulsed(".^...^._.^...^.").defrosts == [sketches.span(1, 13)]
+}
+
+test "the last surge of a train that falls short can be inrush" {
+  activity = pulsed("......^...^...^...^######.")
+  expect activity.starts() == [18] and activity.spikes.size == 3
+}

@@ -18,19 +18,19 @@ pub spec fn Meter.level(self, step: Int) -> Load {
   }
 }
 
-// The time of those steps in `first..end` whose power is known.
-pub spec fn Meter.logged_time(self, first: Int, end: Int) -> Duration {
+// The time of those steps in `first..end` whose power is seen to be below the heater's.
+pub spec fn Meter.time_below_heater(self, first: Int, end: Int) -> Duration {
   decreases end - first
   claim result >= 0s
 
   if end <= first { return 0s }
-  earlier = @logged_time(first, end - 1)
-  if @level(end - 1) is :unknown { earlier } else { earlier + @log.elapsed(end - 1, end) }
+  earlier = @time_below_heater(first, end - 1)
+  if @level(end - 1) is :unknown | :surge { earlier } else { earlier + @log.elapsed(end - 1, end) }
 }
 
 // The power is seen to be below the heater's for min_rest or more, and never to reach it.
 pub spec fn Meter.is_heater_off(self, first: Int, end: Int) -> Bool {
-  @logged_time(first, end) >= @signature.min_rest
+  @time_below_heater(first, end) >= @signature.min_rest
     and every step in first..end { @level(step) is not :surge }
 }
 
@@ -44,9 +44,12 @@ pub spec fn Meter.is_heating(self, first: Int, end: Int) -> Bool {
     }
 }
 
-// The steps `first..end` are a defrost, or enough of one to count.
+// The steps `first..end` are a defrost, or enough of one to count. They last min_defrost, and the
+// heater may have been on for half of min_defrost.
 pub spec fn Meter.is_defrost(self, first: Int, end: Int) -> Bool {
-  @is_heating(first, end) and @log.elapsed(first, end) >= @signature.min_defrost
+  @is_heating(first, end)
+    and @log.elapsed(first, end) >= @signature.min_defrost
+    and (@log.elapsed(first, end) - @time_below_heater(first, end)) * 2 >= @signature.min_defrost
 }
 
 pub spec fn Meter.is_in_defrost(self, step: Int) -> Bool {

@@ -154,12 +154,25 @@ proof fn steady_stretch_is_in_a_run(meter: Meter, run: Span) {
   )
 }
 
-proof fn all_time_is_logged(meter: Meter, first: Int, end: Int) {
-  require first <= end, every step in first..end { meter.level(step) is not :unknown }
+proof fn all_time_is_below_heater(meter: Meter, first: Int, end: Int) {
+  require first <= end, every step in first..end { meter.level(step) is :idle | :compressor }
   decreases end - first
-  claim meter.logged_time(first, end) == meter.log.elapsed(first, end)
+  claim meter.time_below_heater(first, end) == meter.log.elapsed(first, end)
 
-  if first < end { all_time_is_logged(meter, first, end - 1) }
+  if first < end { all_time_is_below_heater(meter, first, end - 1) }
+}
+
+proof fn surges_are_the_remainder(log: TestLog, settings: Settings, span: Span) {
+  require draws(log, settings, span, _ => true)
+  decreases span.end - span.first
+  claim surge_micros(log, settings, span.first, span.end) >= 0
+  claim surge_micros(log, settings, span.first, span.end)
+      + settings.meter(log).time_below_heater(span.first, span.end).micros()
+    == log.elapsed(span.first, span.end).micros()
+
+  if span.first < span.end {
+    surges_are_the_remainder(log, settings, Span { ..span, end: span.end - 1 })
+  }
 }
 
 proof fn no_defrost_while_heater_is_off(meter: Meter, first: Int, end: Int) {
@@ -177,7 +190,7 @@ proof fn plain_start_counts(log: TestLog, settings: Settings, rest: Span, run: S
 
   prove every step in rest.first..rest.end { meter.level(step) is :idle }
   prove meter.is_heater_off(rest.first, run.end) by {
-    all_time_is_logged(meter, rest.first, run.end)
+    all_time_is_below_heater(meter, rest.first, run.end)
   }
 
   no_defrost_while_heater_is_off(meter, rest.first, run.end)

@@ -8,30 +8,46 @@ proof fn defrost_is_in_a_spell(meter: Meter, spells: [Span], first: Int, end: In
   }
 
   times_rise(meter.log)
+  prove every spell in spells {
+    if spell.first <= first and end <= spell.end { meter.is_defrost(spell.first, spell.end) }
+  } by {
+    longer_is_on_longer(meter, spell.first, first, end, spell.end)
+  }
+}
+
+proof fn longer_is_on_longer(meter: Meter, first: Int, from: Int, to: Int, end: Int) {
+  require 0 <= first <= from <= to <= end < meter.log.readings.size
+  decreases end - first
+  claim meter.log.elapsed(from, to) - meter.time_below_heater(from, to)
+    <= meter.log.elapsed(first, end) - meter.time_below_heater(first, end)
+
+  if first < end {
+    longer_is_on_longer(meter, first, min(from, end - 1), min(to, end - 1), end - 1)
+  }
 }
 
 proof fn brief_pause_joins(meter: Meter, spell: Span, surge: Span) {
   require meter.is_heating(spell.first, spell.end), meter.is_heating(surge.first, surge.end)
   require spell.end <= surge.first,
-    meter.logged_time(spell.end, surge.first) < meter.signature.min_rest
+    meter.time_below_heater(spell.end, surge.first) < meter.signature.min_rest
   claim meter.is_heating(spell.first, surge.end)
 
   prove every from in spell.end..surge.first + 1 {
     every to in from..surge.first + 1 { not meter.is_heater_off(from, to) }
   } by {
-    longer_logs_more(meter, spell.end, from, to, surge.first)
+    longer_holds_more(meter, spell.end, from, to, surge.first)
   }
 }
 
-proof fn longer_logs_more(meter: Meter, first: Int, from: Int, to: Int, end: Int) {
+proof fn longer_holds_more(meter: Meter, first: Int, from: Int, to: Int, end: Int) {
   require first <= from <= to <= end
   decreases end - from
-  claim meter.logged_time(from, to) <= meter.logged_time(first, end)
+  claim meter.time_below_heater(from, to) <= meter.time_below_heater(first, end)
 
   if to < end {
-    longer_logs_more(meter, first, from, to, end - 1)
+    longer_holds_more(meter, first, from, to, end - 1)
   } else if from < to {
-    longer_logs_more(meter, first, from, to - 1, end - 1)
+    longer_holds_more(meter, first, from, to - 1, end - 1)
   }
 }
 
