@@ -7,8 +7,6 @@
 - **Should the logger's step be a required option?** By default it's taken from the log. So if most
   steps have lost a row, no gap is seen, and if the logger slows down for part of a test, that part
   may be all gaps. `--max-step` settles both.
-- **Must the overlay show every cycle?** It does, so two weeks of noisy one-second readings with
-  2,000 cycles make a 46 MB picture, which is slow to open. Four days with 114 cycles make 5 MB.
 - **What are the lab's limits?** SPEC.md names none. They're options, and their defaults are
   plausible values, not those of any standard.
 - **How does a door opening show in the log?** SPEC.md logs only power and temperatures. So a quick

@@ -71,6 +71,12 @@ A possible defrost isn't counted among the events, but its recovery is drawn and
 other. A run that's already under way is the first of that recovery if `--min-run` of it is seen, so
 a log that begins early in a run usually loses no cycle.
 
+## The picture
+The overlay draws every cycle. In a long, noisy log it draws them in less detail, so that two weeks
+of one-second readings from five shelves take under 5 MB. An unusual cycle or a one-second spike
+still shows, unless it's about as small as the worst noise in its column of the log. Breaks for
+missing data are always drawn, so some 50,000 of those can take that picture past 5 MB.
+
 ## What's proved, and what's tested
 Proved of every analysis that finishes, from the log's readings:
 - The log is cut at every compressor start, and nowhere else. The window begins and ends at a start.
@@ -112,7 +118,7 @@ if they come close together and add up to `--min-rest`. Either can add a cycle.
 Only tested: reading the log and the options, the default `--max-step`, telling an SVG from another
 file, the counts of events, the closest run that's shown when there's no window, and the absence of
 crashes. So are the report and the picture, including that they show the figure that was worked out,
-and none without a window.
+and none without a window, and the picture's size and detail.
 That the log's times rise, and that each reading has every shelf and is in range, is checked on every
 run. A test runs two weeks of one-second readings, which take about a second and 200 MB. Noisy
-readings take a few seconds, and make a much larger picture.
+readings take a few seconds.

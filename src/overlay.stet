@@ -1,9 +1,16 @@
 // Draws the cycles over one another, each from its own compressor start.
 import markup
 import ./analysis { Analysis }
+import ./detail
 import ./logs { Reading, Span, TestLog, Thousandths, median }
 import ./plot { Area, Plot, Scale, label }
 import ./timeline
+
+// The power and the shelves share these corners equally. Each takes about 12 bytes.
+const max_corners = 216_000
+
+// However many cycles there are, they get enough corners to keep their shape.
+const min_corners_per_cycle = 12
 
 pub fn power(area: Area, log: TestLog, found: Analysis) -> Html {
   title = "Cycles overlaid: power (W)"
@@ -33,11 +40,12 @@ fn curves(
   spans: [Span],
   value: fn(Reading) -> Thousandths?,
 ) -> Html {
+  sharp = spans.map(span => chart.curve(timeline.series(log, found, span, 1m, value)))
+  corners = max(max_corners / (log.shelf_names.size + 1), min_corners_per_cycle * spans.size)
   var under = List<Html>(), over = List<Html>()
-  for cycle, span in spans {
-    points = timeline.series(log, found, span, 1m, value)
+  for cycle, curve in detail.limited(sharp, corners) {
     edit layer = if found.is_in_window(cycle) { over } else { under }
-    layer.push(chart.curve(points, "line overlaid {timeline.cycle_class(found, cycle)}"))
+    layer.push(curve.draw("line overlaid {timeline.cycle_class(found, cycle)}"))
   }
 
   "{under}{over}"

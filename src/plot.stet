@@ -102,11 +102,18 @@ pub fn Plot.shade(self, ranges: [(F64, F64)], class: Str) -> Html {
   Html.join(bands.map(area => area.draw(class)))
 }
 
+// A line's unbroken parts, in pixels.
+pub data Curve { strokes: List<List<Point>> }
+
 // A line through points that are in order of x. A none breaks it, if that would show.
-pub fn Plot.curve(self, points: [Point?], class: Str) -> Html {
+pub fn Plot.curve(self, points: [Point?]) -> Curve {
+  Curve { strokes: @strokes(points).map(stroke => simplified(thinned(stroke))) }
+}
+
+pub fn Curve.draw(self, class: Str) -> Html {
   var steps = ""
-  for stroke in @strokes(points) {
-    for index, point in simplified(thinned(stroke)) {
+  for stroke in @strokes {
+    for index, point in stroke {
       position = "{pixels(point.x)} {pixels(point.y)}"
 
       // The stroke of no length makes a lone point show as a dot.
@@ -162,7 +169,7 @@ fn simplified(points: [Point]) -> List<Point> {
 }
 
 // The distance to the nearest point of a line segment.
-fn Point.distance_to(self, from: Point, to: Point) -> F64 {
+pub fn Point.distance_to(self, from: Point, to: Point) -> F64 {
   (dx, dy) = (to.x - from.x, to.y - from.y)
   (x, y) = (@x - from.x, @y - from.y)
   along = if from == to { 0.0 } else { ((x * dx + y * dy) / (dx * dx + dy * dy)).clamp(0.0, 1.0) }

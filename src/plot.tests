@@ -20,7 +20,7 @@ test "a curve breaks at a missing point, and stays inside its plot" {
     none,
     Point { x: 5.0, y: 5.0 },
   ]
-  expect square.curve(points, "line").text().contains("M0 9h0L2 0M5 5h0")
+  expect square.curve(points).draw("line").text().contains("M0 9h0L2 0M5 5h0")
 }
 
 test "thinning keeps a peak that's one point wide" {

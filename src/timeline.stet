@@ -42,7 +42,8 @@ pub fn series(
 
 pub fn power_trace(area: Area, log: TestLog, found: Analysis) -> Html {
   chart = Plot { area, across: hours_scale(log), up: power_scale(log, found, [log.whole()]) }
-  curve = chart.curve(series(log, found, log.whole(), 1h, reading => reading.power), "line power")
+  points = series(log, found, log.whole(), 1h, reading => reading.power)
+  curve = chart.curve(points).draw("line power")
   var columns = found.activity.spikes.map(spike => chart.x(hour(log, spike.first)).round())
   columns.dedup()
   spikes = columns.map(x => spike_mark(x, area.top + 2.0))
@@ -67,7 +68,7 @@ pub fn temperature_trace(area: Area, log: TestLog, found: Analysis) -> Html {
   chart = Plot { area, across: hours_scale(log), up: temperature_scale(log, [log.whole()]) }
   curves = List.filled_by(log.shelf_names.size, shelf => {
     points = series(log, found, log.whole(), 1h, reading => reading.shelves[shelf])
-    chart.curve(points, "line {shelf_class(shelf)}")
+    chart.curve(points).draw("line {shelf_class(shelf)}")
   })
 
   "{shading(chart, log, found)}{chart.frame("Shelf temperatures (°C)", "h")}{curves}"
