@@ -1,21 +1,7 @@
 # Notes
 
 ## Open questions
-- **Should one reading count as a defrost?** It does if its step lasts `--min-defrost`. So in a log
-  of 5-minute steps, every inrush that's caught is one, unless `--min-defrost` is raised. Asking for
-  two readings would let a short defrost pass for a spike.
-- **Should the logger's step be a required option?** By default it's taken from the log. So if most
-  steps have lost a row, no gap is seen, and if the logger slows down for part of a test, that part
-  may be all gaps. `--max-step` settles both.
-- **What are the lab's limits?** SPEC.md names none. They're options, and their defaults are
-  plausible values, not those of any standard.
-- **How does a door opening show in the log?** SPEC.md logs only power and temperatures. So a quick
-  rise of any shelf counts as one, and so does a `door` column if there is one. Without that column,
-  an opening too brief to warm a shelf can't be seen.
-- **Should the daily figure include defrosts?** It doesn't: it's the window's mean power over 24
-  hours, and the output says so. Standards such as IEC 62552 add a share for defrosting.
-- **May the window hold recovery?** SPEC.md doesn't list it among what's kept out. It's kept out, as
-  part of the defrost.
+None.
 
 ## Rules that must always hold
 1. The measuring window is a whole number of complete cycles, from one compressor start to another.
@@ -38,7 +24,7 @@
 - A spike's energy counts, so a large one can put its cycle outside the limit on power spread.
 - A spike that runs straight into a start can't be told from inrush, and begins that cycle.
 - A run or a rest is timed between readings that show it, so a lone reading is never either.
-- A rest adds up on both sides of a spike, and so do dropouts with less than `--min-run` between them.
+- A rest adds up on both sides of a spike.
 - The log's last reading, and the last before a gap, show no load, since their steps weren't seen.
 - Heating that's seen to pause for less than `--min-rest` is one defrost. Missing data isn't a pause.
 - A run that ends in missing data, or with the log, may have been long, so it doesn't end a recovery.

@@ -11,7 +11,7 @@ run shaded, the cycles laid over one another, and the result.
 ```text
 Log      25711 readings over 72.00 h
 Shelves  top shelf, middle shelf, bottom shelf
-Cycles   68 complete, 60 undisturbed
+Cycles   68 complete, 58 undisturbed
 Events   2 defrosts, 2 door openings, 1 gap in the data, 6 power spikes
 Window   47.74 h to 65.54 h, lines 16978 to 23388
          cycles                    18  (at least 3)
@@ -71,6 +71,20 @@ A possible defrost isn't counted among the events, but its recovery is drawn and
 other. A run that's already under way is the first of that recovery if `--min-run` of it is seen, so
 a log that begins early in a run usually loses no cycle.
 
+## What to watch for
+- The figure leaves out defrosts and their recovery. Standards such as IEC 62552 add a share for them.
+- A train of spikes is still taken for a heater if it's on for half of `--min-defrost`. That can add
+  a cycle.
+- One reading is a defrost if its step lasts `--min-defrost`. So for a log of 5-minute steps, raise
+  that option, or every inrush that's caught is one.
+- If a gap that's shorter than `--min-defrost` hides one end of a pulsed defrost, too little may be
+  left to recognize. Its recovery can then be measured.
+- `--max-step` is optional, but the default sees no gaps if most steps have lost a row. If the logger
+  slows down for part of a test, that part may be all gaps. Set it for such logs.
+- Any quick warming of a shelf is a door opening. Without a switch, an opening that warms no shelf
+  quickly isn't seen. Only a column named `door` is a switch: by any other name it's read as a shelf.
+- Dropouts with less than `--min-run` between them add up to a rest, which can add a cycle.
+
 ## The picture
 The overlay draws every cycle. In a long, noisy log it draws them in less detail, so that two weeks
 of one-second readings from five shelves take under 5 MB. An unusual cycle or a one-second spike
@@ -110,10 +124,7 @@ It's also proved that `measure` exits with 0 only if there's a figure, and saves
 a file only if that was empty or looked like an SVG just before.
 
 The proofs stop at what the log shows. They can't say that the options suit your refrigerator, or
-see a door opening that warms no shelf, or a pulsed defrost that a gap shorter than `--min-defrost`
-leaves too little of. The recovery from such a defrost can be measured. Nor can they tell a pulsed
-heater from a train of spikes that's on for half of `--min-defrost`, or a run's dropouts from a rest
-if they come close together and add up to `--min-rest`. Either can add a cycle.
+rule out the cases under "What to watch for".
 
 Only tested: reading the log and the options, the default `--max-step`, telling an SVG from another
 file, the counts of events, the closest run that's shown when there's no window, and the absence of
