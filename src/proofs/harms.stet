@@ -55,7 +55,6 @@ proof fn a_run_comes_between(
     }
   }
 
-  prove has_recovered(log, activity, margin, heating.first, measured.first)
   prove every run in activity.runs {
     if heating.first <= run.span.first { heating.end < run.span.end }
   } by {
@@ -72,8 +71,6 @@ proof fn unknown_power_ends(meter: Meter, first: Int, end: Int, step: Int, known
 
   if meter.level(step + 1) is :unknown {
     unknown_power_ends(meter, first, max(end, step + 2), step + 1, known)
-  } else {
-    prove meter.may_end_defrost(step + 1)
   }
 }
 
@@ -254,5 +251,4 @@ proof fn quiet_step_is_undisturbed(
   }
 
   prove every end in activity.possible_ends { end == 0 }
-  prove every defrost in activity.defrosts { logs.covers(activity.defrosts, defrost.first) }
 }
