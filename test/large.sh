@@ -14,7 +14,9 @@ awk 'BEGIN {
 }' > large.csv
 
 "$PROGRAM" measure large.csv -o large.svg > out
-grep -F '2015 complete, 2014 undisturbed' out
+
+# The log begins in a rest, so its first cycle is a possible recovery.
+grep -F '2015 complete, 2013 undisturbed' out
 grep -F '55.58 h to 335.92 h' out
 grep -F '0.989 kWh/day' out
 grep -qF '>0.989 kWh/day<' large.svg
