@@ -1,3 +1,6 @@
+import ./log_file
+import ./options { Options }
+import ./sample
 import ./sketches { opening, sketch, span }
 
 const plain = "####......"
@@ -17,4 +20,22 @@ test "a very long cycle is cut off" {
   log = sketch("...{plain.repeat(3)}{".".repeat(50)}{plain}")
   found = analysis.analyze(log, sketches.settings)
   expect shown_spans(log, found) == [span(3, 12), span(13, 22), span(23, 38)]
+}
+
+test "the sample's cycles lose no detail" {
+  log = log_file.parse(sample.csv())
+  found = analysis.analyze(log, Options { ignore: [], max_step: none }.settings(log))
+  (area, spans) = (Area { ..square, width: 356.0, height: 264.0 }, shown_spans(log, found))
+  watts = Plot { area, across: minutes_scale(found), up: timeline.power_scale(log, found, spans) }
+  degrees = Plot { ..watts, up: timeline.temperature_scale(log, spans) }
+  drawn = power(area, log, found).text() + temperatures(area, log, found).text()
+  for cycle, shown in spans {
+    class = "line overlaid {timeline.cycle_class(found, cycle)}"
+    powers = timeline.series(log, found, shown, 1m, reading => reading.power)
+    expect drawn.contains(watts.curve(powers).draw(class).text())
+    for shelf in 0..log.shelf_names.size {
+      points = timeline.series(log, found, shown, 1m, reading => reading.shelves[shelf])
+      expect drawn.contains(degrees.curve(points).draw(class).text())
+    }
+  }
 }
