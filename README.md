@@ -72,7 +72,8 @@ other. A run that's already under way is the first of that recovery if `--min-ru
 a log that begins early in a run usually loses no cycle.
 
 ## What to watch for
-- The figure leaves out defrosts and their recovery. Standards such as IEC 62552 add a share for them.
+- The figure leaves out defrosts and their recovery. Standards such as IEC 62552 add a share for
+  them.
 - A train of spikes is still taken for a heater if it's on for half of `--min-defrost`. That can add
   a cycle.
 - One reading is a defrost if its step lasts `--min-defrost`. So for a log of 5-minute steps, raise

@@ -60,7 +60,7 @@ pub proof fn heating_is_never_measured(log: TestLog, settings: Settings, heating
   plain_defrost_counts(log, settings, heating)
 }
 
-// Nor does it hold the wait after a defrost, the run after that, or the rest after that. That's so
+// Nor is the wait after a defrost, the run after that, or the rest after that. That's so
 // even if missing data or the log's start hides all of the defrost.
 pub proof fn recovery_is_never_measured(
   log: TestLog,

@@ -27,7 +27,8 @@ check_picture() {
   test "$(grep -c 'line overlaid' noisy.svg)" = $((2014 * (shelves + 1)))
 
   # Between 280 s and 560 s, the only point that's drawn above 10 W is the spike's.
-  high=$(grep 'line overlaid' noisy.svg | tr L '\n' | awk '230 < $1 + 0 && $1 + 0 < 396 && $2 + 0 < 921 { print $1 }')
+  high=$(grep 'line overlaid' noisy.svg | tr L '\n' |
+    awk '230 < $1 + 0 && $1 + 0 < 396 && $2 + 0 < 921 { print $1 }')
   test "$high" = 301.3
 }
 
