@@ -9,12 +9,16 @@ None.
 3. A brief power spike never counts as a new cycle.
 4. The window meets all of the lab's limits, and no longer run of cycles does.
 5. If no window is stable enough, no energy figure is printed or drawn. If one is, it's found.
-6. The daily energy is what the window used, scaled to 24 hours.
+6. The steady daily energy is what the window used, scaled to 24 hours.
 7. The window never holds the first run after the log's start, or after `--min-defrost` or more of
    unknown power.
 8. In a log with no missing data, surges that add up to less than half of `--min-defrost` are never
    a defrost.
-9. Unbroken heating for `--min-defrost` is always a defrost, and is never measured.
+9. Unbroken heating for `--min-defrost` is always a defrost, and is never in the window.
+10. A measured stretch is whole cycles. It holds all of one defrost and its recovery, and no door
+    opening or missing data.
+11. The total is the steady use plus the measured defrosts' mean extra, once per interval.
+12. Unknown power that lasts `--min-defrost` never counts toward the interval.
 
 ## Other rules
 - A reading holds until the next one, so the window's last line closes it and adds no energy.
@@ -38,6 +42,11 @@ None.
 - A date with no zone is taken as written: a clock put forward is a gap, and one put back is refused.
 - Columns' names ignore case, and a column with no name isn't read. `--ignore` leaves out every
   column of its name, and any other name that's repeated gets the log refused.
+- A settled cycle's limit on power is a percentage of the lower of its mean and the window's.
+- For the interval, a possible defrost ends where its unknown power does, or at the log's first
+  reading. So a blank power cell inside a defrost can leave out the pair that this defrost begins.
+- The rows that `--with-defrosts` adds round a half toward the higher number, so -0.05 Wh is 0.0.
+- `--settle-time` is accepted without `--with-defrosts`, and then does nothing.
 - The overlay cuts a cycle off at 1.5 times the median length. A surge that's off the power scale is
   drawn at its top.
 - The picture replaces only an empty file or an SVG, which is one that begins with `<` and holds
