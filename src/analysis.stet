@@ -7,11 +7,17 @@ import ./disturbances { Disturbance, Kind, Sensitivity, is_found, is_sound_step,
 import ./logs { Span, TestLog, Thousandths, Watts }
 import ./power { Activity, Signature, is_sustained }
 import ./power_rules { Meter }
+import ./share { Method, Share }
 import ./window { Limits, Window, is_longest_stable, longest_stable }
 
 part harms, proofs/analysis, proofs/harms
 
-pub data Settings { signature: Signature, sensitivity: Sensitivity, limits: Limits }
+pub data Settings {
+  signature: Signature,
+  sensitivity: Sensitivity,
+  limits: Limits,
+  with_defrosts: Method? = none,
+}
 
 spec fn Settings.meter(self, log: TestLog) -> Meter {
   Meter { log, signature: @signature, max_step: @sensitivity.max_step }
@@ -35,6 +41,7 @@ pub data Analysis {
   cycles: List<Cycle>,
   settings: Settings,
   outcome: Outcome,
+  defrost_share: Share?,  // if it was asked for, and there's a window
 }
 
 spec fn Analysis.starts_at(self, at: Int) -> Bool {
@@ -172,7 +179,12 @@ pub fn analyze(log: TestLog, settings: Settings) -> Analysis {
     proof earlier_defrosts_are_over(meter, activity, margin, measurement.span.first)
   }
 
-  Analysis { activity, disturbances: found, cycles: all, settings, outcome }
+  var defrost_share: Share? = none
+  if outcome is :measured(Measurement { span, .. }) and settings.with_defrosts is some(method) {
+    defrost_share = share.work_out(log, activity, found, all, span, settings.limits, method)
+  }
+
+  Analysis { activity, disturbances: found, cycles: all, settings, outcome, defrost_share }
 }
 
 fn measure(log: TestLog, all: [Cycle], limits: Limits) -> Outcome {

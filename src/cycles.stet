@@ -66,7 +66,7 @@ fn cycle_at(log: TestLog, span: Span, found: [Disturbance]) -> Cycle {
   Cycle { span, start: log.readings[span.first].time, end: log.readings[span.end].time, condition }
 }
 
-fn averages(log: TestLog, span: Span) -> Averages {
+pub fn averages(log: TestLog, span: Span) -> Averages {
   claim result.are_true_to(log, span)
 
   micros = log.duration(span).micros()
@@ -102,7 +102,7 @@ pub spec fn is_daily_energy(log: TestLog, span: Span, kwh: Thousandths) -> Bool 
 }
 
 // The energy that a span with no missing data used: milliwatts times microseconds.
-fn nanojoules(log: TestLog, span: Span) -> i128 {
+pub fn nanojoules(log: TestLog, span: Span) -> i128 {
   claim result == nanojoules_used(log, span.first, span.end)
 
   var total: i128 = 0
@@ -114,7 +114,7 @@ fn nanojoules(log: TestLog, span: Span) -> i128 {
   total
 }
 
-fn shelf_integral(log: TestLog, span: Span, shelf: Size) -> i128 {
+pub fn shelf_integral(log: TestLog, span: Span, shelf: Size) -> i128 {
   claim result == degree_time(log, shelf, span.first, span.end)
 
   var total: i128 = 0
@@ -137,7 +137,7 @@ pub fn daily_energy(log: TestLog, span: Span) -> Thousandths {
 }
 
 // A half is rounded up.
-fn nearest_quotient(total: i128, divisor: i128) -> Int {
+pub fn nearest_quotient(total: i128, divisor: i128) -> Int {
   require divisor > 0
   claim is_nearest(result, total, divisor)
 

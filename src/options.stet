@@ -4,6 +4,7 @@ import ./analysis { Settings }
 import ./disturbances { Sensitivity }
 import ./logs { Percent, Period, Rise, TestLog, Thousandths }
 import ./power { Signature }
+import ./share { Method }
 import ./window { Limits, Tolerance }
 
 pub type Count = Int where it >= 1
@@ -27,6 +28,8 @@ pub data Options {
   door_rise: Rise = 1,  // a shelf that warms this much within --door-time means an open door
   door_time: Period = 2m,  // see --door-rise
   max_step: Period?,  // more time between readings is missing data (default: 1.5 usual steps)
+  with_defrosts: Bool = false,  // also give the daily energy with the defrosts' share
+  settle_time: Period = 6h,  // how near to a defrost the settled cycles on each side must be
 } where compressor_power < heater_power, "--compressor-power must be below --heater-power"
 
 pub Options is cli.Cli {
@@ -62,5 +65,6 @@ pub fn Options.settings(self, log: TestLog) -> Settings {
       spread: Tolerance { power: @power_spread, temperature: @temp_spread },
       drift: Tolerance { power: @power_drift, temperature: @temp_drift },
     },
+    with_defrosts: if @with_defrosts { Method { settle_time: @settle_time } } else { none },
   }
 }

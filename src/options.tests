@@ -38,6 +38,13 @@ test "the defaults are those in README.md" {
   expect settings_from("") == settings_from(line)
 }
 
+test "the defrosts are measured only if that's asked for" {
+  expect settings_from(each("", "--settle-time 1h")).with_defrosts is none
+  expect settings_from("--with-defrosts").with_defrosts == Method { settle_time: 6h }
+  expect settings_from("--with-defrosts --settle-time 1h").with_defrosts
+    == Method { settle_time: 1h }
+}
+
 test "the longest step follows the log by default" {
   expect settings_from("").sensitivity.max_step == 15s
 }
@@ -49,6 +56,8 @@ test "a senseless value is refused" {
     "--temp-spread -1",
     "--power-drift -1",
     "--door-rise 0",
+    "--settle-time 0s",
+    "--with-defrosts --settle-time -1h",
     "--compressor-power 0",
     "--compressor-power 150",
   )

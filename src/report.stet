@@ -1,9 +1,11 @@
 // Puts an analysis into words. The picture shows some of the same ones.
 import printf
 import ./analysis { Analysis }
-import ./cycles { Averages }
+import ./cycles { Averages, nearest_quotient }
 import ./disturbances { Kind }
 import ./logs { Span, TestLog, Thousandths }
+import ./share { Share }
+import ./stretches { Defrost }
 import ./window { Window }
 
 // One of the lab's limits, beside what the run reached.
@@ -19,7 +21,9 @@ pub fn text(log: TestLog, found: Analysis) -> Text {
   if found.outcome is :measured(measurement) {
     out += row("Window", place(log, measurement.span))
     out += check_rows(found)
-    out + row("Energy", "{measurement.kwh_per_day} kWh/day ({energy_caveat})")
+    out += row("Energy", "{measurement.kwh_per_day} kWh/day ({energy_caveat})")
+    if found.defrost_share is some(added) { out += share_rows(log, added) }
+    out
   } else {
     out + row("Window", "none is stable enough: {shortfall(found)}") + check_rows(found)
   }
@@ -35,6 +39,43 @@ fn check_rows(found: Analysis) -> Text {
   }
 
   out
+}
+
+fn share_rows(log: TestLog, added: Share) -> Text {
+  var out = means_row(log, added.steady)
+  for defrost in added.defrosts { out += defrost_row(log, defrost) }
+  out
+}
+
+fn means_row(log: TestLog, means: Averages) -> Text {
+  var words = "{means.power} W"
+  for shelf, name in log.shelf_names { words += ", {name} {means.shelves[shelf]} °C" }
+  row("Means", printf.replace_control_chars(words))
+}
+
+fn defrost_row(log: TestLog, defrost: Defrost) -> Text {
+  words = match defrost.finding {
+    :measured(stretch) => {
+      (from, to) = (log.readings[stretch.span.first], log.readings[stretch.span.end])
+      "{watt_hours(stretch.extra.nanojoules)} Wh extra in lines {from.line} to {to.line}"
+    }
+    :not_measured(obstacle) => "not measured ({obstacle.label})"
+  }
+
+  first = log.readings[defrost.span.first]
+  row("Defrost", "{exact_hours(first.time.micros())}, line {first.line}: {words}")
+}
+
+type Tenths = Decimal(1)
+type Hundredths = Decimal(2)
+
+fn watt_hours(nanojoules: i128) -> Tenths {
+  Tenths.units(nearest_quotient(nanojoules * 10, 3_600_000_000_000))
+}
+
+// A half goes up, which `hours` can't promise, since it goes through a float.
+fn exact_hours(micros: i128) -> Text {
+  "{Hundredths.units(nearest_quotient(micros * 100, 1h.micros()))} h"
 }
 
 // Where a span is, in the test and in its file.

@@ -1,4 +1,4 @@
-import ./sketches { opening, sketch }
+import ./sketches { defrosted, opening, side, sketch }
 
 const plain = "####......"
 
@@ -51,4 +51,39 @@ test "the temperature rows show whichever shelf varies most" {
   printed = report_of(TestLog { shelf_names: ["a", "b", "c"], readings })
   expect printed.contains("temperature spread   0.090 K")
   expect printed.contains("temperature drift    0.000 K")
+}
+
+fn report_with_defrosts(log: TestLog) -> Text {
+  text(log, analysis.analyze(log, sketches.with_defrosts()))
+}
+
+test "the means and each defrost follow the energy" {
+  log = sketch("{opening}{side}{defrosted}{side}{defrosted}{plain}")
+  expect report_with_defrosts(log) == report_of(log) + """
+    Means    41.200 W, top 4.000 °C
+    Defrost  0.60 h, line 38: 21.6 Wh extra in lines 28 to 58
+    Defrost  1.43 h, line 88: not measured (not settled after)
+
+    """
+}
+
+test "with no window, asking for the defrosts changes nothing" {
+  log = sketch("{opening}{plain}{defrosted}{plain}{plain}")
+  expect report_with_defrosts(log) == report_of(log)
+}
+
+test "the means name each shelf in order, without its control characters" {
+  var readings = sketch("{opening}{side}{plain}").readings
+  for edit reading in readings { reading.shelves = [4, -18.5] }
+  printed = report_with_defrosts(TestLog { shelf_names: ["top\n", "freezer"], readings })
+  top = printf.replace_control_chars("top\n")
+  expect printed.contains("\nMeans    41.200 W, {top} 4.000 °C, freezer -18.500 °C\n")
+}
+
+test "halves go up, and zero has no minus sign" {
+  (milliwatt_hours, words) =
+    each((50, "0.1"), (49, "0.0"), (-1, "0.0"), (-50, "0.0"), (-51, "-0.1"), (-150, "-0.1"))
+  expect "{watt_hours(milliwatt_hours * 3_600_000_000)}" == words
+  expect [450s, 3618s, 3618s - 1us].map(time => exact_hours(time.micros()))
+    == ["0.13 h", "1.01 h", "1.00 h"]
 }

@@ -8,6 +8,7 @@ import ./analysis { Settings }
 import ./disturbances { Sensitivity }
 import ./logs { Celsius, Reading, Span, TestLog, Watts }
 import ./power { Signature }
+import ./share { Method, Share }
 import ./window { Limits, Tolerance }
 
 // A run that's under way, and a rest. A usual run after this ends the log's opening recovery.
@@ -37,6 +38,21 @@ pub const settings = Settings {
     spread: Tolerance { power: 5, temperature: 0.5 },
     drift: Tolerance { power: 2, temperature: 0.2 },
   },
+}
+
+// A cycle of ten minutes at 41.2 W, and two of them, which make a side.
+pub const usual = "####......"
+pub const side: Text = usual.repeat(2)
+
+// A cycle that ends in a defrost, and its recovery. They take 30 minutes, and 1,294 W·min extra.
+pub const defrosted = "{usual}^^^^^...######......"
+
+pub fn with_defrosts(method: Method = Method { settle_time: 6h }) -> Settings {
+  Settings { ..settings, with_defrosts: method }
+}
+
+pub fn share_of(log: TestLog, method: Method = Method { settle_time: 6h }) -> Share {
+  analysis.analyze(log, with_defrosts(method)).defrost_share else panic("there's a window")
 }
 
 table sketched_power(mark: u8) -> Watts? {

@@ -136,6 +136,10 @@ fn agree(one: Cycle, other: Cycle, tolerance: Tolerance) -> Bool {
 
   :clean(a) = one.condition else return false
   :clean(b) = other.condition else return false
+  means_agree(a, b, tolerance)
+}
+
+pub fn means_agree(a: Averages, b: Averages, tolerance: Tolerance) -> Bool {
   is_within(a.power.units, b.power.units, tolerance.power)
     and is_within(b.power.units, a.power.units, tolerance.power)
     and shelves_agree(a, b, tolerance.temperature)
