@@ -30,7 +30,10 @@ pub data Options {
   max_step: Period?,  // more time between readings is missing data (default: 1.5 usual steps)
   with_defrosts: Bool = false,  // also give the daily energy with the defrosts' share
   settle_time: Period = 6h,  // how near to a defrost the settled cycles on each side must be
-} where compressor_power < heater_power, "--compressor-power must be below --heater-power"
+  defrost_interval: Period? = none,  // the time between defrosts (default: their mean in the log)
+}
+  where compressor_power < heater_power, "--compressor-power must be below --heater-power",
+    with_defrosts or defrost_interval is none, "--defrost-interval needs --with-defrosts"
 
 pub Options is cli.Cli {
   ignore as "--ignore COLUMN",
@@ -45,6 +48,7 @@ pub Options is cli.Cli {
 }
 
 pub fn Options.settings(self, log: TestLog) -> Settings {
+  method = Method { settle_time: @settle_time, given_interval: @defrost_interval }
   Settings {
     signature: Signature {
       compressor_power: @compressor_power,
@@ -65,6 +69,6 @@ pub fn Options.settings(self, log: TestLog) -> Settings {
       spread: Tolerance { power: @power_spread, temperature: @temp_spread },
       drift: Tolerance { power: @power_drift, temperature: @temp_drift },
     },
-    with_defrosts: if @with_defrosts { Method { settle_time: @settle_time } } else { none },
+    with_defrosts: if @with_defrosts { method } else { none },
   }
 }

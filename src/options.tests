@@ -41,8 +41,8 @@ test "the defaults are those in README.md" {
 test "the defrosts are measured only if that's asked for" {
   expect settings_from(each("", "--settle-time 1h")).with_defrosts is none
   expect settings_from("--with-defrosts").with_defrosts == Method { settle_time: 6h }
-  expect settings_from("--with-defrosts --settle-time 1h").with_defrosts
-    == Method { settle_time: 1h }
+  expect settings_from("--with-defrosts --settle-time 1h --defrost-interval 2h").with_defrosts
+    == Method { settle_time: 1h, given_interval: 2h }
 }
 
 test "the longest step follows the log by default" {
@@ -58,6 +58,8 @@ test "a senseless value is refused" {
     "--door-rise 0",
     "--settle-time 0s",
     "--with-defrosts --settle-time -1h",
+    "--with-defrosts --defrost-interval 0s",
+    "--defrost-interval 12h",
     "--compressor-power 0",
     "--compressor-power 150",
   )

@@ -3,6 +3,7 @@ import printf
 import ./analysis { Analysis }
 import ./cycles { Averages, nearest_quotient }
 import ./disturbances { Kind }
+import ./interval { Interval }
 import ./logs { Span, TestLog, Thousandths }
 import ./share { Share }
 import ./stretches { Defrost }
@@ -44,7 +45,7 @@ fn check_rows(found: Analysis) -> Text {
 fn share_rows(log: TestLog, added: Share) -> Text {
   var out = means_row(log, added.steady)
   for defrost in added.defrosts { out += defrost_row(log, defrost) }
-  out
+  out + row("Interval", interval_summary(log, added.interval))
 }
 
 fn means_row(log: TestLog, means: Averages) -> Text {
@@ -66,6 +67,12 @@ fn defrost_row(log: TestLog, defrost: Defrost) -> Text {
   row("Defrost", "{exact_hours(first.time.micros())}, line {first.line}: {words}")
 }
 
+pub fn interval_summary(log: TestLog, between: Interval) -> Text {
+  length = between.length(log) else return "unknown"
+  source = if between is :given(_) { "given" } else { "mean of {length.count}" }
+  "{exact_hours(length.total_micros, length.count)} ({source})"
+}
+
 type Tenths = Decimal(1)
 type Hundredths = Decimal(2)
 
@@ -74,8 +81,8 @@ fn watt_hours(nanojoules: i128) -> Tenths {
 }
 
 // A half goes up, which `hours` can't promise, since it goes through a float.
-fn exact_hours(micros: i128) -> Text {
-  "{Hundredths.units(nearest_quotient(micros * 100, 1h.micros()))} h"
+fn exact_hours(micros: i128, divisor: i128 = 1) -> Text {
+  "{Hundredths.units(nearest_quotient(micros * 100, divisor * 1h.micros()))} h"
 }
 
 // Where a span is, in the test and in its file.

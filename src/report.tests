@@ -57,12 +57,13 @@ fn report_with_defrosts(log: TestLog) -> Text {
   text(log, analysis.analyze(log, sketches.with_defrosts()))
 }
 
-test "the means and each defrost follow the energy" {
+test "the means, each defrost and the interval follow the energy" {
   log = sketch("{opening}{side}{defrosted}{side}{defrosted}{plain}")
   expect report_with_defrosts(log) == report_of(log) + """
     Means    41.200 W, top 4.000 °C
     Defrost  0.60 h, line 38: 21.6 Wh extra in lines 28 to 58
     Defrost  1.43 h, line 88: not measured (not settled after)
+    Interval 0.83 h (mean of 1)
 
     """
 }
@@ -86,4 +87,12 @@ test "halves go up, and zero has no minus sign" {
   expect "{watt_hours(milliwatt_hours * 3_600_000_000)}" == words
   expect [450s, 3618s, 3618s - 1us].map(time => exact_hours(time.micros()))
     == ["0.13 h", "1.01 h", "1.00 h"]
+}
+
+test "the interval says where it came from" {
+  log = sketch("....", step: 1h)
+  pairs: List<Span> = [sketches.span(0, 1), sketches.span(1, 3)]
+  expect interval_summary(log, :mean_of(pairs)) == "1.50 h (mean of 2)"
+  expect interval_summary(log, :given(12h)) == "12.00 h (given)"
+  expect interval_summary(log, :unknown) == "unknown"
 }

@@ -1,16 +1,18 @@
 // Adds the defrosts' share to the window's steady use.
 import ./cycles { Averages, Cycle }
 import ./disturbances { Disturbance }
+import ./interval { Interval }
 import ./logs { Period, Span, TestLog }
 import ./power { Activity }
 import ./stretches { Defrost }
 import ./window { Limits }
 
-pub data Method { settle_time: Period }
+pub data Method { settle_time: Period, given_interval: Period? = none }
 
 pub data Share {
   steady: Averages,  // the window's means
   defrosts: List<Defrost>,
+  interval: Interval,
 }
 
 pub fn work_out(
@@ -31,5 +33,5 @@ pub fn work_out(
     }
   })
 
-  Share { steady, defrosts }
+  Share { steady, defrosts, interval: interval.find(activity, method.given_interval) }
 }
