@@ -25,6 +25,7 @@ type NotAPicture {}
 
 const exit_no_window: u8 = 1
 const exit_error: u8 = 2
+const exit_no_total: u8 = 3
 
 fn measure(file: cli.FileOrDash, output: Output, given: Options) -> u8 {
   // The picture never replaces the log that's named.
@@ -40,9 +41,17 @@ fn measure(file: cli.FileOrDash, output: Output, given: Options) -> u8 {
 
   claim never uses files except [files.read, io.save]
 
-  // It exits with 0 just if there's an energy figure.
+  // It exits with 0 just if there's an energy figure, and no total is lacking.
   claim if succeeds {
-    (result == 0) == any analysis.analyze(_, _) returned found { found.outcome is :measured(_) }
+    (result == 0) == any analysis.analyze(_, _) returned found {
+      found.outcome is :measured(_) and found.defrost_share?.verdict is not some(:no_total(_))
+    }
+  }
+
+  claim if succeeds {
+    (result == 3) == any analysis.analyze(_, _) returned found {
+      found.outcome is :measured(_) and found.defrost_share?.verdict is some(:no_total(_))
+    }
   }
 
   if output.svg is some(out) and file.path() is some(path) and io.is_same_file(path, out.path()) {
@@ -59,7 +68,8 @@ fn measure(file: cli.FileOrDash, output: Output, given: Options) -> u8 {
   }
 
   io.with_stdout(add => add(report.text(log, found)))
-  if found.outcome is :measured(_) { 0 } else { exit_no_window }
+  if found.outcome is not :measured(_) { return exit_no_window }
+  if found.defrost_share?.verdict is some(:no_total(_)) { exit_no_total } else { 0 }
 }
 
 // A piped log has no name to compare, so this goes by what the file holds. A device isn't read.

@@ -13,6 +13,7 @@ import ./window { Window }
 pub data Check { name: Text, found: Text, limit: Text, is_met: Bool }
 
 pub const energy_caveat = "steady state, without defrosts"
+pub const total_caveat = "with defrosts"
 
 pub fn text(log: TestLog, found: Analysis) -> Text {
   var out = row("Log", "{log.readings.size} readings over {hours(log.duration(log.whole()))}")
@@ -45,7 +46,12 @@ fn check_rows(found: Analysis) -> Text {
 fn share_rows(log: TestLog, added: Share) -> Text {
   var out = means_row(log, added.steady)
   for defrost in added.defrosts { out += defrost_row(log, defrost) }
-  out + row("Interval", interval_summary(log, added.interval))
+  out += row("Interval", interval_summary(log, added.interval))
+  out + match added.verdict {
+    :total(total) =>
+      row("Total", "{total.kwh_per_day} kWh/day ({total_caveat})") + means_row(log, total.means)
+    :no_total(lack) => row("Total", "none: {lack.label}")
+  }
 }
 
 fn means_row(log: TestLog, means: Averages) -> Text {

@@ -57,13 +57,15 @@ fn report_with_defrosts(log: TestLog) -> Text {
   text(log, analysis.analyze(log, sketches.with_defrosts()))
 }
 
-test "the means, each defrost and the interval follow the energy" {
+test "the defrosts' rows follow the energy" {
   log = sketch("{opening}{side}{defrosted}{side}{defrosted}{plain}")
   expect report_with_defrosts(log) == report_of(log) + """
     Means    41.200 W, top 4.000 °C
     Defrost  0.60 h, line 38: 21.6 Wh extra in lines 28 to 58
     Defrost  1.43 h, line 88: not measured (not settled after)
     Interval 0.83 h (mean of 1)
+    Total    1.610 kWh/day (with defrosts)
+    Means    67.080 W, top 4.000 °C
 
     """
 }

@@ -1,18 +1,30 @@
 // Adds the defrosts' share to the window's steady use.
-import ./cycles { Averages, Cycle }
+import ./cycles { Averages, Cycle, nearest_quotient }
 import ./disturbances { Disturbance }
-import ./interval { Interval }
-import ./logs { Period, Span, TestLog }
+import ./interval { Interval, Mean }
+import ./logs { Celsius, Period, Span, TestLog, Thousandths }
 import ./power { Activity }
-import ./stretches { Defrost }
+import ./stretches { Defrost, Stretch }
 import ./window { Limits }
 
 pub data Method { settle_time: Period, given_interval: Period? = none }
+
+// Why there's no total. If several apply, the first is given.
+pub table Lack     | label: Str {
+  no_stretch       | "no defrost was measured"
+  unknown_interval | "the interval is unknown"
+  short_interval   | "the interval is shorter than a stretch"
+}
+
+pub data Total { kwh_per_day: Thousandths, means: Averages }
+
+pub type Verdict = total(Total) | no_total(Lack)
 
 pub data Share {
   steady: Averages,  // the window's means
   defrosts: List<Defrost>,
   interval: Interval,
+  verdict: Verdict,
 }
 
 pub fn work_out(
@@ -33,5 +45,29 @@ pub fn work_out(
     }
   })
 
-  Share { steady, defrosts, interval: interval.find(activity, method.given_interval) }
+  between = interval.find(activity, method.given_interval)
+  verdict = add_up(log, steady, stretches.measured(defrosts), between.length(log))
+  Share { steady, defrosts, interval: between, verdict }
+}
+
+fn add_up(log: TestLog, steady: Averages, all: [Stretch], between: Mean?) -> Verdict {
+  if all.is_empty() { return :no_total(:no_stretch) }
+  Mean { total_micros, count } = between else return :no_total(:unknown_interval)
+  if all.any(stretch => total_micros < i128(log.duration(stretch.span).micros()) * count) {
+    return :no_total(:short_interval)
+  }
+
+  // The mean extra over the interval is (extras / all.size) / (total_micros / count).
+  divisor = i128(total_micros) * all.size
+  milliwatts = divisor * steady.power.units + all.sum(stretch => stretch.extra.nanojoules) * count
+  shelves = List.filled_by(steady.shelves.size, shelf => {
+    extras = all.sum(stretch => stretch.extra.shelves[shelf])
+    degrees = divisor * steady.shelves[shelf].units + extras * count
+    Celsius(Thousandths.units(nearest_quotient(degrees, divisor)))
+  })
+
+  :total(Total {
+    kwh_per_day: Thousandths.units(nearest_quotient(milliwatts * 24, divisor * 1000)),
+    means: Averages { power: Thousandths.units(nearest_quotient(milliwatts, divisor)), shelves },
+  })
 }

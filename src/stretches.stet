@@ -25,6 +25,10 @@ pub type Finding = measured(Stretch) | not_measured(Obstacle)
 
 pub data Defrost { span: Span, finding: Finding }
 
+pub fn measured(defrosts: [Defrost]) -> List<Stretch> {
+  defrosts.filter_map(defrost => if defrost.finding is :measured(stretch) { stretch } else { none })
+}
+
 // Every run of exactly min_cycles settled cycles, in order. They may overlap.
 pub fn find_sides(all: [Cycle], steady: Averages, limits: Limits) -> List<Span> {
   var sides = List<Span>(), in_a_row: Size = 0
