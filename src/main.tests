@@ -300,3 +300,211 @@ test "pulses that add up to exactly half of --min-defrost are a defrost" with sc
     {result_rows(3, "0.90", "0.000", "1.456")}
     """)
 }
+
+// A row's power and shelf, in a log of a frost-free cabinet.
+table frost_free_cells(mark: u8) -> Str {
+  '#'  => "90,4"
+  '^'  => "200,4.8"
+  '~'  => "2,4.8"
+  '+'  => "90,4.4"
+  'W'  => "90,4.6"
+  'w'  => "2,4.6"
+  'V'  => "90,4.5"
+  'v'  => "2,4.5"
+  'H'  => "200,4"
+  't'  => "200,"
+  '*'  => "260,4.8"
+  '!'  => "150,4"
+  else => "2,4"
+}
+
+// A defrost and its recovery.
+const lab_defrost = "^^^^^~~~++++++......"
+
+// The log has a row a minute, except for `_`. It has a door switch if `D` opens it.
+fn expect_share(marks: Str, more_options: Str, exit_code: u8, report_text: Str) {
+  has_door = marks.contains("D")
+  var input = if has_door { "time,power,shelf,door\n" } else { "time,power,shelf\n" }
+  for at, mark in marks.bytes {
+    door = if mark == 'D' { ",1" } else if has_door { ",0" } else { "" }
+    if mark != '_' { input += "{at * 60},{frost_free_cells(mark)}{door}\n" }
+  }
+
+  command = "measure - --with-defrosts --min-cycles 2 --min-length 20m {more_options}"
+  with_tool(() => {
+    expect run_command(command.trim(), input: input)
+      == CommandResult { exit_code, stdout: report_text }
+  })
+}
+
+const level_rows = """
+           power spread         0.000 %  (at most 5 %)
+           power drift          0.000 %  (at most 2 %)
+           temperature spread   0.000 K  (at most 0.5 K)
+           temperature drift    0.000 K  (at most 0.2 K)
+  """
+
+// The rows from the limits to the means, for a window of lab cycles.
+fn steady_rows(cycles: Int, hours: Str) -> Text {
+  """
+             cycles                     {cycles}  (at least 2)
+             length                {hours} h  (at least 0.33 h)
+    {level_rows}
+    Energy   0.893 kWh/day (steady state, without defrosts)
+    Means    37.200 W, shelf 4.000 °C
+    """
+}
+
+fn lab_cycles(count: Size) -> Text { lab_cycle.repeat(count) }
+
+test "two defrosts give a total" with scenarios {
+  marks = "{lab_cycles(4)}{lab_defrost}{lab_cycles(4)}{lab_defrost}{lab_cycles(2)}####.."
+  expect_share(marks, "", 0, """
+    Log      146 readings over 2.42 h
+    Shelves  shelf
+    Cycles   11 complete, 7 undisturbed
+    Events   2 defrosts, 0 door openings, 0 gaps in the data, 0 power spikes
+    Window   1.00 h to 1.50 h, lines 62 to 92
+    {steady_rows(3, "0.50")}
+    Defrost  0.67 h, line 42: 13.6 Wh extra in lines 32 to 62
+    Defrost  1.67 h, line 102: 13.6 Wh extra in lines 92 to 122
+    Interval 1.00 h (mean of 1)
+    Total    1.218 kWh/day (with defrosts)
+    Means    50.767 W, shelf 4.147 °C
+
+    """)
+}
+
+test "one defrost gives no interval" with scenarios {
+  marks = "{lab_cycles(4)}{lab_defrost}{lab_cycles(2)}####.."
+  expect_share(marks, "", 3, """
+    Log      86 readings over 1.42 h
+    Shelves  shelf
+    Cycles   6 complete, 4 undisturbed
+    Events   1 defrost, 0 door openings, 0 gaps in the data, 0 power spikes
+    Window   1.00 h to 1.33 h, lines 62 to 82
+    {steady_rows(2, "0.33")}
+    Defrost  0.67 h, line 42: 13.6 Wh extra in lines 32 to 62
+    Interval unknown
+    Total    none: the interval is unknown
+
+    """)
+}
+
+test "a given interval and settling time are used" with scenarios {
+  marks = "{lab_cycles(6)}{lab_defrost}WWWWwwwwwwVVVVvvvvvv{lab_cycles(3)}{lab_defrost}"
+    + "WWWWwwwwwww{lab_cycles(2)}####.."
+  expect_share(marks, "--settle-time 25m --defrost-interval 12h", 0, """
+    Log      187 readings over 3.10 h
+    Shelves  shelf
+    Cycles   15 complete, 11 undisturbed
+    Events   2 defrosts, 0 door openings, 0 gaps in the data, 0 power spikes
+    Window   0.17 h to 0.83 h, lines 12 to 52
+    {steady_rows(4, "0.67")}
+    Defrost  1.00 h, line 62: 13.6 Wh extra in lines 52 to 92
+    Defrost  2.17 h, line 132: not measured (not settled after)
+    Interval 12.00 h (given)
+    Total    0.920 kWh/day (with defrosts)
+    Means    38.331 W, shelf 4.021 °C
+
+    """)
+}
+
+test "a defrost with a door opening or missing data still counts toward the interval"
+    with scenarios {
+  marks = "{lab_cycles(4)}{lab_defrost}{lab_cycles(4)}^^^^^~~~++++++..D...{lab_cycles(3)}"
+    + "HHtHH~~~++++++......{lab_cycles(3)}*****~~~++++++......{lab_cycles(2)}####.."
+  expect_share(marks, "", 0, """
+    Log      246 readings over 4.08 h
+    Shelves  shelf
+    Cycles   19 complete, 11 undisturbed
+    Events   4 defrosts, 1 door opening, 1 gap in the data, 0 power spikes
+    Window   1.00 h to 1.50 h, lines 62 to 92
+    {steady_rows(3, "0.50")}
+    Defrost  0.67 h, line 42: 13.6 Wh extra in lines 32 to 62
+    Defrost  1.67 h, line 102: not measured (door opening)
+    Defrost  2.50 h, line 152: not measured (missing data)
+    Defrost  3.33 h, line 202: 18.6 Wh extra in lines 192 to 222
+    Interval 0.89 h (mean of 3)
+    Total    1.327 kWh/day (with defrosts)
+    Means    55.275 W, shelf 4.165 °C
+
+    """)
+}
+
+test "an extra may be negative, and a long gap is left out of the interval" with scenarios {
+  marks = "{lab_cycles(4)}{lab_defrost}{lab_cycles(3)}{"_".repeat(20)}{lab_cycles(4)}!!!!!"
+    + "{".".repeat(40)}{lab_cycles(6)}{lab_defrost}{lab_cycle}####.."
+  expect_share(marks, "", 0, """
+    Log      271 readings over 4.83 h
+    Shelves  shelf
+    Cycles   18 complete, 11 undisturbed
+    Events   3 defrosts, 0 door openings, 1 gap in the data, 0 power spikes
+    Window   3.42 h to 4.08 h, lines 187 to 227
+    {steady_rows(4, "0.67")}
+    Defrost  0.67 h, line 42: 13.6 Wh extra in lines 32 to 62
+    Defrost  2.50 h, line 132: -14.1 Wh extra in lines 122 to 187
+    Defrost  4.25 h, line 237: not measured (not settled after)
+    Interval 1.75 h (mean of 1)
+    Total    0.889 kWh/day (with defrosts)
+    Means    37.057 W, shelf 4.042 °C
+
+    """)
+}
+
+test "with no defrost measured, there's no total" with scenarios {
+  marks = "{lab_cycle}{lab_defrost}{lab_cycles(4)}{lab_defrost}{lab_defrost}{lab_cycles(2)}####.."
+  expect_share(marks, "", 3, """
+    Log      136 readings over 2.25 h
+    Shelves  shelf
+    Cycles   9 complete, 5 undisturbed
+    Events   3 defrosts, 0 door openings, 0 gaps in the data, 0 power spikes
+    Window   0.50 h to 1.00 h, lines 32 to 62
+    {steady_rows(3, "0.50")}
+    Defrost  0.17 h, line 12: not measured (not settled before)
+    Defrost  1.17 h, line 72: not measured (another defrost)
+    Defrost  1.50 h, line 92: not measured (another defrost)
+    Interval 0.67 h (mean of 2)
+    Total    none: no defrost was measured
+
+    """)
+}
+
+test "an interval that's shorter than a stretch gives no total" with scenarios {
+  marks = "{lab_cycles(4)}{lab_defrost}{lab_cycles(2)}####.."
+  expect_share(marks, "--defrost-interval 29m", 3, """
+    Log      86 readings over 1.42 h
+    Shelves  shelf
+    Cycles   6 complete, 4 undisturbed
+    Events   1 defrost, 0 door openings, 0 gaps in the data, 0 power spikes
+    Window   1.00 h to 1.33 h, lines 62 to 82
+    {steady_rows(2, "0.33")}
+    Defrost  0.67 h, line 42: 13.6 Wh extra in lines 32 to 62
+    Interval 0.48 h (given)
+    Total    none: the interval is shorter than a stretch
+
+    """)
+}
+
+test "with no window, --with-defrosts adds nothing" with scenarios {
+  marks = "{lab_cycles(2)}{lab_defrost}{lab_cycle}####.."
+  expect_share(marks, "--defrost-interval 12h", 1, """
+    Log      56 readings over 0.92 h
+    Shelves  shelf
+    Cycles   3 complete, 1 undisturbed
+    Events   1 defrost, 0 door openings, 0 gaps in the data, 0 power spikes
+    Window   none is stable enough: the longest steady run is too short
+             cycles                     1  (at least 2)  NOT MET
+             length                0.17 h  (at least 0.33 h)  NOT MET
+    {level_rows}
+
+    """)
+}
+
+test "--defrost-interval is refused without --with-defrosts" with scenarios {
+  with_tool(() => {
+    result = run_command("measure log.csv --defrost-interval 12h")
+    expect result.exit_code == 2 and result.stdout == ""
+    expect result.stderr.contains("--defrost-interval needs --with-defrosts")
+  })
+}
