@@ -1,4 +1,4 @@
-import ./sketches { opening, sketch }
+import ./sketches { defrosted, opening, side, sketch }
 
 const plain = "####......"
 
@@ -39,4 +39,60 @@ test "a log with next to nothing in it is still drawn" {
   picture = drawn(sketch(each("..", "??", "tt", "^^", "._."), step: each(1us, 1m, 1_000_000h)))
   expect picture.ends_with("</svg>\n")
   expect not picture.lower_ascii().contains("nan") and not picture.lower_ascii().contains("inf")
+}
+
+fn drawn_with_defrosts(marks: Str) -> Text {
+  log = sketch("{opening}{marks}###.")
+  svg("test", log, analysis.analyze(log, sketches.with_defrosts()))
+}
+
+test "each measured stretch has a bar above both traces, clear of its defrost and recovery" {
+  // The log is 118 minutes long, so a minute is 10 pixels. The second defrost isn't measured.
+  picture = drawn_with_defrosts("{side}{defrosted}{side}{defrosted}.........")
+  expect picture.contains("class='solid stretch' x='324' y='134' width='300' height='5'")
+  expect picture.contains("class='solid stretch' x='324' y='414' width='300' height='5'")
+  expect picture.contains("class='band defrost' x='424' y='140' width='50'")
+  expect picture.contains("class='band recovery' x='474' y='140' width='150'")
+
+  // The third is in the key.
+  expect picture.count("class='solid stretch'") == 3
+  expect picture.contains(">measured defrost stretch<") and picture.contains(".stretch \{ color: ")
+}
+
+// The words that are drawn, from the first that's given.
+fn words_from(picture: Str, first: Str) -> List<Text> {
+  all = picture.split_text("</text>").map(piece => Text(piece.cut_last('>').1 else ""))
+  copy all[(all.find(first) else panic("the words are drawn"))..]
+}
+
+test "the result shows both figures, the interval and how many defrosts were measured" {
+  picture = drawn_with_defrosts("{side}{defrosted}{side}{defrosted}")
+  expect words_from(picture, "0.989 kWh/day")[1] == "steady state, without defrosts"
+  expect words_from(picture, "1.610 kWh/day")[1..4]
+    == ["total, with defrosts", "Defrosts measured: 1 of 2", "Interval: 0.83 h (mean of 1)"]
+}
+
+test "with no total, the result shows the reason instead" {
+  (marks, reason) = each(
+    ("", "no defrost was measured"),
+    ("{defrosted}{side}", "the interval is unknown"),
+    ("{defrosted}{side}{plain}{"^^^^^...".repeat(9)}", "the interval is shorter than a stretch"),
+  )
+  picture = drawn_with_defrosts("{side}{marks}")
+  expect words_from(picture, "No total")[1] == "with defrosts: {reason}"
+  expect picture.count("kWh") == 1 and picture.contains(">0.989 kWh/day<")
+}
+
+test "the page grows to hold the total's card, below the steady figure's" {
+  picture = drawn_with_defrosts("{side}{defrosted}{side}{defrosted}")
+  expect picture.contains("class='card window' x='888' y='684' width='356' height='264'")
+  expect picture.contains("class='card stretch' x='888' y='964' width='356' height='122'")
+  expect picture.contains("viewBox=\"0 0 1280 1128\"")
+}
+
+test "without the option or a window, the picture says nothing of the defrosts' share" {
+  expect drawn_with_defrosts(defrosted) == drawn(sketch("{opening}{defrosted}###."))
+  picture = drawn(sketch("{opening}{side}{defrosted}{side}###."))
+  expect not picture.contains("stretch") and not picture.contains("with defrosts")
+  expect picture.contains("viewBox=\"0 0 1280 990\"")
 }

@@ -4,8 +4,18 @@ import ./analysis { Analysis }
 import ./logs { TestLog }
 import ./plot { Area, label, path }
 import ./report { Check }
+import ./share { Share }
+import ./stretches
 
 const padding = 16.0
+
+// The total goes below the limits, which belong with the steady figure.
+const steady_height = 264.0
+const total_height = 122.0
+
+pub fn height(found: Analysis) -> F64 {
+  if found.defrost_share is none { steady_height } else { steady_height + padding + total_height }
+}
 
 pub fn draw(area: Area, log: TestLog, found: Analysis) -> Html {
   rows = report.checks(found)
@@ -13,7 +23,13 @@ pub fn draw(area: Area, log: TestLog, found: Analysis) -> Html {
     check_row(area, area.top + 126.0 + 24.0 * F64(index), rows[index])
   })
 
-  "{area.heading("Daily energy use")}{verdict(area, log, found)}{table_rows}"
+  var cards: List<Html> = [verdict(Area { ..area, height: steady_height }, log, found)]
+  if found.defrost_share is some(added) {
+    below = Area { ..area, top: area.bottom() - total_height, height: total_height }
+    cards.push(total_card(below, log, added))
+  }
+
+  "{area.heading("Daily energy use")}{cards}{table_rows}"
 }
 
 fn verdict(area: Area, log: TestLog, found: Analysis) -> Html {
@@ -23,6 +39,20 @@ fn verdict(area: Area, log: TestLog, found: Analysis) -> Html {
   } else {
     card(area, "unmet", "Not measured", "No window is stable enough:", report.shortfall(found))
   }
+}
+
+fn total_card(area: Area, log: TestLog, added: Share) -> Html {
+  count = stretches.measured(added.defrosts).size
+  measured = "Defrosts measured: {count} of {added.defrosts.size}"
+  between = "Interval: {report.interval_summary(log, added.interval)}"
+  top = match added.verdict {
+    :total(total) =>
+      card(area, "stretch", "{total.kwh_per_day} kWh/day", "total, {report.total_caveat}", measured)
+    :no_total(lack) =>
+      card(area, "unmet", "No total", "{report.total_caveat}: {lack.label}", measured)
+  }
+
+  "{top}{label(area.left + padding, area.top + 106.0, "note", between)}"
 }
 
 fn card(area: Area, class: Str, headline: Str, first_note: Str, second_note: Str) -> Html {

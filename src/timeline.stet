@@ -4,6 +4,7 @@ import ./analysis { Analysis }
 import ./disturbances { Kind }
 import ./logs { Reading, Span, TestLog, Thousandths }
 import ./plot { Area, Plot, Point, Scale, label, path, pixels }
+import ./stretches
 
 const shelf_colors = 6  // as many as style.html has
 
@@ -110,7 +111,16 @@ fn shading(chart: Plot, log: TestLog, found: Analysis) -> List<Html> {
     layers.push(shade(chart, log, [measurement.span], "window"))
   }
 
-  layers
+  layers + stretch_bars(chart, log, found)
+}
+
+// Each bar lies along the plot's top, just outside it, so that it hides no shading or curve.
+fn stretch_bars(chart: Plot, log: TestLog, found: Analysis) -> List<Html> {
+  added = found.defrost_share else return []
+  stretches.measured(added.defrosts).map(stretch => {
+    band = chart.band(hour(log, stretch.span.first), hour(log, stretch.span.end))
+    Area { ..band, top: band.top - 6.0, height: 5.0 }.draw("solid stretch")
+  })
 }
 
 fn shade(chart: Plot, log: TestLog, spans: [Span], class: Str) -> Html {
@@ -123,8 +133,9 @@ fn hours_scale(log: TestLog) -> Scale { Scale.up_to(hour(log, log.step_count()),
 
 fn spike_mark(x: F64, y: F64) -> Html { path("solid power", "M{pixels(x - 5.0)} {y}h10l-5 9z") }
 
-pub fn legend(left: F64, baseline: F64) -> Html {
-  entries: List<(Str, Str)> = [("window", "measuring window"), ("outside", "other cycles")]
+pub fn legend(left: F64, baseline: F64, found: Analysis) -> Html {
+  var entries: List<(Str, Str)> = [("window", "measuring window"), ("outside", "other cycles")]
+  if found.defrost_share is not none { entries.insert(1, ("stretch", "measured defrost stretch")) }
   var parts = List<Html>(), x = left
   for (class, words) in entries + Kind.all.map(kind => (kind.name, kind.label)) {
     parts.push(legend_entry(x, baseline, class, words))
