@@ -8,6 +8,7 @@ import ./logs { Span, TestLog, Thousandths, Watts }
 import ./power { Activity, Signature, is_sustained }
 import ./power_rules { Meter }
 import ./share { Method, Share }
+import ./stretch_rules { are_sides }
 import ./window { Limits, Window, is_longest_stable, longest_stable }
 
 part harms, proofs/analysis, proofs/harms
@@ -157,6 +158,27 @@ pub fn analyze(log: TestLog, settings: Settings) -> Analysis {
   claim if result.outcome is :measured(Measurement { span, .. }) {
     every at in 0..span.first + 1 {
       if meter.may_end_defrost(at) { has_recovered(log, result.activity, margin, at, span.first) }
+    }
+  }
+
+  // The defrosts' share is there just if it's asked for and there's a window.
+  claim (result.defrost_share is not none)
+    == (settings.with_defrosts is not none and result.outcome is :measured(_))
+
+  // It follows its rules, from the window's means and from what the readings show.
+  claim if result.defrost_share is some(added)
+      and settings.with_defrosts is some(method)
+      and result.outcome is :measured(Measurement { span, .. }) {
+    added.steady.are_true_to(log, span)
+      and are_sides(result.cycles, added.steady, settings.limits, added.sides, result.cycles.size)
+      and added.has_true_defrosts(log, result.activity, result.disturbances, method)
+  }
+
+  // The disturbances that it goes by are just those that the readings show.
+  claim every step in 0..log.readings.size - 1 {
+    every kind: Kind {
+      is_found(result.disturbances, kind, step)
+        == is_disturbed_by(log, result.activity, settings.sensitivity, kind, step)
     }
   }
 

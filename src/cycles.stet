@@ -38,6 +38,15 @@ pub spec fn Cycle.is_true_to(self, log: TestLog, found: [Disturbance]) -> Bool {
     }
 }
 
+pub spec fn are_in_order(all: [Cycle]) -> Bool {
+  every later in 0..all.size {
+    every earlier in 0..later {
+      all[earlier].span.first < all[later].span.first
+        and all[earlier].span.end < all[later].span.end
+    }
+  }
+}
+
 // What comes before the first start or after the last one isn't a complete cycle.
 pub fn cut(log: TestLog, starts: [Size], found: [Disturbance]) -> List<Cycle> {
   claim result.size == max(starts.size - 1, 0)
@@ -86,7 +95,7 @@ pub spec fn nanojoules_used(log: TestLog, first: Int, end: Int) -> Int {
 }
 
 // A shelf's temperature summed over time: thousandths of a degree times microseconds.
-spec fn degree_time(log: TestLog, shelf: Int, first: Int, end: Int) -> Int {
+pub spec fn degree_time(log: TestLog, shelf: Int, first: Int, end: Int) -> Int {
   if not (0 <= first < end < log.readings.size) { return 0 }
   thousandths = log.temperature(shelf, end - 1)?.units else 0
   degree_time(log, shelf, first, end - 1) + thousandths * log.elapsed(end - 1, end).micros()

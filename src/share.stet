@@ -4,6 +4,7 @@ import ./disturbances { Disturbance }
 import ./interval { Interval, Mean }
 import ./logs { Celsius, Period, Span, TestLog, Thousandths }
 import ./power { Activity }
+import ./stretch_rules { are_sides, is_true_finding }
 import ./stretches { Defrost, Stretch }
 import ./window { Limits }
 
@@ -22,9 +23,26 @@ pub type Verdict = total(Total) | no_total(Lack)
 
 pub data Share {
   steady: Averages,  // the window's means
+  sides: List<Span>,
   defrosts: List<Defrost>,
   interval: Interval,
   verdict: Verdict,
+}
+
+// Each of the log's defrosts is there in order, with what stretch_rules says of it.
+pub spec fn Share.has_true_defrosts(
+  self,
+  log: TestLog,
+  activity: Activity,
+  found: [Disturbance],
+  method: Method,
+) -> Bool {
+  @defrosts.size == activity.defrosts.size and every at, defrost in @defrosts {
+    defrost.span == activity.defrosts[at]
+      and is_true_finding(
+        log, found, @sides, @steady, method.settle_time, defrost.span, defrost.finding,
+      )
+  }
 }
 
 pub fn work_out(
@@ -36,6 +54,11 @@ pub fn work_out(
   limits: Limits,
   method: Method,
 ) -> Share {
+  proved require cycles.are_in_order(all)
+  claim result.steady.are_true_to(log, measured)
+  claim are_sides(all, result.steady, limits, result.sides, all.size)
+  claim result.has_true_defrosts(log, activity, found, method)
+
   steady = cycles.averages(log, measured)
   sides = stretches.find_sides(all, steady, limits)
   defrosts = activity.defrosts.map(span => {
@@ -47,7 +70,7 @@ pub fn work_out(
 
   between = interval.find(activity, method.given_interval)
   verdict = add_up(log, steady, stretches.measured(defrosts), between.length(log))
-  Share { steady, defrosts, interval: between, verdict }
+  Share { steady, sides, defrosts, interval: between, verdict }
 }
 
 fn add_up(log: TestLog, steady: Averages, all: [Stretch], between: Mean?) -> Verdict {

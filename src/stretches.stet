@@ -2,6 +2,10 @@
 import ./cycles { Averages, Cycle }
 import ./disturbances { Disturbance, Kind }
 import ./logs { Span, TestLog }
+import ./stretch_rules {
+  are_sides, first_obstacle, has_true_extra, is_found_in, is_settled, is_settled_after,
+  is_settled_before, is_stretch, is_true_finding,
+}
 import ./window { Limits }
 
 // Why a defrost isn't measured. If several apply, the first is given.
@@ -29,19 +33,40 @@ pub fn measured(defrosts: [Defrost]) -> List<Stretch> {
   defrosts.filter_map(defrost => if defrost.finding is :measured(stretch) { stretch } else { none })
 }
 
+pub spec fn are_in_order(sides: [Span]) -> Bool {
+  every later in 0..sides.size {
+    every earlier in 0..later {
+      sides[earlier].first < sides[later].first and sides[earlier].end < sides[later].end
+    }
+  }
+}
+
 // Every run of exactly min_cycles settled cycles, in order. They may overlap.
 pub fn find_sides(all: [Cycle], steady: Averages, limits: Limits) -> List<Span> {
+  require limits.min_cycles >= 1
+  proved require cycles.are_in_order(all)
+  claim are_sides(all, steady, limits, result, all.size) and are_in_order(result)
+
   var sides = List<Span>(), in_a_row: Size = 0
   for last, cycle in all {
-    is_settled =
-      cycle.condition is :clean(means) and window.means_agree(means, steady, limits.spread)
-    in_a_row = if is_settled { in_a_row + 1 } else { 0 }
+    invariant in_a_row <= last
+      and every at in last - in_a_row..last { is_settled(all[at], steady, limits) }
+    invariant in_a_row == last or not is_settled(all[last - in_a_row - 1], steady, limits)
+    invariant are_sides(all, steady, limits, sides, last) and are_in_order(sides)
+
+    in_a_row = if has_settled(cycle, steady, limits) { in_a_row + 1 } else { 0 }
     if in_a_row >= limits.min_cycles {
       sides.push(Span { first: all[last + 1 - limits.min_cycles].span.first, end: cycle.span.end })
     }
   }
 
   sides
+}
+
+fn has_settled(cycle: Cycle, steady: Averages, limits: Limits) -> Bool {
+  claim result == is_settled(cycle, steady, limits)
+
+  cycle.condition is :clean(means) and window.means_agree(means, steady, limits.spread)
 }
 
 pub fn measure(
@@ -52,27 +77,51 @@ pub fn measure(
   settle_time: Duration,
   defrost: Span,
 ) -> Finding {
+  proved require are_in_order(sides)
+  claim is_true_finding(log, found, sides, steady, settle_time, defrost, result)
+
   first = side_end_before(log, sides, defrost.first, settle_time)
     else return :not_measured(:unsettled_before)
   end = side_start_after(log, sides, defrost.end, settle_time)
     else return :not_measured(:unsettled_after)
   span = Span { first, end }
+  prove is_stretch(sides, defrost, span)
   if obstacle_in(found, span, defrost) is some(obstacle) { return :not_measured(obstacle) }
   :measured(Stretch { span, extra: extra_in(log, span, steady) })
 }
 
 fn side_end_before(log: TestLog, sides: [Span], at: Size, within: Duration) -> Size? {
+  proved require are_in_order(sides)
+  claim (result is not none) == is_settled_before(log, sides, at, within)
+  claim if result is some(end) {
+    end <= at
+      and (any side in sides { side.end == end })
+      and every side in sides { not (end < side.end <= at) }
+  }
+
+  proof logs.times_rise(log)
   side = try sides.last_where(side => side.end <= at)
   if log.duration(Span { first: side.end, end: at }) <= within { side.end } else { none }
 }
 
 fn side_start_after(log: TestLog, sides: [Span], at: Size, within: Duration) -> Size? {
+  proved require are_in_order(sides)
+  claim (result is not none) == is_settled_after(log, sides, at, within)
+  claim if result is some(first) {
+    at <= first
+      and (any side in sides { side.first == first })
+      and every side in sides { not (at <= side.first < first) }
+  }
+
+  proof logs.times_rise(log)
   side = try sides.first_where(side => side.first >= at)
   if log.duration(Span { first: at, end: side.first }) <= within { side.first } else { none }
 }
 
 // This can't go by the cycles' conditions, since each names only its cycle's first disturbance.
 fn obstacle_in(found: [Disturbance], stretch: Span, defrost: Span) -> Obstacle? {
+  claim result == first_obstacle(found, defrost, stretch)
+
   if holds(found, :missing, stretch) { return :missing_data }
   if holds(found, :door, stretch) { return :door_opening }
   before = Span { first: stretch.first, end: defrost.first }
@@ -82,10 +131,23 @@ fn obstacle_in(found: [Disturbance], stretch: Span, defrost: Span) -> Obstacle? 
 }
 
 fn holds(found: [Disturbance], kind: Kind, span: Span) -> Bool {
-  found.any(other => other.kind == kind and other.span.overlaps(span))
+  claim result == is_found_in(found, kind, span.first, span.end)
+
+  prove every other in found {
+    if other.kind == kind and max(other.span.first, span.first) < min(other.span.end, span.end) {
+      disturbances.is_found(found, kind, max(other.span.first, span.first))
+    }
+  }
+
+  found.any(
+    other => other.kind == kind
+      and max(other.span.first, span.first) < min(other.span.end, span.end)
+  )
 }
 
 fn extra_in(log: TestLog, span: Span, steady: Averages) -> Extra {
+  claim has_true_extra(log, steady, Stretch { span, extra: result })
+
   micros = i128(log.duration(span).micros())
   Extra {
     nanojoules: cycles.nanojoules(log, span) - micros * steady.power.units,

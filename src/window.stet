@@ -23,9 +23,11 @@ pub fn Window.length(self, all: [Cycle]) -> Duration { all[@last].end - all[@fir
 
 // Both cycles are clean, and their averages differ by no more than the tolerance.
 pub spec fn are_close(one: Cycle, other: Cycle, tolerance: Tolerance) -> Bool {
-  one.condition is :clean(a)
-    and other.condition is :clean(b)
-    and (a.power.units - b.power.units).abs() * 100_000
+  one.condition is :clean(a) and other.condition is :clean(b) and are_alike(a, b, tolerance)
+}
+
+pub spec fn are_alike(a: Averages, b: Averages, tolerance: Tolerance) -> Bool {
+  (a.power.units - b.power.units).abs() * 100_000
       <= min(a.power.units, b.power.units) * tolerance.power.units
     and a.shelves.size == b.shelves.size
     and every shelf in 0..a.shelves.size {
@@ -140,6 +142,8 @@ fn agree(one: Cycle, other: Cycle, tolerance: Tolerance) -> Bool {
 }
 
 pub fn means_agree(a: Averages, b: Averages, tolerance: Tolerance) -> Bool {
+  claim result == are_alike(a, b, tolerance)
+
   is_within(a.power.units, b.power.units, tolerance.power)
     and is_within(b.power.units, a.power.units, tolerance.power)
     and shelves_agree(a, b, tolerance.temperature)
