@@ -19,6 +19,11 @@ spec fn is_nearest(quotient: Int, total: Int, divisor: Int) -> Bool {
   divisor > 0 and (quotient * divisor - total).abs() * 2 <= divisor
 }
 
+// Of two that are as near, it's the higher.
+pub spec fn is_rounded(quotient: Int, total: Int, divisor: Int) -> Bool {
+  divisor > 0 and -divisor < (quotient * divisor - total) * 2 <= divisor
+}
+
 pub type Condition = clean(Averages) | disturbed(Kind)
 
 // A cycle lasts from one compressor start to the next.
@@ -148,7 +153,7 @@ pub fn daily_energy(log: TestLog, span: Span) -> Thousandths {
 // A half is rounded up.
 pub fn nearest_quotient(total: i128, divisor: i128) -> Int {
   require divisor > 0
-  claim is_nearest(result, total, divisor)
+  claim is_nearest(result, total, divisor) and is_rounded(result, total, divisor)
 
   Int((2 * total + divisor).floor_div(2 * divisor))
 }

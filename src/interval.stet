@@ -8,10 +8,61 @@ pub type Interval = given(Period) | mean_of(pairs: List<Span>) | unknown
 // A time that's kept as a fraction, so that nothing is rounded until it's printed.
 pub data Mean { total_micros: Int, count: Size }
 
+// The pair runs from the beginning of the defrost before `next` to that of `next`.
+spec fn is_pair(activity: Activity, next: Int, pair: Span) -> Bool {
+  0 < next < activity.defrosts.size
+    and pair.first == activity.defrosts[next - 1].first
+    and pair.end == activity.defrosts[next].first
+}
+
+// No possible defrost ends between those two beginnings, or at either.
+spec fn is_counted(activity: Activity, next: Int) -> Bool {
+  0 < next < activity.defrosts.size and every end in activity.possible_ends {
+    end < activity.defrosts[next - 1].first or activity.defrosts[next].first < end
+  }
+}
+
+// Each pair that counts, among the defrosts before `end`, is there once.
+spec fn are_true_pairs(activity: Activity, pairs: [Span], end: Int) -> Bool {
+  logs.begin_in_order(pairs)
+    and (every pair in pairs {
+      any next in 1..end { is_counted(activity, next) and is_pair(activity, next, pair) }
+    })
+    and every next in 1..end {
+      if is_counted(activity, next) {
+        any pair in pairs { is_pair(activity, next, pair) }
+      }
+    }
+}
+
+pub spec fn Interval.is_true_to(self, activity: Activity, given: Period?) -> Bool {
+  match self {
+    :given(time) => given == time
+    :mean_of(pairs) =>
+      given is none and pairs.size > 0 and are_true_pairs(activity, pairs, activity.defrosts.size)
+    :unknown => given is none
+      and every next in 1..activity.defrosts.size { not is_counted(activity, next) }
+  }
+}
+
+pub spec fn Interval.has_length(self, log: TestLog, length: Mean?) -> Bool {
+  match self {
+    :given(time) => length is some(mean) and mean.total_micros == time.micros() and mean.count == 1
+    :mean_of(pairs) => length is some(mean)
+      and mean.total_micros == pairs.sum(pair => log.elapsed(pair.first, pair.end).micros())
+      and mean.count == pairs.size
+    :unknown => length is none
+  }
+}
+
 pub fn find(activity: Activity, given: Period?) -> Interval {
+  claim if logs.are_apart(activity.defrosts) { result.is_true_to(activity, given) }
+
   if given is some(time) { return :given(time) }
   var pairs = List<Span>()
   for next in 1..activity.defrosts.size {
+    invariant if logs.are_apart(activity.defrosts) { are_true_pairs(activity, pairs, next) }
+
     pair = Span { first: activity.defrosts[next - 1].first, end: activity.defrosts[next].first }
     if not activity.possible_ends.any(end => pair.first <= end <= pair.end) { pairs.push(pair) }
   }
@@ -20,6 +71,8 @@ pub fn find(activity: Activity, given: Period?) -> Interval {
 }
 
 pub fn Interval.length(self, log: TestLog) -> Mean? {
+  claim @has_length(log, result)
+
   match self {
     :given(time) => Mean { total_micros: time.micros(), count: 1 }
     :mean_of(pairs) => Mean {

@@ -1,10 +1,10 @@
 // Adds the defrosts' share to the window's steady use.
-import ./cycles { Averages, Cycle, nearest_quotient }
+import ./cycles { Averages, Cycle, is_rounded, nearest_quotient }
 import ./disturbances { Disturbance }
 import ./interval { Interval, Mean }
 import ./logs { Celsius, Period, Span, TestLog, Thousandths }
 import ./power { Activity }
-import ./stretch_rules { are_sides, is_true_finding }
+import ./stretch_rules { are_sides, is_true_finding, measured_among }
 import ./stretches { Defrost, Stretch }
 import ./window { Limits }
 
@@ -45,6 +45,51 @@ pub spec fn Share.has_true_defrosts(
   }
 }
 
+spec data Fraction { top: Int, bottom: Int }
+
+// A steady mean, plus the mean of `count` extras divided by the interval.
+spec fn corrected(steady: Int, extras: Int, count: Int, between: Mean) -> Fraction {
+  bottom = count * between.total_micros
+  Fraction { top: steady * bottom + extras * between.count, bottom }
+}
+
+pub spec fn is_true_verdict(
+  log: TestLog,
+  steady: Averages,
+  all: [Stretch],
+  between: Mean?,
+  verdict: Verdict,
+) -> Bool {
+  opaque
+  if all.is_empty() { return verdict is :no_total(:no_stretch) }
+  length = between else return verdict is :no_total(:unknown_interval)
+  if any stretch in all {
+    length.total_micros < log.elapsed(stretch.span.first, stretch.span.end).micros() * length.count
+  } {
+    return verdict is :no_total(:short_interval)
+  }
+
+  nanojoules = all.sum(stretch => stretch.extra.nanojoules)
+  milliwatts = corrected(steady.power.units, nanojoules, all.size, length)
+  verdict is :total(total)
+    and is_rounded(total.kwh_per_day.units, milliwatts.top * 24, milliwatts.bottom * 1000)
+    and is_rounded(total.means.power.units, milliwatts.top, milliwatts.bottom)
+    and total.means.shelves.size == steady.shelves.size
+    and every shelf, mean in total.means.shelves {
+      extras = all.sum(stretch => stretch.extra.shelves.get(shelf) else 0)
+      degrees = corrected(steady.shelves[shelf].units, extras, all.size, length)
+      is_rounded(mean.units, degrees.top, degrees.bottom)
+    }
+}
+
+// The total is the steady use plus the measured defrosts' mean extra, once per interval.
+pub spec fn Share.has_true_verdict(self, log: TestLog) -> Bool {
+  any length: Mean? {
+    @interval.has_length(log, length)
+      and is_true_verdict(log, @steady, measured_among(@defrosts), length, @verdict)
+  }
+}
+
 pub fn work_out(
   log: TestLog,
   activity: Activity,
@@ -58,6 +103,11 @@ pub fn work_out(
   claim result.steady.are_true_to(log, measured)
   claim are_sides(all, result.steady, limits, result.sides, all.size)
   claim result.has_true_defrosts(log, activity, found, method)
+  claim if logs.are_apart(activity.defrosts) {
+    result.interval.is_true_to(activity, method.given_interval)
+  }
+
+  claim result.has_true_verdict(log)
 
   steady = cycles.averages(log, measured)
   sides = stretches.find_sides(all, steady, limits)
@@ -74,6 +124,8 @@ pub fn work_out(
 }
 
 fn add_up(log: TestLog, steady: Averages, all: [Stretch], between: Mean?) -> Verdict {
+  claim is_true_verdict(log, steady, all, between, result)
+
   if all.is_empty() { return :no_total(:no_stretch) }
   Mean { total_micros, count } = between else return :no_total(:unknown_interval)
   if all.any(stretch => total_micros < i128(log.duration(stretch.span).micros()) * count) {

@@ -3,7 +3,7 @@
 import ./cycles { Averages, Cycle, degree_time, nanojoules_used }
 import ./disturbances { Disturbance, Kind, is_found }
 import ./logs { Span, TestLog }
-import ./stretches { Finding, Obstacle, Stretch }
+import ./stretches { Defrost, Finding, Obstacle, Stretch }
 import ./window { Limits, are_alike }
 
 pub spec fn is_settled(cycle: Cycle, steady: Averages, limits: Limits) -> Bool {
@@ -123,4 +123,10 @@ pub spec fn is_true_finding(
       is_stretch(sides, defrost, span) and first_obstacle(found, defrost, span) == obstacle
     }
   }
+}
+
+pub spec fn measured_among(defrosts: [Defrost]) -> [Stretch] {
+  last = defrosts.last() else return []
+  earlier = measured_among(defrosts[..defrosts.size - 1])
+  if last.finding is :measured(stretch) { earlier + [stretch] } else { earlier }
 }

@@ -4,7 +4,7 @@ import ./disturbances { Disturbance, Kind }
 import ./logs { Span, TestLog }
 import ./stretch_rules {
   are_sides, first_obstacle, has_true_extra, is_found_in, is_settled, is_settled_after,
-  is_settled_before, is_stretch, is_true_finding,
+  is_settled_before, is_stretch, is_true_finding, measured_among,
 }
 import ./window { Limits }
 
@@ -30,6 +30,8 @@ pub type Finding = measured(Stretch) | not_measured(Obstacle)
 pub data Defrost { span: Span, finding: Finding }
 
 pub fn measured(defrosts: [Defrost]) -> List<Stretch> {
+  claim result == measured_among(defrosts)
+
   defrosts.filter_map(defrost => if defrost.finding is :measured(stretch) { stretch } else { none })
 }
 
