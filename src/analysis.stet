@@ -11,7 +11,7 @@ import ./share { Method, Share }
 import ./stretch_rules { are_sides }
 import ./window { Limits, Window, is_longest_stable, longest_stable }
 
-part harms, proofs/analysis, proofs/harms
+part harms, share_harms, proofs/analysis, proofs/harms
 
 pub data Settings {
   signature: Signature,

@@ -16,7 +16,7 @@ spec fn is_pair(activity: Activity, next: Int, pair: Span) -> Bool {
 }
 
 // No possible defrost ends between those two beginnings, or at either.
-spec fn is_counted(activity: Activity, next: Int) -> Bool {
+pub spec fn is_counted(activity: Activity, next: Int) -> Bool {
   0 < next < activity.defrosts.size and every end in activity.possible_ends {
     end < activity.defrosts[next - 1].first or activity.defrosts[next].first < end
   }

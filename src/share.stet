@@ -126,6 +126,11 @@ pub fn work_out(
 fn add_up(log: TestLog, steady: Averages, all: [Stretch], between: Mean?) -> Verdict {
   claim is_true_verdict(log, steady, all, between, result)
 
+  // Defrosts that cost energy never lower the mean power.
+  claim if result is :total(total) and every stretch in all { stretch.extra.nanojoules >= 0 } {
+    total.means.power >= steady.power
+  }
+
   if all.is_empty() { return :no_total(:no_stretch) }
   Mean { total_micros, count } = between else return :no_total(:unknown_interval)
   if all.any(stretch => total_micros < i128(log.duration(stretch.span).micros()) * count) {
