@@ -117,6 +117,18 @@ test "the sample's events are recognized, and its energy matches the window's ro
   })
 }
 
+test "the sample has a total once it's given an interval" with scenarios {
+  with_tool(() => {
+    log = run_command("sample").stdout
+    result = run_command("measure - --with-defrosts --defrost-interval 29h", input: log)
+    expect result.exit_code == 0 and result.stdout.contains("Total    0.830 kWh/day")
+
+    // Its gap is between its two defrosts.
+    expect run_command("measure - --with-defrosts -o out.svg", input: log).exit_code == 3
+    expect read_file("out.svg") is some(saved) and saved.contains("the interval is unknown")
+  })
+}
+
 test "the picture is saved whether or not there's a window" with scenarios {
   (length, exit_code) = each(("6h", 0), ("9h", 1))
   with_tool(() => {

@@ -1,3 +1,5 @@
+import ./picture
+import ./report
 import ./sketches { defrosted, opening, share_of, side, sketch, usual }
 import ./analysis
 
@@ -57,4 +59,55 @@ test "the longest times and the highest power don't overflow" {
 
   // Fifty steps use 501,854 steps' worth of one watt.
   expect found.defrost_share?.verdict is some(:total(total)) and total.means.power == 10_037.08
+}
+
+// Each begins with a start. The last two use next to nothing, so their extras are negative.
+table Episode | marks: Str {
+  one_cycle   | "####......"
+  slow_cycle  | "####........"
+  opened      | "####..D..."
+  holed       | "####..?..."
+  hidden      | "####..______..."
+  heated      | "####..^^^^^...++++++......"
+  pulsed      | "####..^.^.^.^...####......"
+  cut_short   | "####^^^^^^^^...####......"
+  long_wait   | "###^^^^^............................................................###......."
+  long_rest   | "###^^^^^...###................................................................"
+}
+
+type Minutes = Int where 1 <= it <= 200
+
+test "whatever the log, the report and the picture give its total or its reason" (
+  episodes: List<(Episode, Bool)>,
+  minutes: Minutes?,
+) {
+  marks = episodes.first_items(12).map(((episode, settles)) => {
+    if settles { "{episode.marks}{side}" } else { "{episode.marks}" }
+  })
+
+  log = log_of(marks.join(""))
+  method = Method { settle_time: 1h, given_interval: minutes.map(count => Period(1m * count)) }
+  found = analysis.analyze(log, sketches.with_defrosts(method))
+  (printed, drawn) = (report.text(log, found), picture.svg("any", log, found))
+
+  // If the short runs are the median, the others all count as recovery, and there may be no window.
+  if found.outcome is not :measured(_) {
+    expect not printed.contains("kWh") and not drawn.contains("kWh")
+    return
+  }
+
+  added = found.defrost_share else panic("a window has a share")
+  count = stretches.measured(added.defrosts).size
+  expect printed.count("\nDefrost ") == found.activity.defrosts.size
+  expect printed.count(" Wh extra ") == count
+  expect drawn.count("class='solid stretch'") == 2 * count + 1
+  for text in [printed, drawn] {
+    match added.verdict {
+      :total(total) => {
+        expect text.count("kWh") == 2 and text.contains("{total.kwh_per_day} kWh/day")
+        expect 2 <= total.means.power <= 300
+      }
+      :no_total(lack) => expect text.count("kWh") == 1 and text.contains(lack.label)
+    }
+  }
 }
