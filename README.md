@@ -71,9 +71,46 @@ A possible defrost isn't counted among the events, but its recovery is drawn and
 other. A run that's already under way is the first of that recovery if `--min-run` of it is seen, so
 a log that begins early in a run usually loses no cycle.
 
+## The defrosts' share
+`--with-defrosts` adds a total that includes the defrosts. The sample has a long gap between its two
+defrosts, so it needs to be given their interval:
+
+    out/fridge measure out/log.csv --with-defrosts --defrost-interval 29h -o out/log.svg
+
+```text
+Energy   0.748 kWh/day (steady state, without defrosts)
+Means    31.146 W, top shelf 5.425 °C, middle shelf 3.919 °C, bottom shelf 2.512 °C
+Defrost  14.00 h, line 5042: 105.9 Wh extra in lines 4991 to 5749
+Defrost  43.00 h, line 15272: 94.3 Wh extra in lines 15083 to 15918
+Interval 29.00 h (given)
+Total    0.830 kWh/day (with defrosts)
+Means    34.598 W, top shelf 5.503 °C, middle shelf 3.977 °C, bottom shelf 2.551 °C
+```
+
+| Term | Means |
+|-|-|
+| Settled cycle | an undisturbed one whose means are within `--power-spread` and `--temp-spread` of the window's |
+| Side | `--min-cycles` settled cycles in a row, inside the window or not |
+| Stretch | from the end of the nearest side before a defrost to the start of the nearest after it |
+| Extra | the stretch's energy, less what the window's mean power would use in that time. It may be negative |
+| Interval | the mean time from one defrost's beginning to the next one's, measured or not, unless you pass `--defrost-interval`. A pair is left out if a possible defrost ends between them, or at either |
+| Total | the window's mean power, plus the measured defrosts' mean extra divided by the interval, for 24 hours. Each shelf's mean is corrected in the same way |
+
+A defrost isn't measured if either side is more than `--settle-time` (6h by default) away, or if its
+stretch holds missing data, a door opening or another defrost. Its row gives the first such reason.
+
+There's no total if no defrost was measured, the interval is unknown, or it's shorter than a measured
+stretch. The report and the picture then say which, and the exit code is 3. With no window, the option
+changes nothing.
+
+The picture marks each measured stretch with a bar above the traces, and shows both figures.
+
 ## What to watch for
-- The figure leaves out defrosts and their recovery. Standards such as IEC 62552 add a share for
-  them.
+- The steady figure leaves out defrosts and their recovery. Standards such as IEC 62552 add a share
+  for them, but the total from `--with-defrosts` follows no standard exactly.
+- A shelf that warms quickly after the heater stops counts as a door opening, so that defrost isn't
+  measured.
+- Without a switch, a door that's opened during heating isn't seen, and adds to that defrost's extra.
 - A train of spikes is still taken for a heater if it's on for half of `--min-defrost`. That can add
   a cycle.
 - One reading is a defrost if its step lasts `--min-defrost`. So for a log of 5-minute steps, raise
@@ -121,16 +158,26 @@ too, of plain stretches of readings that stay at one load for its least time:
   disturbed cycle once its opening recovery is over, which goes by the table's rule. With
   `--min-cycles 1`, one cycle of `--min-length` after that is enough for a figure.
 
-It's also proved that `measure` exits with 0 only if there's a figure, and saves the picture over
-a file only if that was empty or looked like an SVG just before.
+With `--with-defrosts`, these are proved too:
+- The sides, each defrost's stretch and extra or its reason, the interval, and the total or its
+  reason all follow "The defrosts' share". The total and its means are exact until they're rounded to
+  0.001, with halves going up.
+- A measured stretch begins and ends at a compressor start. It holds all of one defrost and its
+  recovery, and no other defrost, door opening or missing data.
+- No unknown power that lasts `--min-defrost` is in a pair that counts toward the interval.
+- If no measured extra is negative, the total's mean power is at least the window's.
+
+It's also proved that `measure` exits with 0 just if there's a figure and no total is lacking, and
+with 3 just if one is. It saves the picture over a file only if that was empty or looked like an SVG
+just before.
 
 The proofs stop at what the log shows. They can't say that the options suit your refrigerator, or
 rule out the cases under "What to watch for".
 
 Only tested: reading the log and the options, the default `--max-step`, telling an SVG from another
 file, the counts of events, the closest run that's shown when there's no window, and the absence of
-crashes. So are the report and the picture, including that they show the figure that was worked out,
-and none without a window, and the picture's size and detail.
+crashes. So are the report and the picture, including that they show the figures that were worked
+out, and none without a window, the rounding of each extra and time, and the picture's size and detail.
 That the log's times rise, and that each reading has every shelf and is in range, is checked on every
 run. A test runs two weeks of one-second readings, which take about a second and 200 MB. Noisy
 readings take a few seconds.
