@@ -61,6 +61,7 @@ pub fn find(activity: Activity, given: Period?) -> Interval {
   if given is some(time) { return :given(time) }
   var pairs = List<Span>()
   for next in 1..activity.defrosts.size {
+    // The pairs so far are just those that count among the earlier defrosts.
     invariant if logs.are_apart(activity.defrosts) { are_true_pairs(activity, pairs, next) }
 
     pair = Span { first: activity.defrosts[next - 1].first, end: activity.defrosts[next].first }

@@ -41,7 +41,6 @@ pub proof fn a_stretch_holds_one_whole_defrost(log: TestLog, settings: Settings,
     meter = settings.meter(log)
     prove stretch_rules.is_stretch(added.sides, defrost.span, stretch.span)
     prove stretch_rules.first_obstacle(found.disturbances, defrost.span, stretch.span) is none
-    prove any cycle in found.cycles { cycle.span.end == stretch.span.first }
     prove any cycle in found.cycles {
       cycle.span.first == stretch.span.end and cycle.condition is :clean(_)
     }
@@ -79,9 +78,7 @@ pub proof fn no_long_blank_is_in_the_interval(log: TestLog, settings: Settings, 
 
   meter = settings.meter(log)
   prove every step in blank.first..blank.end { meter.level(step) is :unknown }
-  prove meter.may_be_defrost(blank.first, blank.end)
   if analyze(log, settings) returns found {
-    prove every defrost in found.activity.defrosts { meter.level(defrost.first) is :surge }
     prove every defrost in found.activity.defrosts {
       if blank.first < defrost.first {
         any at in blank.first + 1..defrost.first + 1 { meter.may_end_defrost(at) }

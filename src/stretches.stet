@@ -54,6 +54,8 @@ pub fn find_sides(all: [Cycle], steady: Averages, limits: Limits) -> List<Span> 
     invariant in_a_row <= last
       and every at in last - in_a_row..last { is_settled(all[at], steady, limits) }
     invariant in_a_row == last or not is_settled(all[last - in_a_row - 1], steady, limits)
+
+    // The sides so far are just those that end before this cycle.
     invariant are_sides(all, steady, limits, sides, last) and are_in_order(sides)
 
     in_a_row = if has_settled(cycle, steady, limits) { in_a_row + 1 } else { 0 }
@@ -87,7 +89,6 @@ pub fn measure(
   end = side_start_after(log, sides, defrost.end, settle_time)
     else return :not_measured(:unsettled_after)
   span = Span { first, end }
-  prove is_stretch(sides, defrost, span)
   if obstacle_in(found, span, defrost) is some(obstacle) { return :not_measured(obstacle) }
   :measured(Stretch { span, extra: extra_in(log, span, steady) })
 }
@@ -101,7 +102,6 @@ fn side_end_before(log: TestLog, sides: [Span], at: Size, within: Duration) -> S
       and every side in sides { not (end < side.end <= at) }
   }
 
-  proof logs.times_rise(log)
   side = try sides.last_where(side => side.end <= at)
   if log.duration(Span { first: side.end, end: at }) <= within { side.end } else { none }
 }
