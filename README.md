@@ -99,9 +99,9 @@ Means    34.598 W, top shelf 5.503 °C, middle shelf 3.977 °C, bottom shelf 2.5
 A defrost isn't measured if either side is more than `--settle-time` (6h by default) away, or if its
 stretch holds missing data, a door opening or another defrost. Its row gives the first such reason.
 
-There's no total if no defrost was measured, the interval is unknown, or it's shorter than a measured
-stretch. The report and the picture then say which, and the exit code is 3. With no window, the option
-changes nothing.
+There's no total if no defrost was measured, the interval is unknown, or it's shorter than a
+measured stretch. The report and the picture then say which, and the exit code is 3. With no window,
+the option changes nothing.
 
 The picture marks each measured stretch with a bar above the traces, and shows both figures.
 
@@ -110,7 +110,7 @@ The picture marks each measured stretch with a bar above the traces, and shows b
   for them, but the total from `--with-defrosts` follows no standard exactly.
 - A shelf that warms quickly after the heater stops counts as a door opening, so that defrost isn't
   measured.
-- Without a switch, a door that's opened during heating isn't seen, and adds to that defrost's extra.
+- Without a switch, a door that's opened during heating isn't seen, and counts in the extra.
 - A train of spikes is still taken for a heater if it's on for half of `--min-defrost`. That can add
   a cycle.
 - One reading is a defrost if its step lasts `--min-defrost`. So for a log of 5-minute steps, raise
@@ -160,8 +160,8 @@ too, of plain stretches of readings that stay at one load for its least time:
 
 With `--with-defrosts`, these are proved too:
 - The sides, each defrost's stretch and extra or its reason, the interval, and the total or its
-  reason all follow "The defrosts' share". The total and its means are exact until they're rounded to
-  0.001, with halves going up.
+  reason all follow "The defrosts' share". Starting from the window's rounded means, the total and
+  its means are exact until they're rounded to 0.001, with halves going up.
 - A measured stretch begins and ends at a compressor start. It holds all of one defrost and its
   recovery, and no other defrost, door opening or missing data.
 - No unknown power that lasts `--min-defrost` is in a pair that counts toward the interval.
@@ -177,7 +177,7 @@ rule out the cases under "What to watch for".
 Only tested: reading the log and the options, the default `--max-step`, telling an SVG from another
 file, the counts of events, the closest run that's shown when there's no window, and the absence of
 crashes. So are the report and the picture, including that they show the figures that were worked
-out, and none without a window, the rounding of each extra and time, and the picture's size and detail.
+out, and none without a window, the rounding of extras and times, and the picture's size and detail.
 That the log's times rise, and that each reading has every shelf and is in range, is checked on every
 run. A test runs two weeks of one-second readings, which take about a second and 200 MB. Noisy
 readings take a few seconds.

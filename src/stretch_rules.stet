@@ -58,7 +58,7 @@ pub spec fn is_settled_after(log: TestLog, sides: [Span], at: Int, within: Durat
 }
 
 // The span runs from the end of the nearest side before the defrost to the start of the nearest
-// after.
+// after it.
 pub spec fn is_stretch(sides: [Span], defrost: Span, span: Span) -> Bool {
   span.first <= defrost.first
     and defrost.end <= span.end
