@@ -19,6 +19,9 @@ None.
     opening or missing data.
 11. The total is the steady use plus the measured defrosts' mean extra, once per interval.
 12. Unknown power that lasts `--min-defrost` never counts toward the interval.
+13. With `--list-cycles`, every complete cycle has exactly one row, and those marked `in window` are
+    just the window's.
+14. A cycle's row gives the means that the limits were judged on.
 
 ## Other rules
 - A reading holds until the next one, so the window's last line closes it and adds no energy.
@@ -47,6 +50,10 @@ None.
   reading. So a blank power cell inside a defrost can leave out the pair that this defrost begins.
 - The rows that `--with-defrosts` adds round a half toward the higher number, so -0.05 Wh is 0.0.
 - `--settle-time` is accepted without `--with-defrosts`, and then does nothing.
+- Cycles are listed even if there's no window. The closest run's are then only `undisturbed`.
+- A cycle's number begins in the same column as the other rows' text, however many digits it has.
+- A cycle's daily energy comes from its readings, so two rows with the same printed power can differ
+  by 0.001 kWh/day.
 - The overlay cuts a cycle off at 1.5 times the median length. A surge that's off the power scale is
   drawn at its top.
 - The picture replaces only an empty file or an SVG, which is one that begins with `<` and holds
