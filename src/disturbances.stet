@@ -11,11 +11,12 @@ import ./power { Activity, Load, Run, are_in_order }
 
 part proofs/disturbances
 
-pub table Kind | label: Str {
-  defrost      | "defrost"
-  recovery     | "recovery or possible recovery"
-  door         | "door opening"
-  missing      | "missing data"
+// A cycle's row names them in this order.
+pub table Kind | label: Str                      | short_label: Str {
+  defrost      | "defrost"                       | "defrost"
+  recovery     | "recovery or possible recovery" | "recovery"
+  door         | "door opening"                  | "door opening"
+  missing      | "missing data"                  | "missing data"
 }
 
 pub data Disturbance { kind: Kind, span: Span }

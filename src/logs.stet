@@ -2,6 +2,8 @@
 //
 // Step i is the time from reading i to reading i + 1. A reading's values hold for its step.
 
+pub type Tenths = Decimal(1)
+
 // These ranges are far beyond any refrigerator's. They catch a logger's error codes, such as -999.
 pub type Thousandths = Decimal(3)
 pub type Watts = Thousandths where 0 <= it <= 100_000

@@ -15,7 +15,8 @@ type Command =
   | sample                                         // print a simulated three-day log
 
 data Output {
-  svg: cli.File?,  // where to save the picture
+  svg: cli.File?,     // where to save the picture
+  list_cycles: Bool,  // also give each complete cycle's figures
 }
 
 Command is cli.Cli
@@ -67,7 +68,11 @@ fn measure(file: cli.FileOrDash, output: Output, given: Options) -> u8 {
     save_picture(out.path(), picture.svg(log_name(file), log, found))
   }
 
-  io.with_stdout(add => add(report.text(log, found)))
+  io.with_stdout(add => {
+    add(report.text(log, found))
+    if output.list_cycles { add(report.cycle_rows(log, found)) }
+  })
+
   if found.outcome is not :measured(_) { return exit_no_window }
   if found.defrost_share?.verdict is some(:no_total(_)) { exit_no_total } else { 0 }
 }

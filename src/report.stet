@@ -4,7 +4,8 @@ import ./analysis { Analysis }
 import ./cycles { Averages, nearest_quotient }
 import ./disturbances { Kind }
 import ./interval { Interval }
-import ./logs { Span, TestLog, Thousandths }
+import ./listing { Entry, Figures }
+import ./logs { Span, Tenths, TestLog, Thousandths }
 import ./share { Share }
 import ./stretches { Defrost }
 import ./window { Window }
@@ -55,9 +56,14 @@ fn share_rows(log: TestLog, added: Share) -> Text {
 }
 
 fn means_row(log: TestLog, means: Averages) -> Text {
-  var words = "{means.power} W"
+  row("Means", "{means.power} W{shelf_means(log, means)}")
+}
+
+// Each comes after a comma.
+fn shelf_means(log: TestLog, means: Averages) -> Text {
+  var words = ""
   for shelf, name in log.shelf_names { words += ", {name} {means.shelves[shelf]} °C" }
-  row("Means", printf.replace_control_chars(words))
+  printf.replace_control_chars(words)
 }
 
 fn defrost_row(log: TestLog, defrost: Defrost) -> Text {
@@ -79,7 +85,28 @@ pub fn interval_summary(log: TestLog, between: Interval) -> Text {
   "{exact_hours(length.total_micros, length.count)} ({source})"
 }
 
-type Tenths = Decimal(1)
+pub fn cycle_rows(log: TestLog, found: Analysis) -> Text {
+  var out = ""
+  for at, entry in listing.entries(log, found) {
+    out += row("Cycle", "{at + 1}: {entry_summary(log, entry)}")
+  }
+
+  out
+}
+
+fn entry_summary(log: TestLog, entry: Entry) -> Text {
+  extent = "lines {entry.first_line} to {entry.end_line}, {entry.minutes} min"
+  match entry.status {
+    :in_window(figures) => "{extent}, {figure_summary(log, figures)} (in window)"
+    :undisturbed(figures) => "{extent}, {figure_summary(log, figures)} (undisturbed)"
+    :disturbed(kinds) => "{extent} ({kinds.map(kind => kind.short_label).join(", ")})"
+  }
+}
+
+fn figure_summary(log: TestLog, figures: Figures) -> Text {
+  "{figures.means.power} W, {figures.kwh_per_day} kWh/day{shelf_means(log, figures.means)}"
+}
+
 type Hundredths = Decimal(2)
 
 fn watt_hours(nanojoules: i128) -> Tenths {

@@ -1,3 +1,4 @@
+import ./log_file
 import ./sketches { defrosted, opening, side, sketch }
 
 const plain = "####......"
@@ -97,4 +98,32 @@ test "the interval says where it came from" {
   expect interval_summary(log, :mean_of(pairs)) == "1.50 h (mean of 2)"
   expect interval_summary(log, :given(12h)) == "12.00 h (given)"
   expect interval_summary(log, :unknown) == "unknown"
+}
+
+fn cycle_rows_of(log: TestLog) -> Text { cycle_rows(log, analysis.analyze(log, sketches.settings)) }
+
+test "a cycle's row has its figures, unless it's disturbed" {
+  expect cycle_rows_of(sketch("{opening}{plain}{defrosted}{side}####.")) == """
+    Cycle    1: lines 8 to 18, 10.0 min, 41.200 W, 0.989 kWh/day, top 4.000 °C (undisturbed)
+    Cycle    2: lines 18 to 36, 18.0 min (defrost, recovery)
+    Cycle    3: lines 36 to 48, 12.0 min (recovery)
+    Cycle    4: lines 48 to 58, 10.0 min, 41.200 W, 0.989 kWh/day, top 4.000 °C (in window)
+    Cycle    5: lines 58 to 68, 10.0 min, 41.200 W, 0.989 kWh/day, top 4.000 °C (in window)
+
+    """
+}
+
+test "with no complete cycle, nothing is listed" {
+  expect cycle_rows_of(sketch("{opening}{plain}")) == ""
+}
+
+test "a cycle's lines are the file's, and a shelf's name can't break its row" {
+  csv = sketches.sketch_csv("{opening}{plain}####.")
+    .replace("top", "\"top\nshelf\"")
+    .replace("\n600,", "\n\n600,")
+  name = printf.replace_control_chars("top\nshelf")
+  expect cycle_rows_of(log_file.parse(csv)) == """
+    Cycle    1: lines 9 to 20, 10.0 min, 41.200 W, 0.989 kWh/day, {name} 4.000 °C (undisturbed)
+
+    """
 }
