@@ -325,6 +325,7 @@ table frost_free_cells(mark: u8) -> Str {
   'v'  => "2,4.5"
   'H'  => "200,4"
   't'  => "200,"
+  'm'  => "2,"
   '*'  => "260,4.8"
   '!'  => "150,4"
   else => "2,4"
@@ -334,7 +335,7 @@ table frost_free_cells(mark: u8) -> Str {
 const lab_defrost = "^^^^^~~~++++++......"
 
 // The log has a row a minute, except for `_`. It has a door switch if `D` opens it.
-fn expect_share(marks: Str, more_options: Str, exit_code: u8, report_text: Str) {
+fn frost_free_log(marks: Str) -> Text {
   has_door = marks.contains("D")
   var input = if has_door { "time,power,shelf,door\n" } else { "time,power,shelf\n" }
   for at, mark in marks.bytes {
@@ -342,9 +343,13 @@ fn expect_share(marks: Str, more_options: Str, exit_code: u8, report_text: Str) 
     if mark != '_' { input += "{at * 60},{frost_free_cells(mark)}{door}\n" }
   }
 
+  input
+}
+
+fn expect_share(marks: Str, more_options: Str, exit_code: u8, report_text: Str) {
   command = "measure - --with-defrosts --min-cycles 2 --min-length 20m {more_options}"
   with_tool(() => {
-    expect run_command(command.trim(), input: input)
+    expect run_command(command.trim(), input: frost_free_log(marks))
       == CommandResult { exit_code, stdout: report_text }
   })
 }
@@ -519,4 +524,219 @@ test "--defrost-interval is refused without --with-defrosts" with scenarios {
     expect result.exit_code == 2 and result.stdout == ""
     expect result.stderr.contains("--defrost-interval needs --with-defrosts")
   })
+}
+
+fn expect_listing(input: Str, more_options: Str, report_text: Str) {
+  command = "measure - --list-cycles --min-cycles 2 --min-length 20m {more_options}"
+  with_tool(() => {
+    expect run_command(command.trim(), input: input)
+      == CommandResult { exit_code: 0, stdout: report_text }
+  })
+}
+
+const lab_figures = "10.0 min, 37.200 W, 0.893 kWh/day, shelf 4.000 °C"
+
+test "the listed cycles follow the energy" with scenarios {
+  marks = "{lab_cycles(5)}..{lab_cycles(2)}####.."
+  expect_listing(
+    frost_free_log(marks),
+    "",
+    """
+      Log      78 readings over 1.28 h
+      Shelves  shelf
+      Cycles   6 complete, 6 undisturbed
+      Events   0 defrosts, 0 door openings, 0 gaps in the data, 0 power spikes
+      Window   0.17 h to 0.67 h, lines 12 to 42
+               cycles                     3  (at least 2)
+               length                0.50 h  (at least 0.33 h)
+      {level_rows}
+      Energy   0.893 kWh/day (steady state, without defrosts)
+      Cycle    1: lines 12 to 22, {lab_figures} (in window)
+      Cycle    2: lines 22 to 32, {lab_figures} (in window)
+      Cycle    3: lines 32 to 42, {lab_figures} (in window)
+      Cycle    4: lines 42 to 54, 12.0 min, 31.333 W, 0.752 kWh/day, shelf 4.000 °C (undisturbed)
+      Cycle    5: lines 54 to 64, {lab_figures} (undisturbed)
+      Cycle    6: lines 64 to 74, {lab_figures} (undisturbed)
+
+      """,
+  )
+}
+
+test "a disturbed cycle's row has only its lines and length" with scenarios {
+  marks = "{lab_cycles(4)}{lab_defrost}{lab_cycle}####..D...####..m...{lab_cycle}####.."
+  expect_listing(
+    frost_free_log(marks),
+    "",
+    """
+      Log      106 readings over 1.75 h
+      Shelves  shelf
+      Cycles   8 complete, 4 undisturbed
+      Events   1 defrost, 1 door opening, 1 gap in the data, 0 power spikes
+      Window   0.17 h to 0.50 h, lines 12 to 32
+               cycles                     2  (at least 2)
+               length                0.33 h  (at least 0.33 h)
+      {level_rows}
+      Energy   0.893 kWh/day (steady state, without defrosts)
+      Cycle    1: lines 12 to 22, {lab_figures} (in window)
+      Cycle    2: lines 22 to 32, {lab_figures} (in window)
+      Cycle    3: lines 32 to 50, 18.0 min (defrost, recovery)
+      Cycle    4: lines 50 to 62, 12.0 min (recovery)
+      Cycle    5: lines 62 to 72, {lab_figures} (undisturbed)
+      Cycle    6: lines 72 to 82, 10.0 min (door opening)
+      Cycle    7: lines 82 to 92, 10.0 min (missing data)
+      Cycle    8: lines 92 to 102, {lab_figures} (undisturbed)
+
+      """,
+  )
+}
+
+test "a cycle's row names all that disturbed it" with scenarios {
+  marks = "{lab_cycles(3)}####m..D..{lab_defrost}{lab_cycle}####.."
+  expect_listing(
+    frost_free_log(marks),
+    "",
+    """
+      Log      76 readings over 1.25 h
+      Shelves  shelf
+      Cycles   5 complete, 3 undisturbed
+      Events   1 defrost, 1 door opening, 1 gap in the data, 0 power spikes
+      Window   0.17 h to 0.50 h, lines 12 to 32
+               cycles                     2  (at least 2)
+               length                0.33 h  (at least 0.33 h)
+      {level_rows}
+      Energy   0.893 kWh/day (steady state, without defrosts)
+      Cycle    1: lines 12 to 22, {lab_figures} (in window)
+      Cycle    2: lines 22 to 32, {lab_figures} (in window)
+      Cycle    3: lines 32 to 50, 18.0 min (defrost, recovery, door opening, missing data)
+      Cycle    4: lines 50 to 62, 12.0 min (recovery)
+      Cycle    5: lines 62 to 72, {lab_figures} (undisturbed)
+
+      """,
+  )
+}
+
+test "a possible defrost's recovery is listed as recovery" with scenarios {
+  marks = "{"######......".repeat(2)}{lab_cycles(3)}{"_".repeat(20)}{lab_cycles(3)}####.."
+  expect_listing(
+    frost_free_log(marks),
+    "",
+    """
+      Log      90 readings over 1.82 h
+      Shelves  shelf
+      Cycles   6 complete, 4 undisturbed
+      Events   0 defrosts, 0 door openings, 1 gap in the data, 0 power spikes
+      Window   1.40 h to 1.73 h, lines 66 to 86
+               cycles                     2  (at least 2)
+               length                0.33 h  (at least 0.33 h)
+      {level_rows}
+      Energy   0.893 kWh/day (steady state, without defrosts)
+      Cycle    1: lines 14 to 26, 12.0 min (recovery)
+      Cycle    2: lines 26 to 36, {lab_figures} (undisturbed)
+      Cycle    3: lines 36 to 46, {lab_figures} (undisturbed)
+      Cycle    4: lines 46 to 66, 40.0 min (recovery, missing data)
+      Cycle    5: lines 66 to 76, {lab_figures} (in window)
+      Cycle    6: lines 76 to 86, {lab_figures} (in window)
+
+      """,
+  )
+}
+
+test "a cycle's values come from its readings, with halves going up" with scenarios {
+  var input = "time,power,fresh,freezer\n"
+  for at, mark in "{lab_cycles(4)}####..".bytes {
+    input += match at {
+      19 => "1140,2.005,-0.005,-22.005\n"
+      29 => "1740,2.291,0.005,-21.995\n"
+      39 => "2340,2.292,-0.006,-22.006\n"
+      else => "{at * 60},{lab_power(mark)},0,-22\n"
+    }
+  }
+
+  figures = [
+    "37.201 W, 0.893 kWh/day, fresh 0.000 °C, freezer -22.000 °C",
+    "37.229 W, 0.893 kWh/day, fresh 0.001 °C, freezer -21.999 °C",
+    "37.229 W, 0.894 kWh/day, fresh -0.001 °C, freezer -22.001 °C",
+  ]
+
+  expect_listing(
+    input,
+    "",
+    """
+      Log      46 readings over 0.75 h
+      Shelves  fresh, freezer
+      Cycles   3 complete, 3 undisturbed
+      Events   0 defrosts, 0 door openings, 0 gaps in the data, 0 power spikes
+      Window   0.17 h to 0.67 h, lines 12 to 42
+               cycles                     3  (at least 2)
+               length                0.50 h  (at least 0.33 h)
+               power spread         0.075 %  (at most 5 %)
+               power drift          0.075 %  (at most 2 %)
+               temperature spread   0.002 K  (at most 0.5 K)
+               temperature drift    0.001 K  (at most 0.2 K)
+      Energy   0.893 kWh/day (steady state, without defrosts)
+      Cycle    1: lines 12 to 22, 10.0 min, {figures[0]} (in window)
+      Cycle    2: lines 22 to 32, 10.0 min, {figures[1]} (in window)
+      Cycle    3: lines 32 to 42, 10.0 min, {figures[2]} (in window)
+
+      """,
+  )
+}
+
+test "a cycle's row counts a spike's energy" with scenarios {
+  cycle = "#####.........."
+  var input = "time,power,shelf\n"
+  for at, mark in "{cycle.repeat(3)}#####....*.....#####..".bytes {
+    input += "{at * 45},{if mark == '*' { "400" } else { lab_power(mark) }},4\n"
+  }
+
+  expect_listing(
+    input,
+    "",
+    """
+      Log      67 readings over 0.82 h
+      Shelves  shelf
+      Cycles   3 complete, 3 undisturbed
+      Events   0 defrosts, 0 door openings, 0 gaps in the data, 1 power spike
+      Window   0.19 h to 0.56 h, lines 17 to 47
+               cycles                     2  (at least 2)
+               length                0.38 h  (at least 0.33 h)
+      {level_rows}
+      Energy   0.752 kWh/day (steady state, without defrosts)
+      Cycle    1: lines 17 to 32, 11.3 min, 31.333 W, 0.752 kWh/day, shelf 4.000 °C (in window)
+      Cycle    2: lines 32 to 47, 11.3 min, 31.333 W, 0.752 kWh/day, shelf 4.000 °C (in window)
+      Cycle    3: lines 47 to 62, 11.3 min, 57.867 W, 1.389 kWh/day, shelf 4.000 °C (undisturbed)
+
+      """,
+  )
+}
+
+test "the listed cycles follow the defrosts' rows" with scenarios {
+  marks = "{lab_cycles(4)}{lab_defrost}{lab_cycles(2)}####.."
+  expect_listing(
+    frost_free_log(marks),
+    "--with-defrosts --defrost-interval 12h",
+    """
+      Log      86 readings over 1.42 h
+      Shelves  shelf
+      Cycles   6 complete, 4 undisturbed
+      Events   1 defrost, 0 door openings, 0 gaps in the data, 0 power spikes
+      Window   1.00 h to 1.33 h, lines 62 to 82
+               cycles                     2  (at least 2)
+               length                0.33 h  (at least 0.33 h)
+      {level_rows}
+      Energy   0.893 kWh/day (steady state, without defrosts)
+      Means    37.200 W, shelf 4.000 °C
+      Defrost  0.67 h, line 42: 13.6 Wh extra in lines 32 to 62
+      Interval 12.00 h (given)
+      Total    0.920 kWh/day (with defrosts)
+      Means    38.331 W, shelf 4.012 °C
+      Cycle    1: lines 12 to 22, {lab_figures} (undisturbed)
+      Cycle    2: lines 22 to 32, {lab_figures} (undisturbed)
+      Cycle    3: lines 32 to 50, 18.0 min (defrost, recovery)
+      Cycle    4: lines 50 to 62, 12.0 min (recovery)
+      Cycle    5: lines 62 to 72, {lab_figures} (in window)
+      Cycle    6: lines 72 to 82, {lab_figures} (in window)
+
+      """,
+  )
 }
