@@ -11,7 +11,7 @@ import ./share { Method, Share }
 import ./stretch_rules { are_sides }
 import ./window { Limits, Window, is_longest_stable, longest_stable }
 
-part harms, share_harms, proofs/analysis, proofs/harms
+part harms, listing_harms, share_harms, proofs/analysis, proofs/harms
 
 pub data Settings {
   signature: Signature,
@@ -177,6 +177,7 @@ pub fn analyze(log: TestLog, settings: Settings) -> Analysis {
   }
 
   // The disturbances that it goes by are just those that the readings show.
+  claim every disturbance in result.disturbances { disturbance.span.first < disturbance.span.end }
   claim every step in 0..log.readings.size - 1 {
     every kind: Kind {
       is_found(result.disturbances, kind, step)
