@@ -1,5 +1,6 @@
 // These tests run the real main on a simulated machine.
 import server/scenarios { CommandResult, check_all_or_nothing, read_file, run_command, write_file }
+import ./logs
 import ./sketches { opening, sketch_csv }
 
 // Eight complete cycles of an hour each, at 100 W for 20 minutes and 2 W for 40.
@@ -739,4 +740,62 @@ test "the listed cycles follow the defrosts' rows" with scenarios {
 
       """,
   )
+}
+
+test "--list-cycles changes no other row, nor the picture or the exit code" with scenarios {
+  (more_options, exit_code) =
+    each(("--min-length 6h", 0), ("--min-length 9h", 1), ("--with-defrosts", 3))
+  with_tool(() => {
+    plain = run_command("measure log.csv -o plain.svg {more_options}")
+    listed = run_command("measure log.csv -o listed.svg {more_options} --list-cycles")
+    expect plain.exit_code == exit_code and listed.exit_code == exit_code and listed.stderr == ""
+    expect read_file("plain.svg") is some(saved) and read_file("listed.svg") == saved
+    added = listed.stdout.strip_prefix(plain.stdout) else panic("the other rows come first")
+    expect added.lines().size == 8
+    expect added.count(if exit_code == 1 { "(undisturbed)" } else { "(in window)" }) == 8
+  })
+}
+
+// A cycle's figures, as a spreadsheet would give them from the rows of an uneven log.
+fn figures_by_hand(rows: [Str]) -> Text {
+  cells = rows.map(row => row.split(',').map(cell => {
+    logs.Thousandths.read(cell)?.units else panic("an undisturbed cycle has every value")
+  }))
+
+  var energy = 0, cold = 0, time = 0
+  for at in 1..cells.size {
+    step = cells[at][0] - cells[at - 1][0]
+    energy += cells[at - 1][1] * step
+    cold += cells[at - 1][3] * step
+    time += step
+  }
+
+  "{rounded(energy, time)} W, {rounded(energy * 24, time * 1000)} kWh/day, top 4.000 °C, "
+    + "freezer {rounded(cold, time)} °C"
+}
+
+fn rounded(thousandths: Int, divisor: Int) -> logs.Thousandths {
+  logs.Thousandths.units((thousandths + divisor / 2).floor_div(divisor))
+}
+
+test "an uneven log's listed cycles match its rows and its window" (stretches: List<Stretch>) {
+  csv = uneven_log(stretches)
+  log = log_file.parse(csv)
+  given = Options { ignore: [], max_step: 90s, min_cycles: each(1, 2), min_length: 1s }
+  found = analysis.analyze(log, given.settings(log))
+  (starts, printed) = (found.activity.starts(), report.cycle_rows(log, found))
+  expect printed.count("\n") == max(starts.size - 1, 0)
+  for at, row in printed.lines() {
+    (first, end) = (starts[at], starts[at + 1])
+    tenths = ((log.readings[end].time - log.readings[first].time).seconds() + 3) / 6
+    head = "Cycle    {at + 1}: lines {first + 2} to {end + 2}, {tenths / 10}.{tenths % 10} min"
+    if found.cycles[at].condition is :disturbed(kind) {
+      expect row.starts_with("{head} (") and row.contains(kind.short_label)
+      continue
+    }
+
+    is_measured = found.outcome is :measured(best) and best.span.first <= first < best.span.end
+    status = if is_measured { "in window" } else { "undisturbed" }
+    expect row == "{head}, {figures_by_hand(csv.lines()[first + 1..end + 2])} ({status})"
+  }
 }

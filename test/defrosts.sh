@@ -13,7 +13,7 @@ awk 'BEGIN {
     printf "\n%d,%d", second, phase < 240 ? 100 : is_heating ? 200 : 2
     for (shelf = 0; shelf < 5; shelf++) printf ",%.3f", 4 + 0.2 * rand()
   }
-}' | "$PROGRAM" measure - --with-defrosts --min-length 30m -o defrosts.svg > out
+}' | "$PROGRAM" measure - --with-defrosts --list-cycles --min-length 30m -o defrosts.svg > out
 
 # The last defrost has no side after it.
 test "$(grep -c ': 16.5 Wh extra' out)" = 335
@@ -23,3 +23,11 @@ grep -F 'Total    1.385 kWh/day' out
 grep -qF '>1.385 kWh/day<' defrosts.svg
 grep -qF '>Defrosts measured: 335 of 336<' defrosts.svg
 test "$(wc -c < defrosts.svg)" -lt 5000000
+
+# Each defrost disturbs its own cycle and the next.
+test "$(grep -c '^Cycle ' out)" = 2014
+test "$(grep -c ' 10.0 min (defrost, recovery)$' out)" = 336
+test "$(grep -c ' 10.0 min (recovery)$' out)" = 335
+test "$(grep -c ' 10.0 min, 41.200 W, 0.989 kWh/day, .*(undisturbed)$' out)" = 1339
+test "$(grep -c ' 10.0 min, 41.200 W, 0.989 kWh/day, .*(in window)$' out)" = 4
+grep -F 'Cycle    2014: lines 1208402 to 1209002, ' out
