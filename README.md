@@ -105,6 +105,25 @@ the option changes nothing.
 
 The picture marks each measured stretch with a bar above the traces, and shows both figures.
 
+## Each cycle's figures
+To see which cycle is the odd one, `--list-cycles` ends the report with a row for each complete
+cycle, whether or not there's a window. These are five of the sample's 68:
+
+    out/fridge measure out/log.csv --list-cycles
+
+```text
+Cycle    40: lines 15083 to 15422, 56.5 min (defrost, recovery)
+Cycle    41: lines 15422 to 15918, 82.7 min (recovery)
+Cycle    42: lines 15918 to 16269, 58.5 min, 31.920 W, 0.766 kWh/day, top shelf 5.426 °C, middle shelf 3.920 °C, bottom shelf 2.514 °C (undisturbed)
+Cycle    45: lines 16978 to 17332, 59.0 min, 31.219 W, 0.749 kWh/day, top shelf 5.426 °C, middle shelf 3.919 °C, bottom shelf 2.513 °C (in window)
+Cycle    63: lines 23388 to 23633, 40.8 min (door opening)
+```
+
+A row has the lines of the cycle's start and the next start, its length, its mean power, its energy
+scaled to 24 hours, and each shelf's mean. Halves are rounded toward the higher number. A disturbed
+cycle has only its lines and length, and then each of `defrost`, `recovery`, `door opening` and
+`missing data` that it holds any of. A possible defrost's recovery is `recovery` too.
+
 ## What to watch for
 - The steady figure leaves out defrosts and their recovery. Standards such as IEC 62552 add a share
   for them, but the total from `--with-defrosts` follows no standard exactly.
@@ -166,6 +185,13 @@ With `--with-defrosts`, these are proved too:
   recovery, and no other defrost, door opening or missing data.
 - No unknown power that lasts `--min-defrost` is in a pair that counts toward the interval.
 - If no measured extra is negative, the total's mean power is at least the window's.
+
+With `--list-cycles`, these are proved of the rows' values. Printing them is only tested.
+- Every complete cycle has exactly one row, in order, with its lines and its length to the nearest
+  0.1 min. Those marked `in window` are just the window's.
+- An undisturbed cycle's means are the ones that the limits were judged on, so any two rows in the
+  window are within the limits on spread. Its daily energy is its readings', to the nearest watt-hour.
+- A disturbed cycle's row names just what its readings show, each kind once and in order.
 
 It's also proved that `measure` exits with 0 just if there's a figure and no total is lacking, and
 with 3 just if one is. It saves the picture over a file only if that was empty or looked like an SVG
