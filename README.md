@@ -149,7 +149,15 @@ still shows, unless it's about as small as the worst noise in its column of the 
 missing data are always drawn, so some 50,000 of those can take that picture past 5 MB.
 
 ## What's proved, and what's tested
-Proved of every analysis that finishes, from the log's readings:
+The proofs begin with the log's readings, once they've been read and rounded to 0.001, and end with
+the values that are worked out. Reading the log and the options, printing the report and drawing
+the picture are only tested.
+
+A start, a defrost or any other event here means what the table under "Your refrigerator" recognizes.
+The proofs can't say that the options suit your refrigerator, or rule out the cases under "What to
+watch for".
+
+These are proved of every analysis that finishes:
 - The log is cut at every compressor start, and nowhere else. The window begins and ends at a start.
 - No cycle begins with a brief spike: from its start, every reading for at least `--min-run` reaches
   `--compressor-power`.
@@ -157,22 +165,23 @@ Proved of every analysis that finishes, from the log's readings:
   missing data. The window holds none of those.
 - An undisturbed cycle's mean power, and its mean on each shelf, are those of its readings over
   time, to the nearest 0.001.
-- The window meets every limit, no run of undisturbed cycles that does is longer, and there's a
-  figure exactly when some such run does. Of two that tie, the later is taken.
-- The figure is the window's energy scaled to 24 hours, to the nearest watt-hour.
+- The window is the longest run of undisturbed cycles that meets every limit, and there's a window
+  exactly when there's such a run. Of two that tie, the later is taken.
+- The steady figure is the window's energy scaled to 24 hours, to the nearest watt-hour.
 
-The events there are those of the table above, which src/power_rules.stet and
-src/disturbance_rules.stet define exactly. In case a definition is wrong, src/harms.stet proves these
-too, of plain stretches of readings that stay at one load for its least time:
-- Such heating is a defrost. The window holds no part of it, nor of the wait, run and rest after it.
+src/power_rules.stet and src/disturbance_rules.stet define the events exactly. In case a definition
+is wrong, src/harms.stet also proves these simple cases. In them, a plain run stays at the
+compressor's power for `--min-run`, with no surge, and a plain rest stays below it for `--min-rest`.
+- Unbroken heating for `--min-defrost` is a defrost. The window holds no part of it, nor of the
+  wait, plain run and rest after it.
 - Nor does it hold the first run after the log's start, or after `--min-defrost` in which the power
   is unknown or at the heater's.
 - Where no power is missing, surges that add up to less than half of `--min-defrost` are no defrost.
 - No shelf warms by `--door-rise` within `--door-time` inside the window.
-- A rest and then a run are always a start. Power that goes off within `--min-run`, or is as high as
-  the heater's until it goes off, never is.
-- After a run, a dropout that's briefer than `--min-rest` gives no start, unless the heater's power
-  is reached in it.
+- A plain rest and then a plain run are always a start. Power that goes off within `--min-run`, or
+  is as high as the heater's until it goes off, never is.
+- After a plain run, a dropout that's briefer than `--min-rest` gives no start, unless the heater's
+  power is reached in it.
 - A log with no missing data, open door, quick warming or reading at the heater's power has no
   disturbed cycle once its opening recovery is over, which goes by the table's rule. With
   `--min-cycles 1`, one cycle of `--min-length` after that is enough for a figure.
@@ -186,24 +195,25 @@ With `--with-defrosts`, these are proved too:
 - No unknown power that lasts `--min-defrost` is in a pair that counts toward the interval.
 - If no measured extra is negative, the total's mean power is at least the window's.
 
-With `--list-cycles`, these are proved of the rows' values. Printing them is only tested.
+With `--list-cycles`, these are proved of the rows' values:
 - Every complete cycle has exactly one row, in order, with its lines and its length to the nearest
   0.1 min. Those marked `in window` are just the window's.
 - An undisturbed cycle's means are the ones that the limits were judged on, so any two rows in the
   window are within the limits on spread. Its daily energy is its readings', to the nearest watt-hour.
 - A disturbed cycle's row names just what its readings show, each kind once and in order.
 
-It's also proved that `measure` exits with 0 just if there's a figure and no total is lacking, and
-with 3 just if one is. It saves the picture over a file only if that was empty or looked like an SVG
-just before.
+These are proved of the `measure` command:
+- Unless it stops with an error, it exits with 0 exactly when there's a window and, if you asked for
+  one, a total. It exits with 3 exactly when there's a window but that total is lacking.
+- It saves the picture over a file only if that was empty or looked like an SVG just before. Telling
+  an SVG from another file is only tested, and an HTML page with an SVG inside it is taken for one
+  (see REVIEWS.md).
 
-The proofs stop at what the log shows. They can't say that the options suit your refrigerator, or
-rule out the cases under "What to watch for".
+It isn't proved that no energy figure is printed or drawn without a window. That's tested without
+`--list-cycles`. With it, each undisturbed cycle's kWh/day is still printed (see REVIEWS.md).
 
-Only tested: reading the log and the options, the default `--max-step`, telling an SVG from another
-file, the counts of events, the closest run that's shown when there's no window, and the absence of
-crashes. So are the report and the picture, including that they show the figures that were worked
-out, and none without a window, the rounding of extras and times, and the picture's size and detail.
-That the log's times rise, and that each reading has every shelf and is in range, is checked on every
-run. A test runs two weeks of one-second readings, which take about a second and 200 MB. Noisy
-readings take a few seconds.
+These are only tested too: the default `--max-step`, the counts of events, the closest run that's
+shown when there's no window, the spread and drift that are shown, the rounding of extras and times,
+the picture's size and detail, and the absence of crashes. That the log's times rise, and that each
+reading has every shelf and is in range, is checked on every run. A test runs two weeks of one-second
+readings, which take about a second and 200 MB. Noisy readings take a few seconds.
