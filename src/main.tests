@@ -799,3 +799,25 @@ test "an uneven log's listed cycles match its rows and its window" (stretches: L
     expect row == "{head}, {figures_by_hand(csv.lines()[first + 1..end + 2])} ({status})"
   }
 }
+
+test "with no window, the listed cycles have no daily energy" with scenarios {
+  figures = "10.0 min, 37.200 W, shelf 4.000 °C"
+  with_tool(() => {
+    result = run_command("measure - --list-cycles", input: frost_free_log("{lab_cycles(4)}####.."))
+    expect result.exit_code == 1 and result.stderr == ""
+    expect result.stdout == """
+      Log      46 readings over 0.75 h
+      Shelves  shelf
+      Cycles   3 complete, 3 undisturbed
+      Events   0 defrosts, 0 door openings, 0 gaps in the data, 0 power spikes
+      Window   none is stable enough: the longest steady run is too short
+               cycles                     3  (at least 3)
+               length                0.50 h  (at least 6.00 h)  NOT MET
+      {level_rows}
+      Cycle    1: lines 12 to 22, {figures} (undisturbed)
+      Cycle    2: lines 22 to 32, {figures} (undisturbed)
+      Cycle    3: lines 32 to 42, {figures} (undisturbed)
+
+      """
+  })
+}
