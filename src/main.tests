@@ -821,3 +821,31 @@ test "with no window, the listed cycles have no daily energy" with scenarios {
       """
   })
 }
+
+// The options that add figures to the report or the picture.
+const extra_options = [
+  "--list-cycles",
+  "--with-defrosts",
+  "--with-defrosts --defrost-interval 12h",
+  "--list-cycles --with-defrosts --defrost-interval 12h",
+]
+
+const lab_episodes = [lab_cycle, "####........", "####..D...", "####..m...", lab_defrost]
+
+type Episode = Int where 0 <= it < 5
+
+test "whatever the log and the options, energy is shown just if there's a window" (
+  episodes: List<Episode>,
+) with scenarios {
+  marks = episodes.first_items(12).map(episode => lab_episodes[episode]).join(lab_cycle)
+  options = "{each(extra_options)} --min-cycles 2 --min-length {each("20m", "40m")}"
+  with_tool(() => {
+    input = frost_free_log("{lab_cycle}{marks}####..")
+    result = run_command("measure - -o out.svg {options}", input: input)
+    has_window = not result.stdout.contains("none is stable enough")
+    expect (result.exit_code != 1) == has_window and result.stderr == ""
+    for shown in [result.stdout, read_file("out.svg") else panic("the picture is saved")] {
+      expect shown.contains("Wh") == has_window
+    }
+  })
+}
