@@ -8,7 +8,8 @@ None.
 2. The window holds no defrost, recovery, door opening or missing data.
 3. A brief power spike never counts as a new cycle.
 4. The window meets all of the lab's limits, and no longer run of cycles does.
-5. If no window is stable enough, no energy figure is printed or drawn. If one is, it's found.
+5. If no window is stable enough, no energy figure is printed or drawn, whatever the options. If one
+   is, it's found.
 6. The steady daily energy is what the window used, scaled to 24 hours.
 7. The window never holds the first run after the log's start, or after `--min-defrost` or more of
    unknown power.

@@ -124,6 +124,8 @@ scaled to 24 hours, and each shelf's mean. Halves are rounded toward the higher 
 cycle has only its lines and length, and then each of `defrost`, `recovery`, `door opening` and
 `missing data` that it holds any of. A possible defrost's recovery is `recovery` too.
 
+If no window is stable enough, the rows keep their power and shelves, and leave out the kWh/day.
+
 ## What to watch for
 - The steady figure leaves out defrosts and their recovery. Standards such as IEC 62552 add a share
   for them, but the total from `--with-defrosts` follows no standard exactly.
@@ -199,7 +201,9 @@ With `--list-cycles`, these are proved of the rows' values:
 - Every complete cycle has exactly one row, in order, with its lines and its length to the nearest
   0.1 min. Those marked `in window` are just the window's.
 - An undisturbed cycle's means are the ones that the limits were judged on, so any two rows in the
-  window are within the limits on spread. Its daily energy is its readings', to the nearest watt-hour.
+  window are within the limits on spread.
+- It has a daily energy exactly when the log has a window. That's its readings' energy scaled to 24
+  hours, to the nearest watt-hour.
 - A disturbed cycle's row names just what its readings show, each kind once and in order.
 
 These are proved of the `measure` command:
@@ -209,8 +213,8 @@ These are proved of the `measure` command:
   an SVG from another file is only tested, and an HTML page with an SVG inside it is taken for one
   (see REVIEWS.md).
 
-It isn't proved that no energy figure is printed or drawn without a window. That's tested without
-`--list-cycles`. With it, each undisturbed cycle's kWh/day is still printed (see REVIEWS.md).
+Without a window, it's proved that there's no steady figure, total or cycle's daily energy to show.
+That the report and the picture then show none is only tested.
 
 These are only tested too: the default `--max-step`, the counts of events, the closest run that's
 shown when there's no window, the spread and drift that are shown, the rounding of extras and times,

@@ -4,7 +4,8 @@ import ./cycles { Averages, is_daily_energy, is_rounded, nearest_quotient }
 import ./disturbances { Disturbance, Kind }
 import ./logs { Span, Tenths, TestLog, Thousandths }
 
-pub data Figures { means: Averages, kwh_per_day: Thousandths }
+// There's a daily energy only if the log has a window.
+pub data Figures { means: Averages, kwh_per_day: Thousandths? }
 
 pub type Status = in_window(Figures) | undisturbed(Figures) | disturbed(List<Kind>)
 
@@ -26,7 +27,8 @@ spec fn Status.is_true_to(self, log: TestLog, found: Analysis, at: Int) -> Bool 
   match self {
     :in_window(figures) | :undisturbed(figures) => (self is :in_window(_)) == is_measured
       and cycle.condition == :clean(figures.means)
-      and is_daily_energy(log, cycle.span, figures.kwh_per_day)
+      and (figures.kwh_per_day is not none) == (found.outcome is :measured(_))
+      and if figures.kwh_per_day is some(kwh) { is_daily_energy(log, cycle.span, kwh) }
     :disturbed(kinds) =>
       cycle.condition is :disturbed(_) and are_kinds_in(found.disturbances, cycle.span, kinds)
   }
@@ -61,7 +63,13 @@ fn entry_at(log: TestLog, found: Analysis, at: Size) -> Entry {
   span = found.cycles[at].span
   status: Status = match found.cycles[at].condition {
     :clean(means) => {
-      figures = Figures { means, kwh_per_day: cycles.daily_energy(log, span) }
+      kwh_per_day = if found.outcome is :measured(_) {
+        cycles.daily_energy(log, span)
+      } else {
+        none
+      }
+
+      figures = Figures { means, kwh_per_day }
       if found.is_in_window(at) { :in_window(figures) } else { :undisturbed(figures) }
     }
     :disturbed(_) => :disturbed(kinds_in(found.disturbances, span))

@@ -19,8 +19,8 @@ test "only the window's cycles are in it, though another has the same figures" {
   ]
 }
 
-test "a steady run that's too short isn't in a window" {
-  expect statuses_of(usual) == [:undisturbed(usual_figures)]
+test "a steady run that's too short isn't in a window, and has no daily energy" {
+  expect statuses_of(usual) == [:undisturbed(Figures { ..usual_figures, kwh_per_day: none })]
 }
 
 test "each kind of disturbance is named once, in a fixed order" {

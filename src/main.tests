@@ -757,7 +757,7 @@ test "--list-cycles changes no other row, nor the picture or the exit code" with
 }
 
 // A cycle's figures, as a spreadsheet would give them from the rows of an uneven log.
-fn figures_by_hand(rows: [Str]) -> Text {
+fn figures_by_hand(rows: [Str], has_window: Bool) -> Text {
   cells = rows.map(row => row.split(',').map(cell => {
     logs.Thousandths.read(cell)?.units else panic("an undisturbed cycle has every value")
   }))
@@ -770,8 +770,8 @@ fn figures_by_hand(rows: [Str]) -> Text {
     time += step
   }
 
-  "{rounded(energy, time)} W, {rounded(energy * 24, time * 1000)} kWh/day, top 4.000 °C, "
-    + "freezer {rounded(cold, time)} °C"
+  daily = if has_window { ", {rounded(energy * 24, time * 1000)} kWh/day" } else { "" }
+  "{rounded(energy, time)} W{daily}, top 4.000 °C, freezer {rounded(cold, time)} °C"
 }
 
 fn rounded(thousandths: Int, divisor: Int) -> logs.Thousandths {
@@ -796,7 +796,8 @@ test "an uneven log's listed cycles match its rows and its window" (stretches: L
 
     is_measured = found.outcome is :measured(best) and best.span.first <= first < best.span.end
     status = if is_measured { "in window" } else { "undisturbed" }
-    expect row == "{head}, {figures_by_hand(csv.lines()[first + 1..end + 2])} ({status})"
+    figures = figures_by_hand(csv.lines()[first + 1..end + 2], found.outcome is :measured(_))
+    expect row == "{head}, {figures} ({status})"
   }
 }
 

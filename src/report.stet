@@ -104,7 +104,8 @@ fn entry_summary(log: TestLog, entry: Entry) -> Text {
 }
 
 fn figure_summary(log: TestLog, figures: Figures) -> Text {
-  "{figures.means.power} W, {figures.kwh_per_day} kWh/day{shelf_means(log, figures.means)}"
+  energy = figures.kwh_per_day.map(kwh => ", {kwh} kWh/day") else ""
+  "{figures.means.power} W{energy}{shelf_means(log, figures.means)}"
 }
 
 type Hundredths = Decimal(2)

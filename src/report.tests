@@ -123,7 +123,7 @@ test "a cycle's lines are the file's, and a shelf's name can't break its row" {
     .replace("\n600,", "\n\n600,")
   name = printf.replace_control_chars("top\nshelf")
   expect cycle_rows_of(log_file.parse(csv)) == """
-    Cycle    1: lines 9 to 20, 10.0 min, 41.200 W, 0.989 kWh/day, {name} 4.000 °C (undisturbed)
+    Cycle    1: lines 9 to 20, 10.0 min, 41.200 W, {name} 4.000 °C (undisturbed)
 
     """
 }
