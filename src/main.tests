@@ -171,6 +171,22 @@ test "whatever else is saved under the picture's name is kept" with scenarios {
   })
 }
 
+test "a page that has an SVG inside it is kept" with scenarios {
+  page = "<html><h1>Lab report</h1><svg></svg><p>Conclusions</p></html>\n"
+  with_tool(() => {
+    write_file("report.html", page)
+    result = run_command(
+      "measure - --min-cycles 2 --min-length 20m -o report.html",
+      input: frost_free_log("{lab_cycles(4)}####.."),
+    )
+    expect read_file("report.html") == page
+    expect result == CommandResult {
+      exit_code: 2,
+      stderr: "fridge: --svg would overwrite a file that isn't an SVG\n",
+    }
+  })
+}
+
 test "an earlier picture or an empty file is replaced" with scenarios {
   earlier = each("", "<svg/>", "<?xml version='1.0'?>\n<!-- Edited -->\n<svg/>")
   with_tool(() => {
