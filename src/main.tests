@@ -197,6 +197,54 @@ test "an earlier picture or an empty file is replaced" with scenarios {
   })
 }
 
+// What may come before a file's first element. Some hold text that looks like a tag or like its
+// end.
+const preambles = [
+  " ",
+  "\t\r\n",
+  "<?xml version='1.0' encoding=\"UTF-8\"?>",
+  "<!---->",
+  "<!-- It's > <svg> -->",
+  "<!-- <html> -->",
+  "<!doctype svg>",
+  "<!DOCTYPE svg PUBLIC \"-//W3C//DTD SVG 1.1//EN\" 'svg11.dtd'>",
+  "<!DOCTYPE svg SYSTEM \"it's><svg>\">",
+  "<!DOCTYPE svg [<!ENTITY a ']><svg>'> <!-- It's ]><svg> --> <?note it's ]><svg> ?>] >",
+]
+
+// What may come after those.
+table Body     | text: Str                         | is_picture: Bool {
+  empty_tag    | "<svg/>"                          | true
+  bare_tag     | "<svg></svg>\n"                   | true
+  attributes   | "<svg width='1'><html/></svg>"    | true
+  two_lines    | "<svg\r\n width='1'/>"            | true
+  page         | "<html><svg></svg></html>"        | false
+  fragment     | "<p>Notes</p><svg/>"              | false
+  words        | "Notes <svg/>"                    | false
+  script       | "<?php draw() ?><svg/>"           | false
+  longer_name  | "<svgs><svg/></svgs>"             | false
+  dashed_name  | "<svg-list><svg/></svg-list>"     | false
+  character    | "<![CDATA[><svg/>]]>"             | false
+  open_comment | "<!-- > <svg/>"                   | false
+  open_doctype | "<!DOCTYPE a [ <!ENTITY b> <svg>" | false
+  open_quote   | "<!DOCTYPE a '> <svg/>"           | false
+  cut_short    | "<svg"                            | false
+  no_element   | "\n"                              | false
+}
+
+type Preamble = Int where 0 <= it < 10
+
+test "a file is replaced just if its first element is svg" (before: List<Preamble>) with scenarios {
+  body = each(Body.all)
+  contents = "{before.map(at => preambles[at]).join("")}{body.text}"
+  with_tool(() => {
+    write_file("out", contents)
+    exit_code = run_command("measure - -o out", input: sketch_csv("..")).exit_code
+    expect (read_file("out") != contents) == body.is_picture
+    expect exit_code == if body.is_picture { 1 } else { 2 }
+  })
+}
+
 test "whatever fails, the picture is whole or absent" with scenarios {
   scenarios.run(
     main,
