@@ -1,7 +1,8 @@
 # Notes
 
 ## Open questions
-None.
+- Should `-o` keep a page that has no `<html>` or `<body>` tag, and begins `<!DOCTYPE html><svg>`?
+  Its first element is `svg`, so it's replaced.
 
 ## Rules that must always hold
 1. The measuring window is a whole number of complete cycles, from one compressor start to another.
@@ -23,6 +24,7 @@ None.
 13. With `--list-cycles`, every complete cycle has exactly one row, and those marked `in window` are
     just the window's.
 14. A cycle's row gives the means that the limits were judged on.
+15. The picture replaces only an empty file, or one whose first element is `svg`.
 
 ## Other rules
 - A reading holds until the next one, so the window's last line closes it and adds no energy.
@@ -57,5 +59,5 @@ None.
   by 0.001 kWh/day.
 - The overlay cuts a cycle off at 1.5 times the median length. A surge that's off the power scale is
   drawn at its top.
-- The picture replaces only an empty file or an SVG, which is one that begins with `<` and holds
-  `<svg`. Any other file is kept, and the exit code is 2.
+- `-o` keeps a file that has only white space, and an SVG with a byte-order mark or an instruction
+  such as `<?xml-stylesheet ?>` before its first element.

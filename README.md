@@ -24,8 +24,11 @@ Energy   0.748 kWh/day (steady state, without defrosts)
 ```
 
 If no window is stable enough, it exits with 1, says why, and draws the picture with no energy
-figure. It exits with 2 for a bad option or log, or a file that it can't read or save. `-o` replaces
-an earlier SVG, and refuses to overwrite anything else.
+figure. It exits with 2 for a bad option or log, or a file that it can't read or save.
+
+`-o` replaces only an empty file, or one whose first element is `svg`, after any XML declaration,
+doctype, comments or white space. It refuses to overwrite anything else, such as an HTML page with
+an SVG inside it.
 
 ## The log
 A CSV file with a header, or `-` for standard input. Commas, semicolons or tabs separate its cells,
@@ -210,8 +213,7 @@ These are proved of the `measure` command:
 - Unless it stops with an error, it exits with 0 exactly when there's a window and, if you asked for
   one, a total. It exits with 3 exactly when there's a window but that total is lacking.
 - It saves the picture over a file only if that was empty or looked like an SVG just before. Telling
-  an SVG from another file is only tested, and an HTML page with an SVG inside it is taken for one
-  (see REVIEWS.md).
+  an SVG from another file is only tested.
 
 Without a window, it's proved that there's no steady figure, total or cycle's daily energy to show.
 That the report and the picture then show none is only tested.

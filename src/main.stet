@@ -8,6 +8,7 @@ import ./options { Options }
 import ./picture
 import ./report
 import ./sample
+import ./svg_file { is_svg }
 
 // Cuts a refrigerator's test log into compressor cycles, and measures its daily energy use.
 type Command =
@@ -37,7 +38,7 @@ fn measure(file: cli.FileOrDash, output: Output, given: Options) -> u8 {
   // Nor does it replace anything else, apart from an earlier picture.
   claim before io.save(saved, _, _) {
     (last io.stat(saved) returned found and found?.kind != :file)
-      or (last io.read(saved) returned earlier and (earlier.is_empty() or picture.is_svg(earlier)))
+      or (last io.read(saved) returned earlier and (earlier.is_empty() or is_svg(earlier)))
   }
 
   claim never uses files except [files.read, io.save]
@@ -81,7 +82,7 @@ fn measure(file: cli.FileOrDash, output: Output, given: Options) -> u8 {
 fn save_picture(path: Path, svg: Str) {
   if io.stat(path)?.kind == :file {
     earlier = io.read(path)
-    if not earlier.is_empty() and not picture.is_svg(earlier) { fail NotAPicture {} }
+    if not earlier.is_empty() and not is_svg(earlier) { fail NotAPicture {} }
   }
 
   io.save(path, svg)

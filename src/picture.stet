@@ -42,9 +42,6 @@ pub fn svg(name: Str, log: TestLog, found: Analysis) -> Text {
   picture.xml()
 }
 
-// An editor may have put a declaration or a comment before the picture's tag.
-pub fn is_svg(contents: [u8]) -> Bool { contents.starts_with("<") and contents.contains("<svg") }
-
 fn row(top: F64, height: F64) -> Area { Area { left: margin, top, width: inner_width, height } }
 
 // One of the three panels along the bottom.
