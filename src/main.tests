@@ -914,3 +914,72 @@ test "whatever the log and the options, energy is shown just if there's a window
     }
   })
 }
+
+// A log of lab cycles with these steps, whose shelf is at 4 °C apart from the readings in `warm`.
+fn warmed_log(marks: Str, step: Duration, warm: [(Size, Str)]) -> Text {
+  var input = "time,power,shelf\n"
+  for at, mark in marks.bytes {
+    degrees = warm.first_where(((row, _)) => row == at)?.1 else "4"
+    input += "{logs.Thousandths.units(step.ms() * at)},{lab_power(mark)},{degrees}\n"
+  }
+
+  input
+}
+
+test "a door opening is seen in steps that don't add up to --door-time" with scenarios {
+  input = warmed_log("{lab_cycles(7)}####..", 60_001ms, [(45, "4.8"), (46, "5.6"), (47, "4.8")])
+  with_tool(() => {
+    result = run_command("measure - --min-cycles 2 --min-length 20m", input: input)
+    expect result.exit_code == 0 and result.stderr == ""
+    expect result.stdout == """
+      Log      76 readings over 1.25 h
+      Shelves  shelf
+      Cycles   6 complete, 5 undisturbed
+      Events   0 defrosts, 1 door opening, 0 gaps in the data, 0 power spikes
+      Window   0.17 h to 0.67 h, lines 12 to 42
+               cycles                     3  (at least 2)
+               length                0.50 h  (at least 0.33 h)
+      {level_rows}
+      Energy   0.893 kWh/day (steady state, without defrosts)
+
+      """
+  })
+}
+
+test "1.25 K in 150 s is a door opening, and 1.249 K isn't" with scenarios {
+  input = warmed_log("{lab_cycles(8)}####..", 75s, [
+    (25, "4.625"),
+    (26, "5.249"),
+    (27, "4.625"),
+    (55, "4.625"),
+    (56, "5.25"),
+    (57, "4.625"),
+  ])
+  figures = "12.5 min, 37.200 W, 0.893 kWh/day"
+  expect_listing(
+    input,
+    "",
+    """
+      Log      86 readings over 1.77 h
+      Shelves  shelf
+      Cycles   7 complete, 6 undisturbed
+      Events   0 defrosts, 1 door opening, 0 gaps in the data, 0 power spikes
+      Window   0.21 h to 1.04 h, lines 12 to 52
+               cycles                     4  (at least 2)
+               length                0.83 h  (at least 0.33 h)
+               power spread         0.000 %  (at most 5 %)
+               power drift          0.000 %  (at most 2 %)
+               temperature spread   0.250 K  (at most 0.5 K)
+               temperature drift    0.000 K  (at most 0.2 K)
+      Energy   0.893 kWh/day (steady state, without defrosts)
+      Cycle    1: lines 12 to 22, {figures}, shelf 4.000 °C (in window)
+      Cycle    2: lines 22 to 32, {figures}, shelf 4.250 °C (in window)
+      Cycle    3: lines 32 to 42, {figures}, shelf 4.000 °C (in window)
+      Cycle    4: lines 42 to 52, {figures}, shelf 4.000 °C (in window)
+      Cycle    5: lines 52 to 62, 12.5 min (door opening)
+      Cycle    6: lines 62 to 72, {figures}, shelf 4.000 °C (undisturbed)
+      Cycle    7: lines 72 to 82, {figures}, shelf 4.000 °C (undisturbed)
+
+      """,
+  )
+}
