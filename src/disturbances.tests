@@ -66,6 +66,61 @@ test "quick rises match a comparison of every pair of readings" (quarters: List<
   expect spans_in(log, :door) == marked_spans(expected)
 }
 
+type Choice = Int where 0 <= it <= 7
+
+// A reading. Each field chooses from a list in `uneven_log`.
+data Row { step: Choice, change: Choice, trouble: Choice }
+
+// The steps add up to door_time, or just miss it. The last is a gap if max_step is 150 s.
+fn uneven_log(rows: [Row]) -> TestLog {
+  var readings = sketch("..").readings, now = 1m, degrees: Celsius = 4
+  for row in rows.first_items(200) {
+    now += [60s, 60_001ms, 59_999ms, 75s, 10s, 1s, 130s, 151s][row.step]
+    degrees += logs.Thousandths.units([0, 625, 500, 501, 124, 1000, -250, -1000][row.change])
+    readings.push(Reading {
+      line: readings.size + 2,
+      time: now,
+      power: if row.trouble == 6 { 300 } else { 2 },
+      shelves: [if row.trouble == 7 { none } else { degrees }],
+      is_door_open: false,
+    })
+  }
+
+  TestLog { shelf_names: ["top"], readings }
+}
+
+// Goes back from each reading to the latest one that's at least two minutes before it.
+fn openings_by_hand(log: TestLog, loads: [Load]) -> List<Span> {
+  var marks = List.filled(log.step_count(), false)
+  for at, reading in log.readings {
+    high = reading.shelves[0] else continue
+    var coldest = at, lowest = high
+    for earlier in reverse 0..at {
+      if loads[earlier] is :heater | :unknown { break }
+      time = reading.time - log.readings[earlier].time
+      if log.readings[earlier].shelves[0] is some(low) {
+        if low < lowest { (coldest, lowest) = (earlier, low) }
+        scaled = if earlier == at - 1 { 2m } else { max(time, 2m) }
+        if (high - low).units * 2m.ms() >= 1000 * scaled.ms() {
+          for step in coldest..at { marks[step] = true }
+        }
+      }
+
+      if time >= 2m { break }
+    }
+  }
+
+  marked_spans(marks)
+}
+
+test "whatever the steps, the openings are those that are found by hand" (rows: List<Row>) {
+  log = uneven_log(rows)
+  signature = power.Signature { ..sketches.signature, min_defrost: 1m }
+  sensitivity = Sensitivity { ..sketches.sensitivity, max_step: 150s }
+  loads = power.recognize(log, signature, sensitivity.max_step).loads
+  expect door_openings(log, loads, sensitivity) == openings_by_hand(log, loads)
+}
+
 test "warming from the heater is no door opening" {
   expect spans_in(sketch("...^^^^^www"), :door) == []
 }

@@ -41,11 +41,29 @@ spec fn is_plain_run(log: TestLog, settings: Settings, span: Span) -> Bool {
     and log.elapsed(span.first, span.end - 1) >= signature.min_run
 }
 
+// The shelf warms at least as fast as door_rise per door_time.
+spec fn warms_at_door_rate(
+  log: TestLog,
+  settings: Settings,
+  shelf: Int,
+  from: Int,
+  to: Int,
+) -> Bool {
+  log.temperature(shelf, from) is some(low)
+    and log.temperature(shelf, to) is some(high)
+    and (high.units - low.units) * settings.sensitivity.door_time.micros()
+      >= settings.sensitivity.door_rise.units * log.elapsed(from, to).micros()
+}
+
 spec fn warms_quickly(log: TestLog, settings: Settings, shelf: Int, from: Int, to: Int) -> Bool {
+  door_time = settings.sensitivity.door_time
   log.temperature(shelf, from) is some(low)
     and log.temperature(shelf, to) is some(high)
     and high.units - low.units >= settings.sensitivity.door_rise.units
-    and (to == from + 1 or log.elapsed(from, to) <= settings.sensitivity.door_time)
+    and (to == from + 1
+      or log.elapsed(from, to) <= door_time
+      or (log.elapsed(from + 1, to) < door_time
+        and warms_at_door_rate(log, settings, shelf, from, to)))
 }
 
 // A stretch that's at the heater's power for min_defrost is a defrost, and none of it is measured.
@@ -113,7 +131,8 @@ pub proof fn first_run_is_never_measured(log: TestLog, settings: Settings, heati
   }
 }
 
-// In the window, no shelf warms by door_rise within door_time, or from one reading to the next.
+// In the window, no shelf warms by door_rise within door_time, or from one reading to the next. Nor
+// does it warm at that rate since the latest reading that's at least door_time earlier.
 pub proof fn warming_is_never_measured(log: TestLog, settings: Settings, shelf: Size, rise: Span) {
   require warms_quickly(log, settings, shelf, rise.first, rise.end)
   claim if analyze(log, settings) returns found {
@@ -126,6 +145,31 @@ pub proof fn warming_is_never_measured(log: TestLog, settings: Settings, shelf: 
     prove probe.is_unheated(rise.first, rise.end)
     quick_rise_ends_warming(probe, rise.first, rise.end)
     prove is_door_open(log, found.activity.loads, settings.sensitivity, rise.end - 1)
+  }
+}
+
+// However the logger's steps fall, no shelf in the window keeps up that rate for door_time.
+pub proof fn steady_warming_is_never_measured(
+  log: TestLog,
+  settings: Settings,
+  shelf: Size,
+  rise: Span,
+) {
+  require 0s < settings.sensitivity.door_time <= log.elapsed(rise.first, rise.end)
+  require every step in rise.first..rise.end {
+    warms_at_door_rate(log, settings, shelf, step, step + 1)
+  }
+
+  decreases rise.end - rise.first
+  claim if analyze(log, settings) returns found {
+    any step in rise.first..rise.end { not found.measures(step) }
+  }
+
+  if log.elapsed(rise.first + 1, rise.end) >= settings.sensitivity.door_time {
+    steady_warming_is_never_measured(log, settings, shelf, Span { ..rise, first: rise.first + 1 })
+  } else {
+    rates_add_up(log, settings, shelf, rise.first, rise.end)
+    warming_is_never_measured(log, settings, shelf, rise)
   }
 }
 

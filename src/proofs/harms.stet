@@ -229,6 +229,15 @@ proof fn quick_rise_ends_warming(probe: Probe, from: Int, to: Int) {
   }
 }
 
+proof fn rates_add_up(log: TestLog, settings: Settings, shelf: Int, from: Int, to: Int) {
+  require from < to
+  require every step in from..to { warms_at_door_rate(log, settings, shelf, step, step + 1) }
+  decreases to - from
+  claim warms_at_door_rate(log, settings, shelf, from, to)
+
+  if from + 1 < to { rates_add_up(log, settings, shelf, from, to - 1) }
+}
+
 proof fn no_run_begins_midway(meter: Meter, run: Span) {
   require meter.is_run(run.first, run.end)
   claim meter.level(run.first) is not :idle and meter.level(run.first - 1) is not :compressor
