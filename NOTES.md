@@ -25,6 +25,7 @@
     just the window's.
 14. A cycle's row gives the means that the limits were judged on.
 15. The picture replaces only an empty file, or one whose first element is `svg`.
+16. The window never holds a warming that README.md calls a door opening, whatever the logger's steps.
 
 ## Other rules
 - A reading holds until the next one, so the window's last line closes it and adds no energy.
@@ -42,6 +43,8 @@
 - A start that missing data hides isn't guessed: the cycles on each side count as one disturbed one.
 - A missing value or an open door switch disturbs the step on each side of its reading.
 - A shelf that warms while the heater is on, or across a gap, isn't a door opening.
+- A shelf's missing cell isn't compared for a door opening, and no earlier reading stands in for it.
+- An opening that a shelf shows runs from the last of the coldest readings that it rose from.
 - A compressor that never stops has no cycles, and gets no figure.
 - A log is refused, with the line, if a time doesn't increase, a power is outside 0 to 100,000 W, or
   a temperature is outside -273.15 to 500 °C. So an error code such as -999 has to be blanked first.

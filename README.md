@@ -64,11 +64,19 @@ taken for the compressor.
 | Power spike | anything briefer than those | |
 | Possible defrost | the log's start, or unknown power that lasts 5m, counting any heating that touches it | `--heater-power`, `--min-defrost` |
 | Recovery | the first cycle after a defrost or a possible one, and those that follow while their runs are over 20 % longer or stronger than the median run | `--recovery-margin` |
-| Door opening | the `door` column, or a shelf that warms by 1 K within 2m | `--door-rise`, `--door-time` |
+| Door opening | the `door` column, or a shelf that warms by 1 K within 2m, or from one reading to the next | `--door-rise`, `--door-time` |
 | Missing data | a missing cell, or rows over 1.5 times the median step apart | `--max-step` |
 
 Power is unknown in a gap between rows, and where a power cell is missing. Between a heater's pulses,
 that counts as time on.
+
+The logger's steps may not add up to `--door-time`. So each reading is also compared with the latest
+one that's at least that long before it, with `--door-rise` scaled to the time between them: 1.25 K
+in 150 s is an opening, and 1.249 K isn't.
+
+A rise of `--door-rise` from one reading to the next is an opening however long the step. So for a
+log of 5-minute steps you may have to raise `--door-rise`, or a shelf's usual warming in a rest can
+be taken for an opening in every cycle.
 
 A possible defrost isn't counted among the events, but its recovery is drawn and kept out like any
 other. A run that's already under way is the first of that recovery if `--min-run` of it is seen, so
@@ -182,7 +190,11 @@ compressor's power for `--min-run`, with no surge, and a plain rest stays below 
 - Nor does it hold the first run after the log's start, or after `--min-defrost` in which the power
   is unknown or at the heater's.
 - Where no power is missing, surges that add up to less than half of `--min-defrost` are no defrost.
-- No shelf warms by `--door-rise` within `--door-time` inside the window.
+- Inside the window, no shelf warms by `--door-rise` from one reading to the next, or between two
+  that are within `--door-time`. Nor does it warm by the scaled rise since the latest reading that's
+  at least `--door-time` earlier.
+- However the steps fall, no shelf in the window warms at `--door-rise` per `--door-time`, or faster,
+  in every step for as long as `--door-time`.
 - A plain rest and then a plain run are always a start. Power that goes off within `--min-run`, or
   is as high as the heater's until it goes off, never is.
 - After a plain run, a dropout that's briefer than `--min-rest` gives no start, unless the heater's

@@ -27,14 +27,25 @@ pub spec fn Probe.is_unheated(self, from: Int, to: Int) -> Bool {
     and every step in from..to { @loads[step] is not :heater | :unknown }
 }
 
-// The shelf warms by door_rise within door_time or one step, with no defrost or gap to explain it.
+// Reading `from` is no older than the latest one that's at least door_time before reading `to`.
+pub spec fn Probe.is_in_reach(self, from: Int, to: Int) -> Bool {
+  from == to - 1 or @log.elapsed(from + 1, to) < @sensitivity.door_time
+}
+
+// The shelf warms by door_rise within door_time or one step, or else as fast over a longer time.
+// There's no defrost or gap to explain it.
 pub spec fn Probe.is_quick_rise(self, from: Int, to: Int) -> Bool {
+  Sensitivity { door_rise, door_time, .. } = @sensitivity
+  time = @log.elapsed(from, to)
   from < to
-    and (from == to - 1 or @log.elapsed(from, to) <= @sensitivity.door_time)
+    and @is_in_reach(from, to)
     and @is_unheated(from, to)
     and @log.temperature(@shelf, from) is some(low)
     and @log.temperature(@shelf, to) is some(high)
-    and high.units - low.units >= @sensitivity.door_rise.units
+    and high.units - low.units >= door_rise.units
+    and (from == to - 1
+      or time <= door_time
+      or (high.units - low.units) * door_time.micros() >= door_rise.units * time.micros())
 }
 
 // Reading `from` is colder than each one after it and before `end`.

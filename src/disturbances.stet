@@ -4,8 +4,8 @@ import ./disturbance_rules {
   is_recovering_from, is_usual, is_usual_start, median_power,
 }
 import ./logs {
-  Celsius, Percent, Reading, Rise, Span, TestLog, Watts, covers, is_rising, is_within, marked_spans,
-  median,
+  Celsius, Percent, Reading, Rise, Span, TestLog, Thousandths, Watts, covers, is_rising, is_within,
+  marked_spans, median,
 }
 import ./power { Activity, Load, Run, are_in_order }
 
@@ -134,7 +134,7 @@ fn door_openings(log: TestLog, loads: [Load], sensitivity: Sensitivity) -> List<
       }
     }
 
-    mark_quick_rises(edit is_warming, log, shelf, loads, sensitivity)
+    mark(edit is_warming, quick_rises(log, shelf, loads, sensitivity))
   }
 
   marked_spans(List.filled_by(log.step_count(), step => {
@@ -144,30 +144,23 @@ fn door_openings(log: TestLog, loads: [Load], sensitivity: Sensitivity) -> List<
   }))
 }
 
-// Each reading is compared with those in the last door_time, and always with the one before it.
-fn mark_quick_rises(
-  edit marks: [Bool],
-  log: TestLog,
-  shelf: Size,
-  loads: [Load],
-  sensitivity: Sensitivity,
-) {
-  require marks.size == log.step_count()
+// Each reading is compared with those back to the latest that's at least door_time before it.
+fn quick_rises(log: TestLog, shelf: Size, loads: [Load], sensitivity: Sensitivity) -> List<Span> {
   spec probe = Probe { log, shelf, loads, sensitivity }
-  claim every step in 0..marks.size {
-    marks[step] == ((old marks)[step] or probe.is_warming(step, log.readings.size))
+  claim every step in 0..log.readings.size - 1 {
+    covers(result, step) == probe.is_warming(step, log.readings.size)
   }
 
   // The recent readings that are colder than all after them, so the first is the coldest.
-  var recent = Deque<(Size, Celsius)>(), marked_to: Size = 0
+  var recent = Deque<(Size, Celsius)>(), rises = List<Span>()
   for at, reading in log.readings {
     invariant are_low_points(probe, recent.items(), at - 1, at)
       and has_low_points(probe, recent.items(), at - 1, at)
-    invariant every step in 0..marks.size {
-      marks[step] == ((old marks)[step] or probe.is_warming(step, at))
+    invariant every step in 0..log.readings.size - 1 {
+      covers(rises, step) == probe.is_warming(step, at)
     }
 
-    invariant marked_to <= at and is_marked_from(recent.items(), marked_to, marks)
+    invariant every rise in rises { rise.end <= at }
 
     // A rise across heating or a gap says nothing about the door.
     if at > 0 and loads[at - 1] is :heater | :unknown { recent = Deque() }
@@ -176,26 +169,72 @@ fn mark_quick_rises(
     degrees = reading.shelves[shelf] else continue
     while recent.first() is some((oldest, _))
         and oldest < at - 1
-        and reading.time - log.readings[oldest].time > sensitivity.door_time {
+        and reading.time - log.readings[oldest + 1].time >= sensitivity.door_time {
       _ = recent.pop_front()
     }
 
-    proof coldest_decides(probe, recent.items(), at, degrees)
-    if recent.first() is some((coldest, low)) and degrees - low >= sensitivity.door_rise {
-      mark(edit marks, max(coldest, marked_to), at)
-      marked_to = at
-    }
+    longest = longest_rise(log, recent, at, degrees, sensitivity)
+    proof two_coldest_decide(probe, recent.items(), at, degrees, longest)
+    if longest is some(rise) { add_rise(edit rises, rise) }
 
     spec before = recent.items()
     add_low_point(edit recent, at, degrees)
     proof low_points_go_on(probe, before, recent.items(), at, degrees)
   }
+
+  rises
 }
 
-fn mark(edit marks: [Bool], first: Size, end: Size) {
-  claim every step in 0..marks.size { marks[step] == ((old marks)[step] or first <= step < end) }
+// Only the coldest reading can be over door_time ago. If its rise is too slow, the next may count.
+fn longest_rise(
+  log: TestLog,
+  recent: Deque<(Size, Celsius)>,
+  at: Size,
+  degrees: Celsius,
+  sensitivity: Sensitivity,
+) -> Span? {
+  (coldest, lowest) = try recent.get(0)
+  longest = Span { first: coldest, end: at }
+  if is_quick(log, longest, degrees - lowest, sensitivity) { return longest }
 
-  for step in first..end { marks[step] = true }
+  (next, low) = try recent.get(1)
+  shorter = Span { first: next, end: at }
+  if is_quick(log, shorter, degrees - low, sensitivity) { shorter } else { none }
+}
+
+// Over several steps that last longer than door_time, door_rise is scaled up to their time.
+fn is_quick(log: TestLog, span: Span, warming: Thousandths, sensitivity: Sensitivity) -> Bool {
+  Sensitivity { door_rise, door_time, .. } = sensitivity
+  if warming < door_rise { return false }
+  time = log.duration(span)
+  span.end == span.first + 1
+    or time <= door_time
+    or i128(warming.units) * door_time.micros() >= i128(door_rise.units) * time.micros()
+}
+
+// Rises that overlap are joined, so that no step is marked twice.
+fn add_rise(edit rises: List<Span>, rise: Span) {
+  proved require every earlier in rises { earlier.end <= rise.end }
+  claim every joined in rises { joined.end <= rise.end }
+  claim every step: Int {
+    covers(rises, step) == (covers(old rises, step) or rise.holds(step))
+  }
+
+  var first = rise.first
+  while rises.last() is some(earlier) and earlier.end >= first {
+    first = min(first, earlier.first)
+    _ = rises.pop()
+  }
+
+  rises.push(Span { first, end: rise.end })
+}
+
+fn mark(edit marks: [Bool], spans: [Span]) {
+  claim every step in 0..marks.size { marks[step] == ((old marks)[step] or covers(spans, step)) }
+
+  for span in spans {
+    for step in span.first..span.end { marks[step] = true }
+  }
 }
 
 fn add_low_point(edit recent: Deque<(Size, Celsius)>, at: Size, degrees: Celsius) {

@@ -40,6 +40,21 @@ test "a jump is seen even if readings are further apart than door_time" {
   expect spans_in(with_shelf([4, 4, 6, 6], step: 10m), :door, slow) == [span(1, 2)]
 }
 
+test "an opening grows backward if a slower rise, from a colder reading, comes to count" {
+  // The rise from 200 s counts at once. The one from 0 s needs 1.834 K by 220 s.
+  (last, first) = each(("5.834", 0), ("5.833", 1))
+  log = log_file.parse("time,power,top\n0,2,4\n200,2,4.5\n210,2,5.5\n220,2,{last}\n")
+  slow = Sensitivity { ..sketches.sensitivity, max_step: 5m }
+  expect spans_in(log, :door, slow) == [span(first, 3)]
+}
+
+test "no earlier reading stands in for a missing cell" {
+  var log = with_shelf([4, 4.9, 5.8, 6.7], step: 75s)
+  expect spans_in(log, :door) == [span(0, 3)]
+  log.readings[1].shelves = [none]
+  expect spans_in(log, :door) == [span(0, 2)]
+}
+
 test "any one shelf can show an opening" {
   var log = log_file.parse("time,power,a,b,c\n0,2,4,4,4\n60,2,4,4,4\n120,2,4,4,4\n")
   log.readings[2].shelves[each(0..3)] = 5

@@ -21,32 +21,37 @@ spec fn has_low_points(probe: Probe, recent: [(Size, Celsius)], last: Int, end: 
   every from in 0..end {
     if probe.is_low_point(from, end)
         and probe.is_unheated(from, last)
-        and (from == end - 1 or probe.log.elapsed(from, last) <= probe.sensitivity.door_time) {
+        and (from == end - 1 or probe.is_in_reach(from, last)) {
       any item in recent { item.0 == from }
     }
   }
 }
 
-// Of the rises that end at a reading, the one from the coldest low point takes in all the others.
-proof fn coldest_decides(probe: Probe, recent: [(Size, Celsius)], at: Int, degrees: Celsius) {
+// Of the rises that end at a reading, one from the two coldest low points takes in all the others.
+proof fn two_coldest_decide(
+  probe: Probe,
+  recent: [(Size, Celsius)],
+  at: Int,
+  degrees: Celsius,
+  longest: Span?,
+) {
   require are_low_points(probe, recent, at, at), has_low_points(probe, recent, at, at)
   require probe.log.temperature(probe.shelf, at) == degrees
-  require if recent.size > 0 {
-    recent[0].0 == at - 1 or probe.log.elapsed(recent[0].0, at) <= probe.sensitivity.door_time
+  require if recent.size > 0 { probe.is_in_reach(recent[0].0, at) }
+  require if recent.size > 0 and probe.is_quick_rise(recent[0].0, at) {
+    longest is some(rise) and rise.first == recent[0].0 and rise.end == at
+  } else if recent.size > 1 and probe.is_quick_rise(recent[1].0, at) {
+    longest is some(rise) and rise.first == recent[1].0 and rise.end == at
+  } else {
+    longest is none
   }
 
-  spec is_rise =
-    recent.size > 0 and degrees.units - recent[0].1.units >= probe.sensitivity.door_rise.units
   claim every step in 0..probe.log.readings.size {
     probe.is_warming(step, at + 1)
-      == (probe.is_warming(step, at) or (is_rise and recent[0].0 <= step < at))
+      == (probe.is_warming(step, at) or (longest is some(rise) and rise.holds(step)))
   }
-}
 
-spec fn is_marked_from(recent: [(Size, Celsius)], end: Int, marks: [Bool]) -> Bool {
-  end <= marks.size and every item in recent {
-    every step in item.0..end { marks[step] }
-  }
+  logs.times_rise(probe.log)
 }
 
 // `after` is those of `before` that are colder than the new reading, and then that reading.
