@@ -983,3 +983,67 @@ test "1.25 K in 150 s is a door opening, and 1.249 K isn't" with scenarios {
       """,
   )
 }
+
+// A defrost that warms no shelf, and its recovery.
+const cold_defrost = "HHHHH...######......"
+
+test "a heater that pauses gives an uneven interval, and no total" with scenarios {
+  marks = "{lab_cycles(4)}{cold_defrost}{lab_cycles(4)}HHHHH..{cold_defrost}{lab_cycles(4)}"
+    + "{cold_defrost}{lab_cycles(3)}####.."
+  expect_share(marks, "", 3, """
+    Log      223 readings over 3.70 h
+    Shelves  shelf
+    Cycles   17 complete, 11 undisturbed
+    Events   4 defrosts, 0 door openings, 0 gaps in the data, 0 power spikes
+    Window   3.12 h to 3.62 h, lines 189 to 219
+    {steady_rows(3, "0.50")}
+    Defrost  0.67 h, line 42: 13.6 Wh extra in lines 32 to 62
+    Defrost  1.67 h, line 102: not measured (another defrost)
+    Defrost  1.78 h, line 109: not measured (another defrost)
+    Defrost  2.78 h, line 169: 13.6 Wh extra in lines 159 to 189
+    Interval uneven (0.12 h to 1.00 h)
+    Total    none: the interval is unknown
+
+    """)
+}
+
+// Three defrosts. The second begins an hour after the first, and the third `minutes` after that.
+fn three_defrosts(minutes: Size) -> Text {
+  "{lab_cycles(4)}{cold_defrost}{lab_cycles(4)}{cold_defrost}{lab_cycles(10)[..minutes - 20]}"
+    + "{cold_defrost}{lab_cycles(3)}####.."
+}
+
+test "a pair that's exactly twice another makes the interval uneven" with scenarios {
+  expect_share(three_defrosts(120), "", 3, """
+    Log      276 readings over 4.58 h
+    Shelves  shelf
+    Cycles   23 complete, 17 undisturbed
+    Events   3 defrosts, 0 door openings, 0 gaps in the data, 0 power spikes
+    Window   2.00 h to 3.50 h, lines 122 to 212
+    {steady_rows(9, "1.50")}
+    Defrost  0.67 h, line 42: 13.6 Wh extra in lines 32 to 62
+    Defrost  1.67 h, line 102: 13.6 Wh extra in lines 92 to 122
+    Defrost  3.67 h, line 222: 13.6 Wh extra in lines 212 to 242
+    Interval uneven (1.00 h to 2.00 h)
+    Total    none: the interval is unknown
+
+    """)
+}
+
+test "a pair that's just under twice another still gives a total" with scenarios {
+  expect_share(three_defrosts(119), "", 0, """
+    Log      275 readings over 4.57 h
+    Shelves  shelf
+    Cycles   23 complete, 17 undisturbed
+    Events   3 defrosts, 0 door openings, 0 gaps in the data, 0 power spikes
+    Window   2.00 h to 3.50 h, lines 122 to 212
+    {steady_rows(9, "1.50")}
+    Defrost  0.67 h, line 42: 13.6 Wh extra in lines 32 to 62
+    Defrost  1.67 h, line 102: 13.6 Wh extra in lines 92 to 122
+    Defrost  3.65 h, line 221: 14.2 Wh extra in lines 212 to 241
+    Interval 1.49 h (mean of 2)
+    Total    1.114 kWh/day (with defrosts)
+    Means    46.426 W, shelf 4.000 °C
+
+    """)
+}
