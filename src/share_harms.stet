@@ -95,3 +95,26 @@ pub proof fn no_long_blank_is_in_the_interval(log: TestLog, settings: Settings, 
     }
   }
 }
+
+// The time from the beginning of the defrost before `next` to that of `next`.
+spec fn micros_to_defrost(log: TestLog, defrosts: [Span], next: Int) -> Int {
+  if not (0 < next < defrosts.size) { return 0 }
+  log.elapsed(defrosts[next - 1].first, defrosts[next].first).micros()
+}
+
+// A total never uses an interval from the log if one of its pairs is twice as long as another.
+pub proof fn no_total_has_an_uneven_interval(
+  log: TestLog,
+  settings: Settings,
+  one: Size,
+  other: Size,
+) {
+  require settings.with_defrosts is some(method) and method.given_interval is none
+  claim if analyze(log, settings) returns found
+      and found.defrost_share?.verdict is some(:total(_))
+      and interval.is_counted(found.activity, one)
+      and interval.is_counted(found.activity, other) {
+    micros_to_defrost(log, found.activity.defrosts, one)
+      < 2 * micros_to_defrost(log, found.activity.defrosts, other)
+  }
+}
