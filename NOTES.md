@@ -26,6 +26,7 @@
 14. A cycle's row gives the means that the limits were judged on.
 15. The picture replaces only an empty file, or one whose first element is `svg`.
 16. The window never holds a warming that README.md calls a door opening, whatever the logger's steps.
+17. A total never uses an interval from the log whose longest pair is at least twice its shortest.
 
 ## Other rules
 - A reading holds until the next one, so the window's last line closes it and adds no energy.
@@ -54,6 +55,8 @@
 - A settled cycle's limit on power is a percentage of the lower of its mean and the window's.
 - For the interval, a possible defrost ends where its unknown power does, or at the log's first
   reading. So a blank power cell inside a defrost can leave out the pair that this defrost begins.
+- Pairs are compared by their exact times, so the rounded hours of an uneven interval may not look
+  as if one is twice the other.
 - The rows that `--with-defrosts` adds round a half toward the higher number, so -0.05 Wh is 0.0.
 - `--settle-time` is accepted without `--with-defrosts`, and then does nothing.
 - Cycles are listed even if there's no window. The closest run's are then only `undisturbed`.

@@ -114,6 +114,11 @@ There's no total if no defrost was measured, the interval is unknown, or it's sh
 measured stretch. The report and the picture then say which, and the exit code is 3. With no window,
 the option changes nothing.
 
+The interval is also unknown if the longest pair that counts is at least twice the shortest, since a
+defrost may then be false or hidden. The report and the picture give both, as in
+`Interval uneven (0.12 h to 1.00 h)`. A cabinet whose interval really varies that much needs
+`--defrost-interval`.
+
 The picture marks each measured stretch with a bar above the traces, and shows both figures.
 
 ## Each cycle's figures
@@ -143,6 +148,9 @@ If no window is stable enough, the rows keep their power and shelves, and leave 
 - A shelf that warms quickly after the heater stops counts as a door opening, so that defrost isn't
   measured.
 - Without a switch, a door that's opened during heating isn't seen, and counts in the extra.
+- A false or hidden defrost can still pass the check for an uneven interval, and spoil the total, as
+  when only one pair counts. A heater that pauses, a hard recovery run or a train of spikes can each
+  be a false defrost, so compare the `Defrost` rows with the picture.
 - A train of spikes is still taken for a heater if it's on for half of `--min-defrost`. That can add
   a cycle.
 - One reading is a defrost if its step lasts `--min-defrost`. So for a log of 5-minute steps, raise
@@ -210,6 +218,7 @@ With `--with-defrosts`, these are proved too:
 - A measured stretch begins and ends at a compressor start. It holds all of one defrost and its
   recovery, and no other defrost, door opening or missing data.
 - No unknown power that lasts `--min-defrost` is in a pair that counts toward the interval.
+- A total never uses an interval from the log whose longest pair is at least twice its shortest.
 - If no measured extra is negative, the total's mean power is at least the window's.
 
 With `--list-cycles`, these are proved of the rows' values:

@@ -172,7 +172,7 @@ pub fn analyze(log: TestLog, settings: Settings) -> Analysis {
     added.steady.are_true_to(log, span)
       and are_sides(result.cycles, added.steady, settings.limits, added.sides, result.cycles.size)
       and added.has_true_defrosts(log, result.activity, result.disturbances, method)
-      and added.interval.is_true_to(result.activity, method.given_interval)
+      and added.interval.is_true_to(log, result.activity, method.given_interval)
       and added.has_true_verdict(log)
   }
 

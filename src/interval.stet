@@ -3,7 +3,11 @@ import ./logs { Period, Span, TestLog }
 import ./power { Activity }
 
 // Each pair runs from one defrost's beginning to the next one's.
-pub type Interval = given(Period) | mean_of(pairs: List<Span>) | unknown
+pub type Interval =
+  | given(Period)
+  | mean_of(pairs: List<Span>)
+  | uneven(shortest: Span, longest: Span)  // A defrost may be false or hidden, so there's no mean.
+  | unknown
 
 // A time that's kept as a fraction, so that nothing is rounded until it's printed.
 pub data Mean { total_micros: Int, count: Size }
@@ -35,11 +39,40 @@ spec fn are_true_pairs(activity: Activity, pairs: [Span], end: Int) -> Bool {
     }
 }
 
-pub spec fn Interval.is_true_to(self, activity: Activity, given: Period?) -> Bool {
+spec fn micros(log: TestLog, pair: Span) -> Int { log.elapsed(pair.first, pair.end).micros() }
+
+// No pair is twice as long as another.
+spec fn are_even(log: TestLog, pairs: [Span]) -> Bool {
+  every one in pairs {
+    every other in pairs { micros(log, one) < 2 * micros(log, other) }
+  }
+}
+
+// These are the shortest and the longest of the pairs that count.
+spec fn are_extremes(log: TestLog, activity: Activity, shortest: Span, longest: Span) -> Bool {
+  defrosts = activity.defrosts
+  (any next in 1..defrosts.size {
+    is_counted(activity, next) and is_pair(activity, next, shortest)
+  })
+    and (any next in 1..defrosts.size {
+      is_counted(activity, next) and is_pair(activity, next, longest)
+    })
+    and every next in 1..defrosts.size {
+      time = log.elapsed(defrosts[next - 1].first, defrosts[next].first).micros()
+      if is_counted(activity, next) { micros(log, shortest) <= time <= micros(log, longest) }
+    }
+}
+
+pub spec fn Interval.is_true_to(self, log: TestLog, activity: Activity, given: Period?) -> Bool {
   match self {
     :given(time) => given == time
-    :mean_of(pairs) =>
-      given is none and pairs.size > 0 and are_true_pairs(activity, pairs, activity.defrosts.size)
+    :mean_of(pairs) => given is none
+      and pairs.size > 0
+      and are_true_pairs(activity, pairs, activity.defrosts.size)
+      and are_even(log, pairs)
+    :uneven(shortest, longest) => given is none
+      and are_extremes(log, activity, shortest, longest)
+      and micros(log, longest) >= 2 * micros(log, shortest)
     :unknown => given is none
       and every next in 1..activity.defrosts.size { not is_counted(activity, next) }
   }
@@ -51,12 +84,12 @@ pub spec fn Interval.has_length(self, log: TestLog, length: Mean?) -> Bool {
     :mean_of(pairs) => length is some(mean)
       and mean.total_micros == pairs.sum(pair => log.elapsed(pair.first, pair.end).micros())
       and mean.count == pairs.size
-    :unknown => length is none
+    :uneven(_, _) | :unknown => length is none
   }
 }
 
-pub fn find(activity: Activity, given: Period?) -> Interval {
-  claim if logs.are_apart(activity.defrosts) { result.is_true_to(activity, given) }
+pub fn find(log: TestLog, activity: Activity, given: Period?) -> Interval {
+  claim if logs.are_apart(activity.defrosts) { result.is_true_to(log, activity, given) }
 
   if given is some(time) { return :given(time) }
   var pairs = List<Span>()
@@ -68,7 +101,10 @@ pub fn find(activity: Activity, given: Period?) -> Interval {
     if not activity.possible_ends.any(end => pair.first <= end <= pair.end) { pairs.push(pair) }
   }
 
-  if pairs.is_empty() { :unknown } else { :mean_of(pairs) }
+  shortest = pairs.min_by(pair => log.duration(pair)) else return :unknown
+  longest = pairs.max_by(pair => log.duration(pair)) else panic("there's a pair")
+  is_uneven = log.duration(longest).micros() >= 2 * log.duration(shortest).micros()
+  if is_uneven { :uneven(shortest, longest) } else { :mean_of(pairs) }
 }
 
 pub fn Interval.length(self, log: TestLog) -> Mean? {
@@ -80,6 +116,6 @@ pub fn Interval.length(self, log: TestLog) -> Mean? {
       total_micros: pairs.sum(pair => log.duration(pair).micros()),
       count: pairs.size,
     }
-    :unknown => none
+    :uneven(_, _) | :unknown => none
   }
 }

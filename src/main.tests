@@ -546,7 +546,7 @@ test "with no defrost measured, there's no total" with scenarios {
     Defrost  0.17 h, line 12: not measured (not settled before)
     Defrost  1.17 h, line 72: not measured (another defrost)
     Defrost  1.50 h, line 92: not measured (another defrost)
-    Interval 0.67 h (mean of 2)
+    Interval uneven (0.33 h to 1.00 h)
     Total    none: no defrost was measured
 
     """)

@@ -76,11 +76,21 @@ test "with no total, the result shows the reason instead" {
   (marks, reason) = each(
     ("", "no defrost was measured"),
     ("{defrosted}{side}", "the interval is unknown"),
-    ("{defrosted}{side}{plain}{"^^^^^...".repeat(9)}", "the interval is shorter than a stretch"),
+    ("{defrosted}{side}{plain}{"^^^^^...".repeat(9)}", "the interval is unknown"),
+    ("{plain}..{plain}....{defrosted}{side}{defrosted}", "the interval is shorter than a stretch"),
   )
   picture = drawn_with_defrosts("{side}{marks}")
   expect words_from(picture, "No total")[1] == "with defrosts: {reason}"
   expect picture.count("kWh") == 1 and picture.contains(">0.989 kWh/day<")
+}
+
+test "an uneven interval is shown with its shortest and longest pairs" {
+  picture = drawn_with_defrosts("{side}{defrosted}{side}{defrosted}{side.repeat(4)}{defrosted}")
+  expect words_from(picture, "No total")[1..4] == [
+    "with defrosts: the interval is unknown",
+    "Defrosts measured: 2 of 3",
+    "Interval: uneven (0.83 h to 1.83 h)",
+  ]
 }
 
 test "the page grows to hold the total's card, below the steady figure's" {

@@ -80,6 +80,11 @@ fn defrost_row(log: TestLog, defrost: Defrost) -> Text {
 }
 
 pub fn interval_summary(log: TestLog, between: Interval) -> Text {
+  if between is :uneven(shortest, longest) {
+    (least, most) = (log.duration(shortest), log.duration(longest))
+    return "uneven ({exact_hours(least.micros())} to {exact_hours(most.micros())})"
+  }
+
   length = between.length(log) else return "unknown"
   source = if between is :given(_) { "given" } else { "mean of {length.count}" }
   "{exact_hours(length.total_micros, length.count)} ({source})"

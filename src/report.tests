@@ -97,6 +97,7 @@ test "the interval says where it came from" {
   pairs: List<Span> = [sketches.span(0, 1), sketches.span(1, 3)]
   expect interval_summary(log, :mean_of(pairs)) == "1.50 h (mean of 2)"
   expect interval_summary(log, :given(12h)) == "12.00 h (given)"
+  expect interval_summary(log, :uneven(pairs[0], pairs[1])) == "uneven (1.00 h to 2.00 h)"
   expect interval_summary(log, :unknown) == "unknown"
 }
 

@@ -61,6 +61,9 @@ pub spec fn is_true_verdict(
   verdict: Verdict,
 ) -> Bool {
   opaque
+
+  claim if result and verdict is :total(_) { between is not none }
+
   if all.is_empty() { return verdict is :no_total(:no_stretch) }
   length = between else return verdict is :no_total(:unknown_interval)
   if any stretch in all {
@@ -104,7 +107,7 @@ pub fn work_out(
   claim are_sides(all, result.steady, limits, result.sides, all.size)
   claim result.has_true_defrosts(log, activity, found, method)
   claim if logs.are_apart(activity.defrosts) {
-    result.interval.is_true_to(activity, method.given_interval)
+    result.interval.is_true_to(log, activity, method.given_interval)
   }
 
   claim result.has_true_verdict(log)
@@ -118,7 +121,7 @@ pub fn work_out(
     }
   })
 
-  between = interval.find(activity, method.given_interval)
+  between = interval.find(log, activity, method.given_interval)
   verdict = add_up(log, steady, stretches.measured(defrosts), between.length(log))
   Share { steady, sides, defrosts, interval: between, verdict }
 }

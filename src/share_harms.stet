@@ -70,10 +70,12 @@ spec fn is_long_blank(log: TestLog, settings: Settings, span: Span) -> Bool {
 // Unknown power that lasts min_defrost never counts toward the interval.
 pub proof fn no_long_blank_is_in_the_interval(log: TestLog, settings: Settings, blank: Span) {
   require is_long_blank(log, settings, blank)
-  claim if analyze(log, settings) returns found
-      and found.defrost_share is some(added)
-      and added.interval is :mean_of(pairs) {
-    every pair in pairs { not pair.overlaps(blank) }
+  claim if analyze(log, settings) returns found and found.defrost_share is some(added) {
+    match added.interval {
+      :mean_of(pairs) => every pair in pairs { not pair.overlaps(blank) }
+      :uneven(shortest, longest) => not shortest.overlaps(blank) and not longest.overlaps(blank)
+      :given(_) | :unknown => true
+    }
   }
 
   meter = settings.meter(log)
@@ -116,5 +118,21 @@ pub proof fn no_total_has_an_uneven_interval(
       and interval.is_counted(found.activity, other) {
     micros_to_defrost(log, found.activity.defrosts, one)
       < 2 * micros_to_defrost(log, found.activity.defrosts, other)
+  }
+
+  if analyze(log, settings) returns found
+      and found.defrost_share is some(added)
+      and added.verdict is :total(_) {
+    prove added.interval is :mean_of(_)
+    if added.interval is :mean_of(pairs) {
+      prove every next in 1..found.activity.defrosts.size {
+        if interval.is_counted(found.activity, next) {
+          any pair in pairs {
+            log.elapsed(pair.first, pair.end).micros()
+              == micros_to_defrost(log, found.activity.defrosts, next)
+          }
+        }
+      }
+    }
   }
 }
