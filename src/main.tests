@@ -1047,3 +1047,37 @@ test "a pair that's just under twice another still gives a total" with scenarios
 
     """)
 }
+
+test "halves go up in the hours, and in the readings as they're written" with scenarios {
+  var input = "time,power,fresh,freezer,chiller\n"
+  for at, mark in "{".".repeat(30)}{"####.......".repeat(8)}####.".bytes {
+    watts = if at < 30 { "2" } else { "{lab_power(mark)}.0625" }
+    input += "{at * 45},{watts},4.0625,-18.1875,1.0005\n"
+  }
+
+  figures = "8.3 min, 34.063 W, 0.818 kWh/day, fresh 4.063 °C, freezer -18.187 °C, chiller 1.001 °C"
+  expect_listing(
+    input,
+    "",
+    """
+      Log      123 readings over 1.53 h
+      Shelves  fresh, freezer, chiller
+      Cycles   8 complete, 7 undisturbed
+      Events   0 defrosts, 0 door openings, 0 gaps in the data, 0 power spikes
+      Window   0.51 h to 1.48 h, lines 43 to 120
+               cycles                     7  (at least 2)
+               length                0.96 h  (at least 0.33 h)
+      {level_rows}
+      Energy   0.818 kWh/day (steady state, without defrosts)
+      Cycle    1: lines 32 to 43, 8.3 min (recovery)
+      Cycle    2: lines 43 to 54, {figures} (in window)
+      Cycle    3: lines 54 to 65, {figures} (in window)
+      Cycle    4: lines 65 to 76, {figures} (in window)
+      Cycle    5: lines 76 to 87, {figures} (in window)
+      Cycle    6: lines 87 to 98, {figures} (in window)
+      Cycle    7: lines 98 to 109, {figures} (in window)
+      Cycle    8: lines 109 to 120, {figures} (in window)
+
+      """,
+  )
+}
