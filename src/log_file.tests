@@ -55,6 +55,32 @@ test "digits past the third decimal place are rounded" {
   expect reading.power == 80.124 and reading.shelves == [4]
 }
 
+// Digits that may follow the thousandths. Some are nearer to a half than a float can tell.
+table Tail   | digits: Str                | above_half: Int {
+  nothing    | ""                         | -1
+  small      | "04"                       | -1
+  just_under | "499999999999999999999999" | -1
+  half       | "5"                        | 0
+  long_half  | "500000000000000000000000" | 0
+  just_over  | "500000000000000000000001" | 1
+  large      | "96"                       | 1
+}
+
+type Magnitude = Int where 0 <= it < 273_000
+
+test "a reading is rounded as it's written, with a half going up" (units: Magnitude, tail: Tail) {
+  number = each(
+    "{Thousandths.units(units)}{tail.digits}",
+    "{units}.{tail.digits}e-3",
+    "0.{units.zero_pad(7)}{tail.digits}E+0004",
+  )
+  reading = parse("time,power,a,b\n0,{number},+{number},-{number}\n1,1,4,4\n").readings[0]
+  above_zero = if tail.above_half >= 0 { units + 1 } else { units }
+  below_zero = if tail.above_half > 0 { -units - 1 } else { -units }
+  expect reading.power?.units == above_zero
+  expect reading.shelves.map(shelf => shelf?.units) == [above_zero, below_zero]
+}
+
 test "a missed value is kept as missing, and never as zero" {
   cell = each("", " ", "NaN", "NA", "n/a")
   reading = parse("time,power,top,door\n0,{cell},{cell},{cell}\n1,1,4,0\n").readings[0]

@@ -1,4 +1,5 @@
 import ./log_file
+import ./picture
 import ./sketches { defrosted, opening, side, sketch }
 
 const plain = "####......"
@@ -90,6 +91,31 @@ test "halves go up, and zero has no minus sign" {
   expect "{watt_hours(milliwatt_hours * 3_600_000_000)}" == words
   expect [450s, 3618s, 3618s - 1us].map(time => exact_hours(time.micros()))
     == ["0.13 h", "1.01 h", "1.00 h"]
+}
+
+type Count = Int where 1 <= it <= 1000
+
+test "every time in the report and the picture has its half going up" (drawn: Count) {
+  // A step is an odd number of 0.005 h, so any odd number of steps ends in a half.
+  odd = 2 * drawn - 1
+  step = 18s * odd
+  cycle = "#########........"
+  log = sketch("{cycle.repeat(each(4, 5))}{cycle[..11]}", step)
+  settings = analysis.Settings {
+    ..sketches.settings,
+    sensitivity: disturbances.Sensitivity { ..sketches.sensitivity, max_step: step },
+    limits: window.Limits { ..sketches.settings.limits, min_length: step * 7 },
+  }
+
+  found = analysis.analyze(log, settings)
+  end = log.step_count() - 10
+  [whole, from, to, length, least] = [end + 10, 17, end, end - 17, 7].map(
+    steps => "{Hundredths.units((steps * odd + 1) / 2)} h"
+  ) else panic("there are five")
+  expect text(log, found).contains(" readings over {whole}\n")
+  for shown in [text(log, found), picture.svg("halves", log, found)] {
+    expect ["{from} to {to}", length, "at least {least}"].all(words => shown.contains(words))
+  }
 }
 
 test "the interval says where it came from" {
