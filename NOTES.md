@@ -32,7 +32,7 @@
 - A reading holds until the next one, so the window's last line closes it and adds no energy.
 - The longest window is the one with the most time. Of two that tie, the later is taken.
 - A power limit is a percentage of the lower of the two cycles' means. A value at a limit meets it.
-- Readings and cycle means are rounded to 0.001 W and 0.001 K.
+- A reading is rounded before its range is checked, so -0.0005 W is 0, and 500.0005 °C is refused.
 - A spike's energy counts, so a large one can put its cycle outside the limit on power spread.
 - A spike that runs straight into a start can't be told from inrush, and begins that cycle.
 - A run or a rest is timed between readings that show it, so a lone reading is never either.

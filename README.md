@@ -34,6 +34,10 @@ an SVG inside it.
 A CSV file with a header, or `-` for standard input. Commas, semicolons or tabs separate its cells,
 and numbers have a decimal point. A cell that's empty, `NaN`, `NA` or `N/A` is missing data.
 
+Each power and temperature is rounded to 0.001 from the digits in the log, and each cycle's means are
+rounded to 0.001 too. A half goes toward the higher number, so 4.0625 is 4.063 and -18.1875 is
+-18.187. The same goes for all hours in the report and the picture.
+
 | Column | Holds |
 |-|-|
 | `time` | seconds, or a date such as `2027-01-07 14:30:00`, with or without a zone |

@@ -1,5 +1,6 @@
 // Reads a test log from CSV.
 import csv
+import decimal
 import time
 import unicode
 import ./logs { Celsius, Reading, TestLog, Thousandths, Watts }
@@ -113,7 +114,25 @@ fn is_missing(cell: Str) -> Bool {
 }
 
 fn parse_number(cell: Str) -> Thousandths? {
-  Thousandths.read(cell) else Thousandths.from_float(try cell.to_float(), :half_even)
+  Thousandths.read(cell) else rounded(try decimal.split(cell))
+}
+
+// A half goes toward the higher number. This goes by the digits, since a float would lose some.
+fn rounded(number: decimal.Written) -> Thousandths? {
+  (digits, scale) = number.significant()
+  point = digits.size + scale + Thousandths.places  // how many digits the thousandths take
+  if point < 0 { return 0 }
+  kept = min(point, digits.size)
+  leading = if kept == 0 { 0 } else { try digits[..kept].to_int() }
+  units = try decimal.from_digits(leading, point - kept, 0)
+
+  // The rest doesn't end in a zero, so as text it compares with "5" as it does with a half.
+  rest = digits[kept..]
+  if number.is_negative {
+    Thousandths.units(if rest > "5" { -units - 1 } else { -units })
+  } else {
+    Thousandths.units(if rest >= "5" { try units.checked_add(1) } else { units })
+  }
 }
 
 fn parse_power(cell: Str, line: Size) -> Watts? {

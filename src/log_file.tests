@@ -81,6 +81,13 @@ test "a reading is rounded as it's written, with a half going up" (units: Magnit
   expect reading.shelves.map(shelf => shelf?.units) == [above_zero, below_zero]
 }
 
+test "a number that's far too small is zero, and one that's far too large is refused" {
+  tiny = each("0.00009", "-1e-400", "0e9999", "5e-99999999999999999999")
+  expect parse("time,power,top\n0,{tiny},4\n1,1,4\n").readings[0].power == 0
+  huge = each("9223372036854775.8075", "-9223372036854775.8076", "1e99999999999999999999")
+  expect row_refusal("1,1,{huge},0").starts_with("line 3: a shelf temperature must be")
+}
+
 test "a missed value is kept as missing, and never as zero" {
   cell = each("", " ", "NaN", "NA", "n/a")
   reading = parse("time,power,top,door\n0,{cell},{cell},{cell}\n1,1,4,0\n").readings[0]

@@ -357,7 +357,7 @@ const long_cycle: Text = "#".repeat(24) + ".".repeat(12)
 test "four spikes in a run are no defrost, and add no cycle" with scenarios {
   spiked = "######{"!---".repeat(4)}##{".".repeat(12)}"
   expect_report("{long_cycle.repeat(2)}{spiked}{long_cycle}########..", 30s, """
-    Log      154 readings over 1.27 h
+    Log      154 readings over 1.28 h
     Shelves  shelf
     Cycles   3 complete, 3 undisturbed
     Events   0 defrosts, 0 door openings, 0 gaps in the data, 4 power spikes
@@ -758,7 +758,7 @@ test "a cycle's row counts a spike's energy" with scenarios {
     input,
     "",
     """
-      Log      67 readings over 0.82 h
+      Log      67 readings over 0.83 h
       Shelves  shelf
       Cycles   3 complete, 3 undisturbed
       Events   0 defrosts, 0 door openings, 0 gaps in the data, 1 power spike

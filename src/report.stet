@@ -76,18 +76,17 @@ fn defrost_row(log: TestLog, defrost: Defrost) -> Text {
   }
 
   first = log.readings[defrost.span.first]
-  row("Defrost", "{exact_hours(first.time.micros())}, line {first.line}: {words}")
+  row("Defrost", "{hours(first.time)}, line {first.line}: {words}")
 }
 
 pub fn interval_summary(log: TestLog, between: Interval) -> Text {
   if between is :uneven(shortest, longest) {
-    (least, most) = (log.duration(shortest), log.duration(longest))
-    return "uneven ({exact_hours(least.micros())} to {exact_hours(most.micros())})"
+    return "uneven ({hours(log.duration(shortest))} to {hours(log.duration(longest))})"
   }
 
   length = between.length(log) else return "unknown"
   source = if between is :given(_) { "given" } else { "mean of {length.count}" }
-  "{exact_hours(length.total_micros, length.count)} ({source})"
+  "{mean_hours(length.total_micros, length.count)} ({source})"
 }
 
 pub fn cycle_rows(log: TestLog, found: Analysis) -> Text {
@@ -119,9 +118,11 @@ fn watt_hours(nanojoules: i128) -> Tenths {
   Tenths.units(nearest_quotient(nanojoules * 10, 3_600_000_000_000))
 }
 
-// A half goes up, which `hours` can't promise, since it goes through a float.
-fn exact_hours(micros: i128, divisor: i128 = 1) -> Text {
-  "{Hundredths.units(nearest_quotient(micros * 100, divisor * 1h.micros()))} h"
+fn hours(duration: Duration) -> Text { mean_hours(duration.micros(), 1) }
+
+// A half goes up, which a float couldn't promise.
+fn mean_hours(total_micros: i128, count: i128) -> Text {
+  "{Hundredths.units(nearest_quotient(total_micros * 100, count * 1h.micros()))} h"
 }
 
 // Where a span is, in the test and in its file.
@@ -129,8 +130,6 @@ pub fn place(log: TestLog, span: Span) -> Text {
   (from, to) = (log.readings[span.first], log.readings[span.end])
   "{hours(from.time)} to {hours(to.time)}, lines {from.line} to {to.line}"
 }
-
-fn hours(duration: Duration) -> Text { "{(duration.float_seconds() / 3600.0).to_fixed(2)} h" }
 
 pub fn cycle_summary(found: Analysis) -> Text {
   clean = found.cycles.count(cycle => cycle.condition is :clean(_))

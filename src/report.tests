@@ -89,8 +89,7 @@ test "halves go up, and zero has no minus sign" {
   (milliwatt_hours, words) =
     each((50, "0.1"), (49, "0.0"), (-1, "0.0"), (-50, "0.0"), (-51, "-0.1"), (-150, "-0.1"))
   expect "{watt_hours(milliwatt_hours * 3_600_000_000)}" == words
-  expect [450s, 3618s, 3618s - 1us].map(time => exact_hours(time.micros()))
-    == ["0.13 h", "1.01 h", "1.00 h"]
+  expect [450s, 3618s, 3618s - 1us].map(time => hours(time)) == ["0.13 h", "1.01 h", "1.00 h"]
 }
 
 type Count = Int where 1 <= it <= 1000
