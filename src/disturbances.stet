@@ -177,9 +177,7 @@ fn quick_rises(log: TestLog, shelf: Size, loads: [Load], sensitivity: Sensitivit
     proof two_coldest_decide(probe, recent.items(), at, degrees, longest)
     if longest is some(rise) { add_rise(edit rises, rise) }
 
-    spec before = recent.items()
     add_low_point(edit recent, at, degrees)
-    proof low_points_go_on(probe, before, recent.items(), at, degrees)
   }
 
   rises

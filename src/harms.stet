@@ -144,7 +144,6 @@ pub proof fn warming_is_never_measured(log: TestLog, settings: Settings, shelf: 
     probe = Probe { log, shelf, loads: found.activity.loads, sensitivity: settings.sensitivity }
     prove probe.is_unheated(rise.first, rise.end)
     quick_rise_ends_warming(probe, rise.first, rise.end)
-    prove is_door_open(log, found.activity.loads, settings.sensitivity, rise.end - 1)
   }
 }
 

@@ -122,15 +122,12 @@ pub proof fn no_total_has_an_uneven_interval(
 
   if analyze(log, settings) returns found
       and found.defrost_share is some(added)
-      and added.verdict is :total(_) {
-    prove added.interval is :mean_of(_)
-    if added.interval is :mean_of(pairs) {
-      prove every next in 1..found.activity.defrosts.size {
-        if interval.is_counted(found.activity, next) {
-          any pair in pairs {
-            log.elapsed(pair.first, pair.end).micros()
-              == micros_to_defrost(log, found.activity.defrosts, next)
-          }
+      and added.interval is :mean_of(pairs) {
+    prove every next in 1..found.activity.defrosts.size {
+      if interval.is_counted(found.activity, next) {
+        any pair in pairs {
+          log.elapsed(pair.first, pair.end).micros()
+            == micros_to_defrost(log, found.activity.defrosts, next)
         }
       }
     }

@@ -69,16 +69,3 @@ spec fn keeps_the_colder(
     and (every index in 0..kept { after[index] == before[index] })
     and every index in kept..before.size { before[index].1 >= degrees }
 }
-
-proof fn low_points_go_on(
-  probe: Probe,
-  before: [(Size, Celsius)],
-  after: [(Size, Celsius)],
-  at: Int,
-  degrees: Celsius,
-) {
-  require are_low_points(probe, before, at, at), has_low_points(probe, before, at, at)
-  require probe.log.temperature(probe.shelf, at) == degrees, at <= probe.loads.size
-  require keeps_the_colder(before, after, at, degrees)
-  claim are_low_points(probe, after, at, at + 1) and has_low_points(probe, after, at, at + 1)
-}
