@@ -25,7 +25,7 @@
     just the window's.
 14. A cycle's row gives the means that the limits were judged on.
 15. The picture replaces only an empty file, or one whose first element is `svg`.
-16. The window never holds a warming that README.md calls a door opening, whatever the logger's steps.
+16. The window never holds a warming that README.md calls a door opening, whatever the steps.
 17. A total never uses an interval from the log whose longest pair is at least twice its shortest.
 
 ## Other rules

@@ -34,8 +34,8 @@ an SVG inside it.
 A CSV file with a header, or `-` for standard input. Commas, semicolons or tabs separate its cells,
 and numbers have a decimal point. A cell that's empty, `NaN`, `NA` or `N/A` is missing data.
 
-Each power and temperature is rounded to 0.001 from the digits in the log, and each cycle's means are
-rounded to 0.001 too. A half goes toward the higher number, so 4.0625 is 4.063 and -18.1875 is
+Each power and temperature is rounded to 0.001 from the digits in the log, and each cycle's means
+are rounded to 0.001 too. A half goes toward the higher number, so 4.0625 is 4.063 and -18.1875 is
 -18.187. The same goes for all hours in the report and the picture.
 
 | Column | Holds |
@@ -205,8 +205,8 @@ compressor's power for `--min-run`, with no surge, and a plain rest stays below 
 - Inside the window, no shelf warms by `--door-rise` from one reading to the next, or between two
   that are within `--door-time`. Nor does it warm by the scaled rise since the latest reading that's
   at least `--door-time` earlier.
-- However the steps fall, no shelf in the window warms at `--door-rise` per `--door-time`, or faster,
-  in every step for as long as `--door-time`.
+- However the steps fall, no shelf in the window warms at `--door-rise` per `--door-time`, or
+  faster, in every step for as long as `--door-time`.
 - A plain rest and then a plain run are always a start. Power that goes off within `--min-run`, or
   is as high as the heater's until it goes off, never is.
 - After a plain run, a dropout that's briefer than `--min-rest` gives no start, unless the heater's
