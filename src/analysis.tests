@@ -1,13 +1,11 @@
-import ./sketches { opening, sketch }
+import ./sketches { opening, sketch, usual }
 import ./window { Tolerance }
-
-const plain = "####......"
 
 fn outcome_of(marks: Str) -> Outcome { analyze(sketch(marks), sketches.settings).outcome }
 
 test "steady cycles give their mean power over a day" {
   // Four minutes at 100 W and six at 2 W average 41.2 W, which is 988.8 Wh a day.
-  expect outcome_of("{opening}{plain.repeat(4)}") == :measured(Measurement {
+  expect outcome_of("{opening}{usual.repeat(4)}") == :measured(Measurement {
     window: Window { first: 0, last: 2 },
     span: sketches.span(6, 36),
     kwh_per_day: 0.989,
@@ -15,9 +13,9 @@ test "steady cycles give their mean power over a day" {
 }
 
 test "a log without enough steady cycles isn't measured" {
-  expect outcome_of("{opening}{plain}####..........{plain}")
+  expect outcome_of("{opening}{usual}####..........{usual}")
     == :too_short(Window { first: 1, last: 1 })
-  expect outcome_of("{opening}####...D..{plain}") == :no_clean_cycle
+  expect outcome_of("{opening}####...D..{usual}") == :no_clean_cycle
   expect outcome_of(each(".", "#", "^", "?").repeat(each(2, 100))) == :no_clean_cycle
 }
 
@@ -30,14 +28,14 @@ const lax = Settings {
 }
 
 test "a hole in a defrost doesn't let its recovery into the window" {
-  log = sketch("...{plain}{each("^^^^^^^^^", "^^^???^^^", "^^^^_^^^^")}...{plain.repeat(4)}")
+  log = sketch("...{usual}{each("^^^^^^^^^", "^^^???^^^", "^^^^_^^^^")}...{usual.repeat(4)}")
   :measured(Measurement { span, .. }) = analyze(log, lax).outcome else panic("there's a window")
   expect (log.readings[span.first].time, log.readings[span.end].time) == (35m, 55m)
 }
 
 test "a hole at the end of a long run doesn't end the recovery" {
   long = "######...."
-  log = sketch("...{plain}^^^^^...{long}####{each("??", "__")}....{long}{plain.repeat(6)}")
+  log = sketch("...{usual}^^^^^...{long}####{each("??", "__")}....{long}{usual.repeat(6)}")
   :measured(Measurement { span, .. }) = analyze(log, lax).outcome else panic("there's a window")
   expect (log.readings[span.first].time, log.readings[span.end].time) == (51m, 101m)
 }
@@ -57,7 +55,7 @@ test "wherever data is missing in a recovery, none of it is measured" (
   holes: List<Hole>,
 ) {
   // If the next row is lost, the shorter defrost is only a possible one.
-  before = "...{plain}{each("^^^^^", "^^^^^^")}"
+  before = "...{usual}{each("^^^^^", "^^^^^^")}"
   var recovery = "...{hard.map(cycle => cycle.marks).join("")}".into_bytes()
   for hole in holes.first_items(3) {
     first = hole.at % recovery.size
@@ -66,7 +64,7 @@ test "wherever data is missing in a recovery, none of it is measured" (
     }
   }
 
-  log = sketch("{before}{recovery.utf8_lossy()}{plain.repeat(8)}")
+  log = sketch("{before}{recovery.utf8_lossy()}{usual.repeat(8)}")
   :measured(Measurement { span, .. }) = analyze(log, lax).outcome else panic("there's a window")
 
   // A hole can cost the first usual cycle too, but no more.
@@ -81,15 +79,15 @@ test "however much of a defrost is hidden, the window begins where its recovery 
   hard: [HardCycle; 2],
 ) {
   heating = minutes.map(minute => ["^", "?", "_"][minute]).join("")
-  before = each("...{plain}{heating}", "{heating.replace("_", "")}", "")
+  before = each("...{usual}{heating}", "{heating.replace("_", "")}", "")
   recovery = "{each("", "...")}{hard.map(cycle => cycle.marks).join("")}"
-  log = sketch("{before}{recovery}{plain.repeat(6)}")
+  log = sketch("{before}{recovery}{usual.repeat(6)}")
   :measured(Measurement { span, .. }) = analyze(log, lax).outcome else panic("there's a window")
   expect log.readings[span.first].time == 1m * (before.size + recovery.size)
 }
 
 table Piece | marks: Str     | is_clean: Bool {
-  usual     | "####......"   | true
+  plain     | usual          | true
   spiked    | "####..^..."   | true
   blipped   | "####..##.."   | true
   inrush    | "^###......"   | true
@@ -112,7 +110,7 @@ test "the window is the longest stretch of undisturbed pieces" (pieces: List<Pie
     }
   }
 
-  log = sketch("{opening}{pieces.map(piece => piece.marks).join("")}{plain}")
+  log = sketch("{opening}{pieces.map(piece => piece.marks).join("")}{usual}")
   found = analyze(log, lax)
   expect found.cycles.size == pieces.size
   if found.outcome is :measured(Measurement { span, .. }) {

@@ -1,11 +1,13 @@
 // These tests run the real main on a simulated machine.
 import server/scenarios { CommandResult, check_all_or_nothing, read_file, run_command, write_file }
-import ./logs
-import ./sketches { opening, sketch_csv }
+import ./logs { TestLog }
+import ./sketches {
+  Cabinet, cold_defrost, csv_of, lab, lab_log, opening, sketch, usual, warm_defrost,
+}
 
 // Eight complete cycles of an hour each, at 100 W for 20 minutes and 2 W for 40.
 fn steady_log() -> Text {
-  sketch_csv(opening + ("#".repeat(20) + ".".repeat(40)).repeat(9))
+  csv_of(sketch(opening + ("#".repeat(20) + ".".repeat(40)).repeat(9)))
 }
 
 fn with_tool(scene: fn()) {
@@ -34,14 +36,14 @@ test "bad input is reported with exit code 2" with scenarios {
   with_tool(() => {
     expect run_command("measure x")
       == CommandResult { exit_code: 2, stderr: "fridge: \"x\": no such file or folder\n" }
-    expect run_command("measure log.csv --ignore top")
+    expect run_command("measure - --ignore top", input: csv_of(sketch(".D")))
       == CommandResult { exit_code: 2, stderr: "fridge: there's no column for a shelf\n" }
     expect run_command("measure log.csv --min-cycles 0").exit_code == 2
   })
 }
 
 test "a damaged log is refused or reported on" (position: u16, new_byte: u8?) {
-  var input = sketch_csv("{opening}###..^..###^^^^^###.D?.###...###...###...###.").into_bytes()
+  var input = csv_of(sketch("{opening}###..^..###^^^^^###.D?.###...###...###...###.")).into_bytes()
   index = Int(position) % input.size
   if new_byte is some(byte) { input[index] = byte } else { input.truncate(index) }
   log = log_file.parse(input.utf8_lossy()) catch _ { return }
@@ -177,7 +179,7 @@ test "a page that has an SVG inside it is kept" with scenarios {
     write_file("report.html", page)
     result = run_command(
       "measure - --min-cycles 2 --min-length 20m -o report.html",
-      input: frost_free_log("{lab_cycles(4)}####.."),
+      input: csv_of(lab_log("{usual.repeat(4)}####..")),
     )
     expect read_file("report.html") == page
     expect result == CommandResult {
@@ -239,7 +241,7 @@ test "a file is replaced just if its first element is svg" (before: List<Preambl
   contents = "{before.map(at => preambles[at]).join("")}{body.text}"
   with_tool(() => {
     write_file("out", contents)
-    exit_code = run_command("measure - -o out", input: sketch_csv("..")).exit_code
+    exit_code = run_command("measure - -o out", input: csv_of(sketch(".."))).exit_code
     expect (read_file("out") != contents) == body.is_picture
     expect exit_code == if body.is_picture { 1 } else { 2 }
   })
@@ -249,32 +251,16 @@ test "whatever fails, the picture is whole or absent" with scenarios {
   scenarios.run(
     main,
     autostart: false,
-    files: [("log.csv", sketch_csv("{opening}###...###."))],
+    files: [("log.csv", csv_of(sketch("{opening}###...###.")))],
     () => {
       check_all_or_nothing("measure log.csv -o out.svg --min-cycles 1 --min-length 1m")
     },
   )
 }
 
-table lab_power(mark: u8) -> Str {
-  '-'  => "70"
-  '#'  => "90"
-  '+'  => "91"
-  '!'  => "150"
-  '^'  => "200"
-  '?'  => ""
-  else => "2"
-}
-
-// The report on a log that has a row for each mark, except for `_`.
-fn expect_report(marks: Str, step: Duration, report_text: Str) {
-  var input = "time,power,shelf\n"
-  for at, mark in marks.bytes {
-    if mark != '_' { input += "{(step * at).seconds()},{lab_power(mark)},4\n" }
-  }
-
+fn expect_report(log: TestLog, report_text: Str) {
   with_tool(() => {
-    expect run_command("measure - --min-length 30m", input: input)
+    expect run_command("measure - --min-length 30m", input: csv_of(log))
       == CommandResult { exit_code: 0, stdout: report_text }
   })
 }
@@ -293,10 +279,8 @@ fn result_rows(cycles: Int, hours: Str, percent: Str, kwh: Str) -> Text {
     """
 }
 
-const lab_cycle = "####......"
-
 test "the cycle after a defrost that a gap hides isn't measured" with scenarios {
-  expect_report("{lab_cycle}^^___...++++......{lab_cycle.repeat(3)}####..", 1m, """
+  expect_report(lab_log("{usual}^^___...++++......{usual.repeat(3)}####.."), """
     Log      61 readings over 1.05 h
     Shelves  shelf
     Cycles   4 complete, 3 undisturbed
@@ -307,7 +291,7 @@ test "the cycle after a defrost that a gap hides isn't measured" with scenarios 
 }
 
 test "a gap that's too short to hide a defrost costs no later cycle" with scenarios {
-  expect_report("{lab_cycle}^^__...++++......{lab_cycle.repeat(3)}####..", 1m, """
+  expect_report(lab_log("{usual}^^__...++++......{usual.repeat(3)}####.."), """
     Log      61 readings over 1.03 h
     Shelves  shelf
     Cycles   4 complete, 4 undisturbed
@@ -319,7 +303,7 @@ test "a gap that's too short to hide a defrost costs no later cycle" with scenar
 
 test "the recovery after blank power cells lasts while runs are long" with scenarios {
   long = "######........."
-  expect_report("{lab_cycle}?????...{long}{long}{lab_cycle.repeat(3)}####..", 1m, """
+  expect_report(lab_log("{usual}?????...{long}{long}{usual.repeat(3)}####.."), """
     Log      84 readings over 1.38 h
     Shelves  shelf
     Cycles   5 complete, 3 undisturbed
@@ -330,7 +314,7 @@ test "the recovery after blank power cells lasts while runs are long" with scena
 }
 
 test "the first cycle of a log that begins in a defrost isn't measured" with scenarios {
-  expect_report("^^^^...++++......{lab_cycle.repeat(3)}####..", 1m, """
+  expect_report(lab_log("^^^^...++++......{usual.repeat(3)}####.."), """
     Log      53 readings over 0.87 h
     Shelves  shelf
     Cycles   4 complete, 3 undisturbed
@@ -341,7 +325,7 @@ test "the first cycle of a log that begins in a defrost isn't measured" with sce
 }
 
 test "a log that begins early in a run loses no cycle" with scenarios {
-  expect_report("{lab_cycle.repeat(4)}####..", 1m, """
+  expect_report(lab_log("{usual.repeat(4)}####.."), """
     Log      46 readings over 0.75 h
     Shelves  shelf
     Cycles   3 complete, 3 undisturbed
@@ -355,8 +339,12 @@ test "a log that begins early in a run loses no cycle" with scenarios {
 const long_cycle: Text = "#".repeat(24) + ".".repeat(12)
 
 test "four spikes in a run are no defrost, and add no cycle" with scenarios {
-  spiked = "######{"!---".repeat(4)}##{".".repeat(12)}"
-  expect_report("{long_cycle.repeat(2)}{spiked}{long_cycle}########..", 30s, """
+  var log = lab_log("{long_cycle.repeat(4)}########..", 30s)
+  for at, edit reading in log.readings[78..94] {
+    reading.power = if at % 4 == 0 { 150 } else { 70 }
+  }
+
+  expect_report(log, """
     Log      154 readings over 1.28 h
     Shelves  shelf
     Cycles   3 complete, 3 undisturbed
@@ -368,7 +356,7 @@ test "four spikes in a run are no defrost, and add no cycle" with scenarios {
 
 test "pulses that add up to exactly half of --min-defrost are a defrost" with scenarios {
   defrosted = "{long_cycle}{"^...".repeat(5)}"
-  expect_report("{defrosted}{long_cycle.repeat(4)}########..", 30s, """
+  expect_report(lab_log("{defrosted}{long_cycle.repeat(4)}########..", 30s), """
     Log      210 readings over 1.74 h
     Shelves  shelf
     Cycles   4 complete, 3 undisturbed
@@ -378,43 +366,10 @@ test "pulses that add up to exactly half of --min-defrost are a defrost" with sc
     """)
 }
 
-// A row's power and shelf, in a log of a frost-free cabinet.
-table frost_free_cells(mark: u8) -> Str {
-  '#'  => "90,4"
-  '^'  => "200,4.8"
-  '~'  => "2,4.8"
-  '+'  => "90,4.4"
-  'W'  => "90,4.6"
-  'w'  => "2,4.6"
-  'V'  => "90,4.5"
-  'v'  => "2,4.5"
-  'H'  => "200,4"
-  't'  => "200,"
-  'm'  => "2,"
-  '*'  => "260,4.8"
-  '!'  => "150,4"
-  else => "2,4"
-}
-
-// A defrost and its recovery.
-const lab_defrost = "^^^^^~~~++++++......"
-
-// The log has a row a minute, except for `_`. It has a door switch if `D` opens it.
-fn frost_free_log(marks: Str) -> Text {
-  has_door = marks.contains("D")
-  var input = if has_door { "time,power,shelf,door\n" } else { "time,power,shelf\n" }
-  for at, mark in marks.bytes {
-    door = if mark == 'D' { ",1" } else if has_door { ",0" } else { "" }
-    if mark != '_' { input += "{at * 60},{frost_free_cells(mark)}{door}\n" }
-  }
-
-  input
-}
-
-fn expect_share(marks: Str, more_options: Str, exit_code: u8, report_text: Str) {
+fn expect_share(log: TestLog, more_options: Str, exit_code: u8, report_text: Str) {
   command = "measure - --with-defrosts --min-cycles 2 --min-length 20m {more_options}"
   with_tool(() => {
-    expect run_command(command.trim(), input: frost_free_log(marks))
+    expect run_command(command.trim(), input: csv_of(log))
       == CommandResult { exit_code, stdout: report_text }
   })
 }
@@ -437,11 +392,9 @@ fn steady_rows(cycles: Int, hours: Str) -> Text {
     """
 }
 
-fn lab_cycles(count: Size) -> Text { lab_cycle.repeat(count) }
-
 test "two defrosts give a total" with scenarios {
-  marks = "{lab_cycles(4)}{lab_defrost}{lab_cycles(4)}{lab_defrost}{lab_cycles(2)}####.."
-  expect_share(marks, "", 0, """
+  marks = "{usual.repeat(4)}{warm_defrost}{usual.repeat(4)}{warm_defrost}{usual.repeat(2)}####.."
+  expect_share(lab_log(marks), "", 0, """
     Log      146 readings over 2.42 h
     Shelves  shelf
     Cycles   11 complete, 7 undisturbed
@@ -458,8 +411,8 @@ test "two defrosts give a total" with scenarios {
 }
 
 test "one defrost gives no interval" with scenarios {
-  marks = "{lab_cycles(4)}{lab_defrost}{lab_cycles(2)}####.."
-  expect_share(marks, "", 3, """
+  marks = "{usual.repeat(4)}{warm_defrost}{usual.repeat(2)}####.."
+  expect_share(lab_log(marks), "", 3, """
     Log      86 readings over 1.42 h
     Shelves  shelf
     Cycles   6 complete, 4 undisturbed
@@ -474,9 +427,15 @@ test "one defrost gives no interval" with scenarios {
 }
 
 test "a given interval and settling time are used" with scenarios {
-  marks = "{lab_cycles(6)}{lab_defrost}WWWWwwwwwwVVVVvvvvvv{lab_cycles(3)}{lab_defrost}"
-    + "WWWWwwwwwww{lab_cycles(2)}####.."
-  expect_share(marks, "--settle-time 25m --defrost-interval 12h", 0, """
+  var log = lab_log(
+    "{usual.repeat(6)}{warm_defrost}{usual.repeat(5)}{warm_defrost}{usual}.{usual.repeat(2)}####.."
+  )
+
+  // The cycle after each recovery is too warm to be settled, and one more is just at the limit.
+  for edit reading in log.readings[80..90] { reading.shelves = [4.6] }
+  for edit reading in log.readings[90..100] { reading.shelves = [4.5] }
+  for edit reading in log.readings[150..161] { reading.shelves = [4.6] }
+  expect_share(log, "--settle-time 25m --defrost-interval 12h", 0, """
     Log      187 readings over 3.10 h
     Shelves  shelf
     Cycles   15 complete, 11 undisturbed
@@ -494,9 +453,14 @@ test "a given interval and settling time are used" with scenarios {
 
 test "a defrost with a door opening or missing data still counts toward the interval"
     with scenarios {
-  marks = "{lab_cycles(4)}{lab_defrost}{lab_cycles(4)}^^^^^~~~++++++..D...{lab_cycles(3)}"
-    + "HHtHH~~~++++++......{lab_cycles(3)}*****~~~++++++......{lab_cycles(2)}####.."
-  expect_share(marks, "", 0, """
+  (opened, unwarmed) = ("HHHHHhhhRRRRRR..D...", "^^^^^hhhRRRRRR......")
+  var log = lab_log(
+    "{usual.repeat(4)}{warm_defrost}{usual.repeat(4)}{opened}{usual.repeat(3)}{unwarmed}"
+      + "{usual.repeat(3)}{warm_defrost}{usual.repeat(2)}####.."
+  )
+  log.readings[152].shelves = [none]  // This is in the third defrost.
+  for edit reading in log.readings[200..205] { reading.power = 260 }  // The fourth is stronger.
+  expect_share(log, "", 0, """
     Log      246 readings over 4.08 h
     Shelves  shelf
     Cycles   19 complete, 11 undisturbed
@@ -515,9 +479,12 @@ test "a defrost with a door opening or missing data still counts toward the inte
 }
 
 test "an extra may be negative, and a long gap is left out of the interval" with scenarios {
-  marks = "{lab_cycles(4)}{lab_defrost}{lab_cycles(3)}{"_".repeat(20)}{lab_cycles(4)}!!!!!"
-    + "{".".repeat(40)}{lab_cycles(6)}{lab_defrost}{lab_cycle}####.."
-  expect_share(marks, "", 0, """
+  var log = lab_log(
+    "{usual.repeat(4)}{warm_defrost}{usual.repeat(3)}{"_".repeat(20)}{usual.repeat(4)}^^^^^"
+      + "{".".repeat(40)}{usual.repeat(6)}{warm_defrost}{usual}####.."
+  )
+  for edit reading in log.readings[130..135] { reading.power = 150 }  // The second defrost is weak.
+  expect_share(log, "", 0, """
     Log      271 readings over 4.83 h
     Shelves  shelf
     Cycles   18 complete, 11 undisturbed
@@ -535,8 +502,9 @@ test "an extra may be negative, and a long gap is left out of the interval" with
 }
 
 test "with no defrost measured, there's no total" with scenarios {
-  marks = "{lab_cycle}{lab_defrost}{lab_cycles(4)}{lab_defrost}{lab_defrost}{lab_cycles(2)}####.."
-  expect_share(marks, "", 3, """
+  marks =
+    "{usual}{warm_defrost}{usual.repeat(4)}{warm_defrost}{warm_defrost}{usual.repeat(2)}####.."
+  expect_share(lab_log(marks), "", 3, """
     Log      136 readings over 2.25 h
     Shelves  shelf
     Cycles   9 complete, 5 undisturbed
@@ -553,8 +521,8 @@ test "with no defrost measured, there's no total" with scenarios {
 }
 
 test "an interval that's shorter than a stretch gives no total" with scenarios {
-  marks = "{lab_cycles(4)}{lab_defrost}{lab_cycles(2)}####.."
-  expect_share(marks, "--defrost-interval 29m", 3, """
+  marks = "{usual.repeat(4)}{warm_defrost}{usual.repeat(2)}####.."
+  expect_share(lab_log(marks), "--defrost-interval 29m", 3, """
     Log      86 readings over 1.42 h
     Shelves  shelf
     Cycles   6 complete, 4 undisturbed
@@ -569,8 +537,8 @@ test "an interval that's shorter than a stretch gives no total" with scenarios {
 }
 
 test "with no window, --with-defrosts adds nothing" with scenarios {
-  marks = "{lab_cycles(2)}{lab_defrost}{lab_cycle}####.."
-  expect_share(marks, "--defrost-interval 12h", 1, """
+  marks = "{usual.repeat(2)}{warm_defrost}{usual}####.."
+  expect_share(lab_log(marks), "--defrost-interval 12h", 1, """
     Log      56 readings over 0.92 h
     Shelves  shelf
     Cycles   3 complete, 1 undisturbed
@@ -602,9 +570,9 @@ fn expect_listing(input: Str, more_options: Str, report_text: Str) {
 const lab_figures = "10.0 min, 37.200 W, 0.893 kWh/day, shelf 4.000 °C"
 
 test "the listed cycles follow the energy" with scenarios {
-  marks = "{lab_cycles(5)}..{lab_cycles(2)}####.."
+  marks = "{usual.repeat(5)}..{usual.repeat(2)}####.."
   expect_listing(
-    frost_free_log(marks),
+    csv_of(lab_log(marks)),
     "",
     """
       Log      78 readings over 1.28 h
@@ -628,9 +596,9 @@ test "the listed cycles follow the energy" with scenarios {
 }
 
 test "a disturbed cycle's row has only its lines and length" with scenarios {
-  marks = "{lab_cycles(4)}{lab_defrost}{lab_cycle}####..D...####..m...{lab_cycle}####.."
+  marks = "{usual.repeat(4)}{warm_defrost}{usual}####..D...####..t...{usual}####.."
   expect_listing(
-    frost_free_log(marks),
+    csv_of(lab_log(marks)),
     "",
     """
       Log      106 readings over 1.75 h
@@ -656,9 +624,9 @@ test "a disturbed cycle's row has only its lines and length" with scenarios {
 }
 
 test "a cycle's row names all that disturbed it" with scenarios {
-  marks = "{lab_cycles(3)}####m..D..{lab_defrost}{lab_cycle}####.."
+  marks = "{usual.repeat(3)}####t..D..{warm_defrost}{usual}####.."
   expect_listing(
-    frost_free_log(marks),
+    csv_of(lab_log(marks)),
     "",
     """
       Log      76 readings over 1.25 h
@@ -681,9 +649,9 @@ test "a cycle's row names all that disturbed it" with scenarios {
 }
 
 test "a possible defrost's recovery is listed as recovery" with scenarios {
-  marks = "{"######......".repeat(2)}{lab_cycles(3)}{"_".repeat(20)}{lab_cycles(3)}####.."
+  marks = "{"######......".repeat(2)}{usual.repeat(3)}{"_".repeat(20)}{usual.repeat(3)}####.."
   expect_listing(
-    frost_free_log(marks),
+    csv_of(lab_log(marks)),
     "",
     """
       Log      90 readings over 1.82 h
@@ -707,16 +675,14 @@ test "a possible defrost's recovery is listed as recovery" with scenarios {
 }
 
 test "a cycle's values come from its readings, with halves going up" with scenarios {
-  var input = "time,power,fresh,freezer\n"
-  for at, mark in "{lab_cycles(4)}####..".bytes {
-    input += match at {
-      19 => "1140,2.005,-0.005,-22.005\n"
-      29 => "1740,2.291,0.005,-21.995\n"
-      39 => "2340,2.292,-0.006,-22.006\n"
-      else => "{at * 60},{lab_power(mark)},0,-22\n"
-    }
-  }
-
+  cabinet = Cabinet { ..lab, shelves: [("fresh", 0), ("freezer", -22)] }
+  var log = sketch("{usual.repeat(4)}####..", cabinet: cabinet)
+  log.readings[19].power = 2.005
+  log.readings[19].shelves = [-0.005, -22.005]
+  log.readings[29].power = 2.291
+  log.readings[29].shelves = [0.005, -21.995]
+  log.readings[39].power = 2.292
+  log.readings[39].shelves = [-0.006, -22.006]
   figures = [
     "37.201 W, 0.893 kWh/day, fresh 0.000 °C, freezer -22.000 °C",
     "37.229 W, 0.893 kWh/day, fresh 0.001 °C, freezer -21.999 °C",
@@ -724,7 +690,7 @@ test "a cycle's values come from its readings, with halves going up" with scenar
   ]
 
   expect_listing(
-    input,
+    csv_of(log),
     "",
     """
       Log      46 readings over 0.75 h
@@ -748,14 +714,10 @@ test "a cycle's values come from its readings, with halves going up" with scenar
 }
 
 test "a cycle's row counts a spike's energy" with scenarios {
-  cycle = "#####.........."
-  var input = "time,power,shelf\n"
-  for at, mark in "{cycle.repeat(3)}#####....*.....#####..".bytes {
-    input += "{at * 45},{if mark == '*' { "400" } else { lab_power(mark) }},4\n"
-  }
-
+  var log = lab_log("{"#####..........".repeat(4)}#####..", 45s)
+  log.readings[54].power = 400
   expect_listing(
-    input,
+    csv_of(log),
     "",
     """
       Log      67 readings over 0.83 h
@@ -776,9 +738,9 @@ test "a cycle's row counts a spike's energy" with scenarios {
 }
 
 test "the listed cycles follow the defrosts' rows" with scenarios {
-  marks = "{lab_cycles(4)}{lab_defrost}{lab_cycles(2)}####.."
+  marks = "{usual.repeat(4)}{warm_defrost}{usual.repeat(2)}####.."
   expect_listing(
-    frost_free_log(marks),
+    csv_of(lab_log(marks)),
     "--with-defrosts --defrost-interval 12h",
     """
       Log      86 readings over 1.42 h
@@ -868,7 +830,8 @@ test "an uneven log's listed cycles match its rows and its window" (stretches: L
 test "with no window, the listed cycles have no daily energy" with scenarios {
   figures = "10.0 min, 37.200 W, shelf 4.000 °C"
   with_tool(() => {
-    result = run_command("measure - --list-cycles", input: frost_free_log("{lab_cycles(4)}####.."))
+    result =
+      run_command("measure - --list-cycles", input: csv_of(lab_log("{usual.repeat(4)}####..")))
     expect result.exit_code == 1 and result.stderr == ""
     expect result.stdout == """
       Log      46 readings over 0.75 h
@@ -895,17 +858,17 @@ const extra_options = [
   "--list-cycles --with-defrosts --defrost-interval 12h",
 ]
 
-const lab_episodes = [lab_cycle, "####........", "####..D...", "####..m...", lab_defrost]
+const lab_episodes = [usual, "####........", "####..D...", "####..t...", warm_defrost]
 
 type Episode = Int where 0 <= it < 5
 
 test "whatever the log and the options, energy is shown just if there's a window" (
   episodes: List<Episode>,
 ) with scenarios {
-  marks = episodes.first_items(12).map(episode => lab_episodes[episode]).join(lab_cycle)
+  marks = episodes.first_items(12).map(episode => lab_episodes[episode]).join(usual)
   options = "{each(extra_options)} --min-cycles 2 --min-length {each("20m", "40m")}"
   with_tool(() => {
-    input = frost_free_log("{lab_cycle}{marks}####..")
+    input = csv_of(lab_log("{usual}{marks}####.."))
     result = run_command("measure - -o out.svg {options}", input: input)
     has_window = not result.stdout.contains("none is stable enough")
     expect (result.exit_code != 1) == has_window and result.stderr == ""
@@ -915,21 +878,11 @@ test "whatever the log and the options, energy is shown just if there's a window
   })
 }
 
-// A log of lab cycles with these steps, whose shelf is at 4 °C apart from the readings in `warm`.
-fn warmed_log(marks: Str, step: Duration, warm: [(Size, Str)]) -> Text {
-  var input = "time,power,shelf\n"
-  for at, mark in marks.bytes {
-    degrees = warm.first_where(((row, _)) => row == at)?.1 else "4"
-    input += "{logs.Thousandths.units(step.ms() * at)},{lab_power(mark)},{degrees}\n"
-  }
-
-  input
-}
-
 test "a door opening is seen in steps that don't add up to --door-time" with scenarios {
-  input = warmed_log("{lab_cycles(7)}####..", 60_001ms, [(45, "4.8"), (46, "5.6"), (47, "4.8")])
+  var log = lab_log("{usual.repeat(4)}####.hhh..{usual.repeat(2)}####..", 60_001ms)
+  log.readings[46].shelves = [5.6]
   with_tool(() => {
-    result = run_command("measure - --min-cycles 2 --min-length 20m", input: input)
+    result = run_command("measure - --min-cycles 2 --min-length 20m", input: csv_of(log))
     expect result.exit_code == 0 and result.stderr == ""
     expect result.stdout == """
       Log      76 readings over 1.25 h
@@ -947,17 +900,13 @@ test "a door opening is seen in steps that don't add up to --door-time" with sce
 }
 
 test "1.25 K in 150 s is a door opening, and 1.249 K isn't" with scenarios {
-  input = warmed_log("{lab_cycles(8)}####..", 75s, [
-    (25, "4.625"),
-    (26, "5.249"),
-    (27, "4.625"),
-    (55, "4.625"),
-    (56, "5.25"),
-    (57, "4.625"),
-  ])
+  var log = lab_log("{usual.repeat(8)}####..", 75s)
+  for at in [25, 27, 55, 57] { log.readings[at].shelves = [4.625] }
+  log.readings[26].shelves = [5.249]
+  log.readings[56].shelves = [5.25]
   figures = "12.5 min, 37.200 W, 0.893 kWh/day"
   expect_listing(
-    input,
+    csv_of(log),
     "",
     """
       Log      86 readings over 1.77 h
@@ -984,13 +933,10 @@ test "1.25 K in 150 s is a door opening, and 1.249 K isn't" with scenarios {
   )
 }
 
-// A defrost that warms no shelf, and its recovery.
-const cold_defrost = "HHHHH...######......"
-
 test "a heater that pauses gives an uneven interval, and no total" with scenarios {
-  marks = "{lab_cycles(4)}{cold_defrost}{lab_cycles(4)}HHHHH..{cold_defrost}{lab_cycles(4)}"
-    + "{cold_defrost}{lab_cycles(3)}####.."
-  expect_share(marks, "", 3, """
+  marks = "{usual.repeat(4)}{cold_defrost}{usual.repeat(4)}^^^^^..{cold_defrost}{usual.repeat(4)}"
+    + "{cold_defrost}{usual.repeat(3)}####.."
+  expect_share(lab_log(marks), "", 3, """
     Log      223 readings over 3.70 h
     Shelves  shelf
     Cycles   17 complete, 11 undisturbed
@@ -1009,12 +955,12 @@ test "a heater that pauses gives an uneven interval, and no total" with scenario
 
 // Three defrosts. The second begins an hour after the first, and the third `minutes` after that.
 fn three_defrosts(minutes: Size) -> Text {
-  "{lab_cycles(4)}{cold_defrost}{lab_cycles(4)}{cold_defrost}{lab_cycles(10)[..minutes - 20]}"
-    + "{cold_defrost}{lab_cycles(3)}####.."
+  "{usual.repeat(4)}{cold_defrost}{usual.repeat(4)}{cold_defrost}{usual.repeat(10)[..minutes - 20]}"
+    + "{cold_defrost}{usual.repeat(3)}####.."
 }
 
 test "a pair that's exactly twice another makes the interval uneven" with scenarios {
-  expect_share(three_defrosts(120), "", 3, """
+  expect_share(lab_log(three_defrosts(120)), "", 3, """
     Log      276 readings over 4.58 h
     Shelves  shelf
     Cycles   23 complete, 17 undisturbed
@@ -1031,7 +977,7 @@ test "a pair that's exactly twice another makes the interval uneven" with scenar
 }
 
 test "a pair that's just under twice another still gives a total" with scenarios {
-  expect_share(three_defrosts(119), "", 0, """
+  expect_share(lab_log(three_defrosts(119)), "", 0, """
     Log      275 readings over 4.57 h
     Shelves  shelf
     Cycles   23 complete, 17 undisturbed
@@ -1049,12 +995,17 @@ test "a pair that's just under twice another still gives a total" with scenarios
 }
 
 test "halves go up in the hours, and in the readings as they're written" with scenarios {
-  var input = "time,power,fresh,freezer,chiller\n"
-  for at, mark in "{".".repeat(30)}{"####.......".repeat(8)}####.".bytes {
-    watts = if at < 30 { "2" } else { "{lab_power(mark)}.0625" }
-    input += "{at * 45},{watts},4.0625,-18.1875,1.0005\n"
+  cabinet = Cabinet {
+    idle: 2.062,
+    compressor: 90.062,
+    shelves: [("fresh", 4.062), ("freezer", -18.187), ("chiller", 1)],
   }
 
+  var log = sketch("{".".repeat(30)}{"####.......".repeat(8)}####.", 45s, cabinet)
+  for edit reading in log.readings[..30] { reading.power = 2 }
+
+  // A reading holds only thousandths, so the halves are added to the text.
+  input = csv_of(log).replace(".062,", ".0625,").replace(".187,1\n", ".1875,1.0005\n")
   figures = "8.3 min, 34.063 W, 0.818 kWh/day, fresh 4.063 °C, freezer -18.187 °C, chiller 1.001 °C"
   expect_listing(
     input,

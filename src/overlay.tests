@@ -1,13 +1,12 @@
 import ./log_file
 import ./options { Options }
 import ./sample
-import ./sketches { opening, sketch, span }
+import ./sketches { opening, sketch, span, usual }
 
-const plain = "####......"
 const square = Area { left: 0.0, top: 0.0, width: 100.0, height: 100.0 }
 
 test "equal cycles are drawn exactly over one another, with the window's on top" {
-  log = sketch("{opening}{plain.repeat(3)}####..D...{plain}")
+  log = sketch("{opening}{usual.repeat(3)}####..D...{usual}")
   found = analysis.analyze(log, sketches.settings)
   for drawn in [power(square, log, found), temperatures(square, log, found)] {
     lines = drawn.text().lines().filter(line => line.contains("line overlaid"))
@@ -17,7 +16,7 @@ test "equal cycles are drawn exactly over one another, with the window's on top"
 }
 
 test "a very long cycle is cut off" {
-  log = sketch("...{plain.repeat(3)}{".".repeat(50)}{plain}")
+  log = sketch("...{usual.repeat(3)}{".".repeat(50)}{usual}")
   found = analysis.analyze(log, sketches.settings)
   expect shown_spans(log, found) == [span(3, 12), span(13, 22), span(23, 38)]
 }

@@ -1,30 +1,28 @@
-import ./sketches { defrosted, opening, side, sketch }
-
-const plain = "####......"
+import ./sketches { defrosted, opening, side, sketch, usual }
 
 fn drawn(log: TestLog) -> Text { svg("test", log, analysis.analyze(log, sketches.settings)) }
 
 test "the window is shaded on both traces, from its first start to its last" {
   // The log is 59 minutes long, so a minute is 20 pixels. The window is minutes 13 to 43.
-  picture = drawn(sketch("...####..D...{plain.repeat(4)}......."))
+  picture = drawn(sketch("...####..D...{usual.repeat(4)}......."))
   expect picture.count("class='band window'") == 2
   expect picture.contains("class='band window' x='324' y='140' width='600'")
   expect picture.contains("class='band door' x='224' y='140' width='40'")
 }
 
 test "a possible recovery is drawn as recovery, and the key says so" {
-  picture = drawn(sketch("{each("", "{opening}?????")}...{plain.repeat(4)}"))
+  picture = drawn(sketch("{each("", "{opening}?????")}...{usual.repeat(4)}"))
   expect picture.contains("class='band recovery'")
   expect picture.count("class='line overlaid recovery'") == 2
   expect picture.contains(">recovery or possible recovery<")
 }
 
 test "the daily energy is shown" {
-  expect drawn(sketch("{opening}{plain.repeat(4)}")).contains(">0.989 kWh/day<")
+  expect drawn(sketch("{opening}{usual.repeat(4)}")).contains(">0.989 kWh/day<")
 }
 
 test "with no window, nothing is shaded as one and there's no energy figure" {
-  picture = drawn(sketch("{opening}{each("", plain, "####..D...")}{plain}"))
+  picture = drawn(sketch("{opening}{each("", usual, "####..D...")}{usual}"))
   expect picture.contains("Not measured")
   expect not picture.contains("class='band window'") and not picture.contains("kWh")
 }
@@ -76,8 +74,8 @@ test "with no total, the result shows the reason instead" {
   (marks, reason) = each(
     ("", "no defrost was measured"),
     ("{defrosted}{side}", "the interval is unknown"),
-    ("{defrosted}{side}{plain}{"^^^^^...".repeat(9)}", "the interval is unknown"),
-    ("{plain}..{plain}....{defrosted}{side}{defrosted}", "the interval is shorter than a stretch"),
+    ("{defrosted}{side}{usual}{"^^^^^...".repeat(9)}", "the interval is unknown"),
+    ("{usual}..{usual}....{defrosted}{side}{defrosted}", "the interval is shorter than a stretch"),
   )
   picture = drawn_with_defrosts("{side}{marks}")
   expect words_from(picture, "No total")[1] == "with defrosts: {reason}"

@@ -1,13 +1,11 @@
 import ./log_file
 import ./picture
-import ./sketches { defrosted, opening, side, sketch }
-
-const plain = "####......"
+import ./sketches { defrosted, opening, side, sketch, usual }
 
 fn report_of(log: TestLog) -> Text { text(log, analysis.analyze(log, sketches.settings)) }
 
 test "a measured log shows its window, its limits and its energy" {
-  var log = sketch("{opening}####..D...{plain.repeat(4)}^.")
+  var log = sketch("{opening}####..D...{usual.repeat(4)}^.")
   log.readings[31].power = 18.48  // This lifts the middle cycle's mean by 4 percent.
   log.readings[31].shelves = [4.9]
   log.readings[41].power = 6.12  // This lifts the last cycle's by 1 percent.
@@ -41,13 +39,13 @@ test "a log with no window gets a reason and no energy figure" {
 }
 
 test "the limit that the closest run misses is marked" {
-  found = analysis.analyze(sketch("{opening}{plain}{plain}"), sketches.settings)
+  found = analysis.analyze(sketch("{opening}{usual}{usual}"), sketches.settings)
   expect checks(found).filter(item => not item.is_met).map(item => item.name) == ["cycles"]
   expect check_rows(found).contains("1  (at least 2)  NOT MET\n")
 }
 
 test "the temperature rows show whichever shelf varies most" {
-  var readings = sketch("{opening}{plain.repeat(4)}").readings
+  var readings = sketch("{opening}{usual.repeat(4)}").readings
   for edit reading in readings { reading.shelves = [4, 4, 4] }
   readings[21].shelves[each(0..3)] = 4.9  // This lifts the middle cycle's mean by 0.09 K.
   printed = report_of(TestLog { shelf_names: ["a", "b", "c"], readings })
@@ -60,7 +58,7 @@ fn report_with_defrosts(log: TestLog) -> Text {
 }
 
 test "the defrosts' rows follow the energy" {
-  log = sketch("{opening}{side}{defrosted}{side}{defrosted}{plain}")
+  log = sketch("{opening}{side}{defrosted}{side}{defrosted}{usual}")
   expect report_with_defrosts(log) == report_of(log) + """
     Means    41.200 W, top 4.000 °C
     Defrost  0.60 h, line 38: 21.6 Wh extra in lines 28 to 58
@@ -73,12 +71,12 @@ test "the defrosts' rows follow the energy" {
 }
 
 test "with no window, asking for the defrosts changes nothing" {
-  log = sketch("{opening}{plain}{defrosted}{plain}{plain}")
+  log = sketch("{opening}{usual}{defrosted}{usual}{usual}")
   expect report_with_defrosts(log) == report_of(log)
 }
 
 test "the means name each shelf in order, without its control characters" {
-  var readings = sketch("{opening}{side}{plain}").readings
+  var readings = sketch("{opening}{side}{usual}").readings
   for edit reading in readings { reading.shelves = [4, -18.5] }
   printed = report_with_defrosts(TestLog { shelf_names: ["top\n", "freezer"], readings })
   top = printf.replace_control_chars("top\n")
@@ -129,7 +127,7 @@ test "the interval says where it came from" {
 fn cycle_rows_of(log: TestLog) -> Text { cycle_rows(log, analysis.analyze(log, sketches.settings)) }
 
 test "a cycle's row has its figures, unless it's disturbed" {
-  expect cycle_rows_of(sketch("{opening}{plain}{defrosted}{side}####.")) == """
+  expect cycle_rows_of(sketch("{opening}{usual}{defrosted}{side}####.")) == """
     Cycle    1: lines 8 to 18, 10.0 min, 41.200 W, 0.989 kWh/day, top 4.000 °C (undisturbed)
     Cycle    2: lines 18 to 36, 18.0 min (defrost, recovery)
     Cycle    3: lines 36 to 48, 12.0 min (recovery)
@@ -140,11 +138,11 @@ test "a cycle's row has its figures, unless it's disturbed" {
 }
 
 test "with no complete cycle, nothing is listed" {
-  expect cycle_rows_of(sketch("{opening}{plain}")) == ""
+  expect cycle_rows_of(sketch("{opening}{usual}")) == ""
 }
 
 test "a cycle's lines are the file's, and a shelf's name can't break its row" {
-  csv = sketches.sketch_csv("{opening}{plain}####.")
+  csv = sketches.csv_of(sketch("{opening}{usual}####."))
     .replace("top", "\"top\nshelf\"")
     .replace("\n600,", "\n\n600,")
   name = printf.replace_control_chars("top\nshelf")

@@ -63,7 +63,7 @@ test "the longest times and the highest power don't overflow" {
 
 // Each begins with a start. The last two use next to nothing, so their extras are negative.
 table Episode | marks: Str {
-  one_cycle   | "####......"
+  one_cycle   | usual
   slow_cycle  | "####........"
   opened      | "####..D..."
   holed       | "####..?..."
