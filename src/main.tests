@@ -1,8 +1,8 @@
 // These tests run the real main on a simulated machine.
 import server/scenarios { CommandResult, check_all_or_nothing, read_file, run_command, write_file }
-import ./logs { TestLog }
+import ./logs
 import ./sketches {
-  Cabinet, cold_defrost, csv_of, lab, lab_log, opening, sketch, usual, warm_defrost,
+  Cabinet, cold_defrost, csv_of, lab, lab_csv, lab_log, opening, sketch, usual, warm_defrost,
 }
 
 // Eight complete cycles of an hour each, at 100 W for 20 minutes and 2 W for 40.
@@ -178,8 +178,8 @@ test "a page that has an SVG inside it is kept" with scenarios {
   with_tool(() => {
     write_file("report.html", page)
     result = run_command(
-      "measure - --min-cycles 2 --min-length 20m -o report.html",
-      input: csv_of(lab_log("{usual.repeat(4)}####..")),
+      "measure - {two_cycles} -o report.html",
+      input: lab_csv("{usual.repeat(4)}####.."),
     )
     expect read_file("report.html") == page
     expect result == CommandResult {
@@ -258,80 +258,113 @@ test "whatever fails, the picture is whole or absent" with scenarios {
   )
 }
 
-fn expect_report(log: TestLog, report_text: Str) {
+// Measures the log from standard input, and expects just this report.
+fn expect_report(input: Str, flags: Str, exit_code: u8, stdout: Str) {
   with_tool(() => {
-    expect run_command("measure - --min-length 30m", input: csv_of(log))
-      == CommandResult { exit_code: 0, stdout: report_text }
+    expect run_command("measure - {flags}", input: input) == CommandResult { exit_code, stdout }
   })
 }
 
-// The end of a report whose shelf never changes, and whose power drifts as far as it spreads.
-fn result_rows(cycles: Int, hours: Str, percent: Str, kwh: Str) -> Text {
+// A sketch is far shorter than the default window, so most tests ask for one of these.
+table Shortest | flags: Str                        | cycles: Int | hours: Str {
+  two_cycles   | "--min-cycles 2 --min-length 20m" | 2           | "0.33"
+  half_hour    | "--min-length 30m"                | 3           | "0.50"
+}
+
+const half_hour = Shortest.half_hour.flags
+const two_cycles = Shortest.two_cycles.flags
+const with_share = "{two_cycles} --with-defrosts"
+const with_list = "{two_cycles} --list-cycles"
+
+// The rows on spread and drift, if the shelves are level and the power drifts as far as it spreads.
+fn level_rows(percent: Str = "0.000") -> Text {
   """
-             cycles                     {cycles}  (at least 3)
-             length                {hours} h  (at least 0.50 h)
              power spread         {percent} %  (at most 5 %)
              power drift          {percent} %  (at most 2 %)
              temperature spread   0.000 K  (at most 0.5 K)
              temperature drift    0.000 K  (at most 0.2 K)
-    Energy   {kwh} kWh/day (steady state, without defrosts)
+    """
+}
 
+// The rows from a window's limits to its energy. The default energy is the lab's usual cycle's.
+fn window_rows(
+  cycles: Int,
+  hours: Str,
+  least: Shortest = :two_cycles,
+  kwh: Str = "0.893",
+  percent: Str = "0.000",
+) -> Text {
+  """
+             cycles                     {cycles}  (at least {least.cycles})
+             length                {hours} h  (at least {least.hours} h)
+    {level_rows(percent)}
+    Energy   {kwh} kWh/day (steady state, without defrosts)
     """
 }
 
 test "the cycle after a defrost that a gap hides isn't measured" with scenarios {
-  expect_report(lab_log("{usual}^^___...++++......{usual.repeat(3)}####.."), """
+  marks = "{usual}^^___...++++......{usual.repeat(3)}####.."
+  expect_report(lab_csv(marks), half_hour, 0, """
     Log      61 readings over 1.05 h
     Shelves  shelf
     Cycles   4 complete, 3 undisturbed
     Events   0 defrosts, 0 door openings, 1 gap in the data, 0 power spikes
     Window   0.47 h to 0.97 h, lines 27 to 57
-    {result_rows(3, "0.50", "0.000", "0.893")}
+    {window_rows(3, "0.50", :half_hour)}
+
     """)
 }
 
 test "a gap that's too short to hide a defrost costs no later cycle" with scenarios {
-  expect_report(lab_log("{usual}^^__...++++......{usual.repeat(3)}####.."), """
+  marks = "{usual}^^__...++++......{usual.repeat(3)}####.."
+  expect_report(lab_csv(marks), half_hour, 0, """
     Log      61 readings over 1.03 h
     Shelves  shelf
     Cycles   4 complete, 4 undisturbed
     Events   0 defrosts, 0 door openings, 1 gap in the data, 0 power spikes
     Window   0.28 h to 0.95 h, lines 17 to 57
-    {result_rows(4, "0.67", "1.075", "0.895")}
+    {window_rows(4, "0.67", :half_hour, kwh: "0.895", percent: "1.075")}
+
     """)
 }
 
 test "the recovery after blank power cells lasts while runs are long" with scenarios {
   long = "######........."
-  expect_report(lab_log("{usual}?????...{long}{long}{usual.repeat(3)}####.."), """
+  marks = "{usual}?????...{long}{long}{usual.repeat(3)}####.."
+  expect_report(lab_csv(marks), half_hour, 0, """
     Log      84 readings over 1.38 h
     Shelves  shelf
     Cycles   5 complete, 3 undisturbed
     Events   0 defrosts, 0 door openings, 1 gap in the data, 0 power spikes
     Window   0.80 h to 1.30 h, lines 50 to 80
-    {result_rows(3, "0.50", "0.000", "0.893")}
+    {window_rows(3, "0.50", :half_hour)}
+
     """)
 }
 
 test "the first cycle of a log that begins in a defrost isn't measured" with scenarios {
-  expect_report(lab_log("^^^^...++++......{usual.repeat(3)}####.."), """
+  marks = "^^^^...++++......{usual.repeat(3)}####.."
+  expect_report(lab_csv(marks), half_hour, 0, """
     Log      53 readings over 0.87 h
     Shelves  shelf
     Cycles   4 complete, 3 undisturbed
     Events   0 defrosts, 0 door openings, 0 gaps in the data, 0 power spikes
     Window   0.28 h to 0.78 h, lines 19 to 49
-    {result_rows(3, "0.50", "0.000", "0.893")}
+    {window_rows(3, "0.50", :half_hour)}
+
     """)
 }
 
 test "a log that begins early in a run loses no cycle" with scenarios {
-  expect_report(lab_log("{usual.repeat(4)}####.."), """
+  marks = "{usual.repeat(4)}####.."
+  expect_report(lab_csv(marks), half_hour, 0, """
     Log      46 readings over 0.75 h
     Shelves  shelf
     Cycles   3 complete, 3 undisturbed
     Events   0 defrosts, 0 door openings, 0 gaps in the data, 0 power spikes
     Window   0.17 h to 0.67 h, lines 12 to 42
-    {result_rows(3, "0.50", "0.000", "0.893")}
+    {window_rows(3, "0.50", :half_hour)}
+
     """)
 }
 
@@ -344,63 +377,41 @@ test "four spikes in a run are no defrost, and add no cycle" with scenarios {
     reading.power = if at % 4 == 0 { 150 } else { 70 }
   }
 
-  expect_report(log, """
+  expect_report(csv_of(log), half_hour, 0, """
     Log      154 readings over 1.28 h
     Shelves  shelf
     Cycles   3 complete, 3 undisturbed
     Events   0 defrosts, 0 door openings, 0 gaps in the data, 4 power spikes
     Window   0.30 h to 1.20 h, lines 38 to 146
-    {result_rows(3, "0.90", "0.000", "1.456")}
+    {window_rows(3, "0.90", :half_hour, kwh: "1.456")}
+
     """)
 }
 
 test "pulses that add up to exactly half of --min-defrost are a defrost" with scenarios {
   defrosted = "{long_cycle}{"^...".repeat(5)}"
-  expect_report(lab_log("{defrosted}{long_cycle.repeat(4)}########..", 30s), """
+  marks = "{defrosted}{long_cycle.repeat(4)}########.."
+  expect_report(lab_csv(marks, 30s), half_hour, 0, """
     Log      210 readings over 1.74 h
     Shelves  shelf
     Cycles   4 complete, 3 undisturbed
     Events   1 defrost, 0 door openings, 0 gaps in the data, 0 power spikes
     Window   0.77 h to 1.67 h, lines 94 to 202
-    {result_rows(3, "0.90", "0.000", "1.456")}
+    {window_rows(3, "0.90", :half_hour, kwh: "1.456")}
+
     """)
-}
-
-fn expect_share(log: TestLog, more_options: Str, exit_code: u8, report_text: Str) {
-  command = "measure - --with-defrosts --min-cycles 2 --min-length 20m {more_options}"
-  with_tool(() => {
-    expect run_command(command.trim(), input: csv_of(log))
-      == CommandResult { exit_code, stdout: report_text }
-  })
-}
-
-const level_rows = """
-           power spread         0.000 %  (at most 5 %)
-           power drift          0.000 %  (at most 2 %)
-           temperature spread   0.000 K  (at most 0.5 K)
-           temperature drift    0.000 K  (at most 0.2 K)
-  """
-
-// The rows from the limits to the means, for a window of lab cycles.
-fn steady_rows(cycles: Int, hours: Str) -> Text {
-  """
-             cycles                     {cycles}  (at least 2)
-             length                {hours} h  (at least 0.33 h)
-    {level_rows}
-    Energy   0.893 kWh/day (steady state, without defrosts)
-    Means    37.200 W, shelf 4.000 °C
-    """
 }
 
 test "two defrosts give a total" with scenarios {
   marks = "{usual.repeat(4)}{warm_defrost}{usual.repeat(4)}{warm_defrost}{usual.repeat(2)}####.."
-  expect_share(lab_log(marks), "", 0, """
+  expect_report(lab_csv(marks), with_share, 0, """
     Log      146 readings over 2.42 h
     Shelves  shelf
     Cycles   11 complete, 7 undisturbed
     Events   2 defrosts, 0 door openings, 0 gaps in the data, 0 power spikes
     Window   1.00 h to 1.50 h, lines 62 to 92
-    {steady_rows(3, "0.50")}
+    {window_rows(3, "0.50")}
+    Means    37.200 W, shelf 4.000 °C
     Defrost  0.67 h, line 42: 13.6 Wh extra in lines 32 to 62
     Defrost  1.67 h, line 102: 13.6 Wh extra in lines 92 to 122
     Interval 1.00 h (mean of 1)
@@ -412,13 +423,14 @@ test "two defrosts give a total" with scenarios {
 
 test "one defrost gives no interval" with scenarios {
   marks = "{usual.repeat(4)}{warm_defrost}{usual.repeat(2)}####.."
-  expect_share(lab_log(marks), "", 3, """
+  expect_report(lab_csv(marks), with_share, 3, """
     Log      86 readings over 1.42 h
     Shelves  shelf
     Cycles   6 complete, 4 undisturbed
     Events   1 defrost, 0 door openings, 0 gaps in the data, 0 power spikes
     Window   1.00 h to 1.33 h, lines 62 to 82
-    {steady_rows(2, "0.33")}
+    {window_rows(2, "0.33")}
+    Means    37.200 W, shelf 4.000 °C
     Defrost  0.67 h, line 42: 13.6 Wh extra in lines 32 to 62
     Interval unknown
     Total    none: the interval is unknown
@@ -435,13 +447,14 @@ test "a given interval and settling time are used" with scenarios {
   for edit reading in log.readings[80..90] { reading.shelves = [4.6] }
   for edit reading in log.readings[90..100] { reading.shelves = [4.5] }
   for edit reading in log.readings[150..161] { reading.shelves = [4.6] }
-  expect_share(log, "--settle-time 25m --defrost-interval 12h", 0, """
+  expect_report(csv_of(log), "{with_share} --settle-time 25m --defrost-interval 12h", 0, """
     Log      187 readings over 3.10 h
     Shelves  shelf
     Cycles   15 complete, 11 undisturbed
     Events   2 defrosts, 0 door openings, 0 gaps in the data, 0 power spikes
     Window   0.17 h to 0.83 h, lines 12 to 52
-    {steady_rows(4, "0.67")}
+    {window_rows(4, "0.67")}
+    Means    37.200 W, shelf 4.000 °C
     Defrost  1.00 h, line 62: 13.6 Wh extra in lines 52 to 92
     Defrost  2.17 h, line 132: not measured (not settled after)
     Interval 12.00 h (given)
@@ -460,13 +473,14 @@ test "a defrost with a door opening or missing data still counts toward the inte
   )
   log.readings[152].shelves = [none]  // This is in the third defrost.
   for edit reading in log.readings[200..205] { reading.power = 260 }  // The fourth is stronger.
-  expect_share(log, "", 0, """
+  expect_report(csv_of(log), with_share, 0, """
     Log      246 readings over 4.08 h
     Shelves  shelf
     Cycles   19 complete, 11 undisturbed
     Events   4 defrosts, 1 door opening, 1 gap in the data, 0 power spikes
     Window   1.00 h to 1.50 h, lines 62 to 92
-    {steady_rows(3, "0.50")}
+    {window_rows(3, "0.50")}
+    Means    37.200 W, shelf 4.000 °C
     Defrost  0.67 h, line 42: 13.6 Wh extra in lines 32 to 62
     Defrost  1.67 h, line 102: not measured (door opening)
     Defrost  2.50 h, line 152: not measured (missing data)
@@ -484,13 +498,14 @@ test "an extra may be negative, and a long gap is left out of the interval" with
       + "{".".repeat(40)}{usual.repeat(6)}{warm_defrost}{usual}####.."
   )
   for edit reading in log.readings[130..135] { reading.power = 150 }  // The second defrost is weak.
-  expect_share(log, "", 0, """
+  expect_report(csv_of(log), with_share, 0, """
     Log      271 readings over 4.83 h
     Shelves  shelf
     Cycles   18 complete, 11 undisturbed
     Events   3 defrosts, 0 door openings, 1 gap in the data, 0 power spikes
     Window   3.42 h to 4.08 h, lines 187 to 227
-    {steady_rows(4, "0.67")}
+    {window_rows(4, "0.67")}
+    Means    37.200 W, shelf 4.000 °C
     Defrost  0.67 h, line 42: 13.6 Wh extra in lines 32 to 62
     Defrost  2.50 h, line 132: -14.1 Wh extra in lines 122 to 187
     Defrost  4.25 h, line 237: not measured (not settled after)
@@ -504,13 +519,14 @@ test "an extra may be negative, and a long gap is left out of the interval" with
 test "with no defrost measured, there's no total" with scenarios {
   marks =
     "{usual}{warm_defrost}{usual.repeat(4)}{warm_defrost}{warm_defrost}{usual.repeat(2)}####.."
-  expect_share(lab_log(marks), "", 3, """
+  expect_report(lab_csv(marks), with_share, 3, """
     Log      136 readings over 2.25 h
     Shelves  shelf
     Cycles   9 complete, 5 undisturbed
     Events   3 defrosts, 0 door openings, 0 gaps in the data, 0 power spikes
     Window   0.50 h to 1.00 h, lines 32 to 62
-    {steady_rows(3, "0.50")}
+    {window_rows(3, "0.50")}
+    Means    37.200 W, shelf 4.000 °C
     Defrost  0.17 h, line 12: not measured (not settled before)
     Defrost  1.17 h, line 72: not measured (another defrost)
     Defrost  1.50 h, line 92: not measured (another defrost)
@@ -522,13 +538,14 @@ test "with no defrost measured, there's no total" with scenarios {
 
 test "an interval that's shorter than a stretch gives no total" with scenarios {
   marks = "{usual.repeat(4)}{warm_defrost}{usual.repeat(2)}####.."
-  expect_share(lab_log(marks), "--defrost-interval 29m", 3, """
+  expect_report(lab_csv(marks), "{with_share} --defrost-interval 29m", 3, """
     Log      86 readings over 1.42 h
     Shelves  shelf
     Cycles   6 complete, 4 undisturbed
     Events   1 defrost, 0 door openings, 0 gaps in the data, 0 power spikes
     Window   1.00 h to 1.33 h, lines 62 to 82
-    {steady_rows(2, "0.33")}
+    {window_rows(2, "0.33")}
+    Means    37.200 W, shelf 4.000 °C
     Defrost  0.67 h, line 42: 13.6 Wh extra in lines 32 to 62
     Interval 0.48 h (given)
     Total    none: the interval is shorter than a stretch
@@ -538,7 +555,7 @@ test "an interval that's shorter than a stretch gives no total" with scenarios {
 
 test "with no window, --with-defrosts adds nothing" with scenarios {
   marks = "{usual.repeat(2)}{warm_defrost}{usual}####.."
-  expect_share(lab_log(marks), "--defrost-interval 12h", 1, """
+  expect_report(lab_csv(marks), "{with_share} --defrost-interval 12h", 1, """
     Log      56 readings over 0.92 h
     Shelves  shelf
     Cycles   3 complete, 1 undisturbed
@@ -546,7 +563,7 @@ test "with no window, --with-defrosts adds nothing" with scenarios {
     Window   none is stable enough: the longest steady run is too short
              cycles                     1  (at least 2)  NOT MET
              length                0.17 h  (at least 0.33 h)  NOT MET
-    {level_rows}
+    {level_rows()}
 
     """)
 }
@@ -559,119 +576,83 @@ test "--defrost-interval is refused without --with-defrosts" with scenarios {
   })
 }
 
-fn expect_listing(input: Str, more_options: Str, report_text: Str) {
-  command = "measure - --list-cycles --min-cycles 2 --min-length 20m {more_options}"
-  with_tool(() => {
-    expect run_command(command.trim(), input: input)
-      == CommandResult { exit_code: 0, stdout: report_text }
-  })
-}
-
 const lab_figures = "10.0 min, 37.200 W, 0.893 kWh/day, shelf 4.000 °C"
 
 test "the listed cycles follow the energy" with scenarios {
   marks = "{usual.repeat(5)}..{usual.repeat(2)}####.."
-  expect_listing(
-    csv_of(lab_log(marks)),
-    "",
-    """
-      Log      78 readings over 1.28 h
-      Shelves  shelf
-      Cycles   6 complete, 6 undisturbed
-      Events   0 defrosts, 0 door openings, 0 gaps in the data, 0 power spikes
-      Window   0.17 h to 0.67 h, lines 12 to 42
-               cycles                     3  (at least 2)
-               length                0.50 h  (at least 0.33 h)
-      {level_rows}
-      Energy   0.893 kWh/day (steady state, without defrosts)
-      Cycle    1: lines 12 to 22, {lab_figures} (in window)
-      Cycle    2: lines 22 to 32, {lab_figures} (in window)
-      Cycle    3: lines 32 to 42, {lab_figures} (in window)
-      Cycle    4: lines 42 to 54, 12.0 min, 31.333 W, 0.752 kWh/day, shelf 4.000 °C (undisturbed)
-      Cycle    5: lines 54 to 64, {lab_figures} (undisturbed)
-      Cycle    6: lines 64 to 74, {lab_figures} (undisturbed)
+  expect_report(lab_csv(marks), with_list, 0, """
+    Log      78 readings over 1.28 h
+    Shelves  shelf
+    Cycles   6 complete, 6 undisturbed
+    Events   0 defrosts, 0 door openings, 0 gaps in the data, 0 power spikes
+    Window   0.17 h to 0.67 h, lines 12 to 42
+    {window_rows(3, "0.50")}
+    Cycle    1: lines 12 to 22, {lab_figures} (in window)
+    Cycle    2: lines 22 to 32, {lab_figures} (in window)
+    Cycle    3: lines 32 to 42, {lab_figures} (in window)
+    Cycle    4: lines 42 to 54, 12.0 min, 31.333 W, 0.752 kWh/day, shelf 4.000 °C (undisturbed)
+    Cycle    5: lines 54 to 64, {lab_figures} (undisturbed)
+    Cycle    6: lines 64 to 74, {lab_figures} (undisturbed)
 
-      """,
-  )
+    """)
 }
 
 test "a disturbed cycle's row has only its lines and length" with scenarios {
   marks = "{usual.repeat(4)}{warm_defrost}{usual}####..D...####..t...{usual}####.."
-  expect_listing(
-    csv_of(lab_log(marks)),
-    "",
-    """
-      Log      106 readings over 1.75 h
-      Shelves  shelf
-      Cycles   8 complete, 4 undisturbed
-      Events   1 defrost, 1 door opening, 1 gap in the data, 0 power spikes
-      Window   0.17 h to 0.50 h, lines 12 to 32
-               cycles                     2  (at least 2)
-               length                0.33 h  (at least 0.33 h)
-      {level_rows}
-      Energy   0.893 kWh/day (steady state, without defrosts)
-      Cycle    1: lines 12 to 22, {lab_figures} (in window)
-      Cycle    2: lines 22 to 32, {lab_figures} (in window)
-      Cycle    3: lines 32 to 50, 18.0 min (defrost, recovery)
-      Cycle    4: lines 50 to 62, 12.0 min (recovery)
-      Cycle    5: lines 62 to 72, {lab_figures} (undisturbed)
-      Cycle    6: lines 72 to 82, 10.0 min (door opening)
-      Cycle    7: lines 82 to 92, 10.0 min (missing data)
-      Cycle    8: lines 92 to 102, {lab_figures} (undisturbed)
+  expect_report(lab_csv(marks), with_list, 0, """
+    Log      106 readings over 1.75 h
+    Shelves  shelf
+    Cycles   8 complete, 4 undisturbed
+    Events   1 defrost, 1 door opening, 1 gap in the data, 0 power spikes
+    Window   0.17 h to 0.50 h, lines 12 to 32
+    {window_rows(2, "0.33")}
+    Cycle    1: lines 12 to 22, {lab_figures} (in window)
+    Cycle    2: lines 22 to 32, {lab_figures} (in window)
+    Cycle    3: lines 32 to 50, 18.0 min (defrost, recovery)
+    Cycle    4: lines 50 to 62, 12.0 min (recovery)
+    Cycle    5: lines 62 to 72, {lab_figures} (undisturbed)
+    Cycle    6: lines 72 to 82, 10.0 min (door opening)
+    Cycle    7: lines 82 to 92, 10.0 min (missing data)
+    Cycle    8: lines 92 to 102, {lab_figures} (undisturbed)
 
-      """,
-  )
+    """)
 }
 
 test "a cycle's row names all that disturbed it" with scenarios {
   marks = "{usual.repeat(3)}####t..D..{warm_defrost}{usual}####.."
-  expect_listing(
-    csv_of(lab_log(marks)),
-    "",
-    """
-      Log      76 readings over 1.25 h
-      Shelves  shelf
-      Cycles   5 complete, 3 undisturbed
-      Events   1 defrost, 1 door opening, 1 gap in the data, 0 power spikes
-      Window   0.17 h to 0.50 h, lines 12 to 32
-               cycles                     2  (at least 2)
-               length                0.33 h  (at least 0.33 h)
-      {level_rows}
-      Energy   0.893 kWh/day (steady state, without defrosts)
-      Cycle    1: lines 12 to 22, {lab_figures} (in window)
-      Cycle    2: lines 22 to 32, {lab_figures} (in window)
-      Cycle    3: lines 32 to 50, 18.0 min (defrost, recovery, door opening, missing data)
-      Cycle    4: lines 50 to 62, 12.0 min (recovery)
-      Cycle    5: lines 62 to 72, {lab_figures} (undisturbed)
+  expect_report(lab_csv(marks), with_list, 0, """
+    Log      76 readings over 1.25 h
+    Shelves  shelf
+    Cycles   5 complete, 3 undisturbed
+    Events   1 defrost, 1 door opening, 1 gap in the data, 0 power spikes
+    Window   0.17 h to 0.50 h, lines 12 to 32
+    {window_rows(2, "0.33")}
+    Cycle    1: lines 12 to 22, {lab_figures} (in window)
+    Cycle    2: lines 22 to 32, {lab_figures} (in window)
+    Cycle    3: lines 32 to 50, 18.0 min (defrost, recovery, door opening, missing data)
+    Cycle    4: lines 50 to 62, 12.0 min (recovery)
+    Cycle    5: lines 62 to 72, {lab_figures} (undisturbed)
 
-      """,
-  )
+    """)
 }
 
 test "a possible defrost's recovery is listed as recovery" with scenarios {
   marks = "{"######......".repeat(2)}{usual.repeat(3)}{"_".repeat(20)}{usual.repeat(3)}####.."
-  expect_listing(
-    csv_of(lab_log(marks)),
-    "",
-    """
-      Log      90 readings over 1.82 h
-      Shelves  shelf
-      Cycles   6 complete, 4 undisturbed
-      Events   0 defrosts, 0 door openings, 1 gap in the data, 0 power spikes
-      Window   1.40 h to 1.73 h, lines 66 to 86
-               cycles                     2  (at least 2)
-               length                0.33 h  (at least 0.33 h)
-      {level_rows}
-      Energy   0.893 kWh/day (steady state, without defrosts)
-      Cycle    1: lines 14 to 26, 12.0 min (recovery)
-      Cycle    2: lines 26 to 36, {lab_figures} (undisturbed)
-      Cycle    3: lines 36 to 46, {lab_figures} (undisturbed)
-      Cycle    4: lines 46 to 66, 40.0 min (recovery, missing data)
-      Cycle    5: lines 66 to 76, {lab_figures} (in window)
-      Cycle    6: lines 76 to 86, {lab_figures} (in window)
+  expect_report(lab_csv(marks), with_list, 0, """
+    Log      90 readings over 1.82 h
+    Shelves  shelf
+    Cycles   6 complete, 4 undisturbed
+    Events   0 defrosts, 0 door openings, 1 gap in the data, 0 power spikes
+    Window   1.40 h to 1.73 h, lines 66 to 86
+    {window_rows(2, "0.33")}
+    Cycle    1: lines 14 to 26, 12.0 min (recovery)
+    Cycle    2: lines 26 to 36, {lab_figures} (undisturbed)
+    Cycle    3: lines 36 to 46, {lab_figures} (undisturbed)
+    Cycle    4: lines 46 to 66, 40.0 min (recovery, missing data)
+    Cycle    5: lines 66 to 76, {lab_figures} (in window)
+    Cycle    6: lines 76 to 86, {lab_figures} (in window)
 
-      """,
-  )
+    """)
 }
 
 test "a cycle's values come from its readings, with halves going up" with scenarios {
@@ -689,83 +670,65 @@ test "a cycle's values come from its readings, with halves going up" with scenar
     "37.229 W, 0.894 kWh/day, fresh -0.001 °C, freezer -22.001 °C",
   ]
 
-  expect_listing(
-    csv_of(log),
-    "",
-    """
-      Log      46 readings over 0.75 h
-      Shelves  fresh, freezer
-      Cycles   3 complete, 3 undisturbed
-      Events   0 defrosts, 0 door openings, 0 gaps in the data, 0 power spikes
-      Window   0.17 h to 0.67 h, lines 12 to 42
-               cycles                     3  (at least 2)
-               length                0.50 h  (at least 0.33 h)
-               power spread         0.075 %  (at most 5 %)
-               power drift          0.075 %  (at most 2 %)
-               temperature spread   0.002 K  (at most 0.5 K)
-               temperature drift    0.001 K  (at most 0.2 K)
-      Energy   0.893 kWh/day (steady state, without defrosts)
-      Cycle    1: lines 12 to 22, 10.0 min, {figures[0]} (in window)
-      Cycle    2: lines 22 to 32, 10.0 min, {figures[1]} (in window)
-      Cycle    3: lines 32 to 42, 10.0 min, {figures[2]} (in window)
+  expect_report(csv_of(log), with_list, 0, """
+    Log      46 readings over 0.75 h
+    Shelves  fresh, freezer
+    Cycles   3 complete, 3 undisturbed
+    Events   0 defrosts, 0 door openings, 0 gaps in the data, 0 power spikes
+    Window   0.17 h to 0.67 h, lines 12 to 42
+             cycles                     3  (at least 2)
+             length                0.50 h  (at least 0.33 h)
+             power spread         0.075 %  (at most 5 %)
+             power drift          0.075 %  (at most 2 %)
+             temperature spread   0.002 K  (at most 0.5 K)
+             temperature drift    0.001 K  (at most 0.2 K)
+    Energy   0.893 kWh/day (steady state, without defrosts)
+    Cycle    1: lines 12 to 22, 10.0 min, {figures[0]} (in window)
+    Cycle    2: lines 22 to 32, 10.0 min, {figures[1]} (in window)
+    Cycle    3: lines 32 to 42, 10.0 min, {figures[2]} (in window)
 
-      """,
-  )
+    """)
 }
 
 test "a cycle's row counts a spike's energy" with scenarios {
   var log = lab_log("{"#####..........".repeat(4)}#####..", 45s)
   log.readings[54].power = 400
-  expect_listing(
-    csv_of(log),
-    "",
-    """
-      Log      67 readings over 0.83 h
-      Shelves  shelf
-      Cycles   3 complete, 3 undisturbed
-      Events   0 defrosts, 0 door openings, 0 gaps in the data, 1 power spike
-      Window   0.19 h to 0.56 h, lines 17 to 47
-               cycles                     2  (at least 2)
-               length                0.38 h  (at least 0.33 h)
-      {level_rows}
-      Energy   0.752 kWh/day (steady state, without defrosts)
-      Cycle    1: lines 17 to 32, 11.3 min, 31.333 W, 0.752 kWh/day, shelf 4.000 °C (in window)
-      Cycle    2: lines 32 to 47, 11.3 min, 31.333 W, 0.752 kWh/day, shelf 4.000 °C (in window)
-      Cycle    3: lines 47 to 62, 11.3 min, 57.867 W, 1.389 kWh/day, shelf 4.000 °C (undisturbed)
+  expect_report(csv_of(log), with_list, 0, """
+    Log      67 readings over 0.83 h
+    Shelves  shelf
+    Cycles   3 complete, 3 undisturbed
+    Events   0 defrosts, 0 door openings, 0 gaps in the data, 1 power spike
+    Window   0.19 h to 0.56 h, lines 17 to 47
+    {window_rows(2, "0.38", kwh: "0.752")}
+    Cycle    1: lines 17 to 32, 11.3 min, 31.333 W, 0.752 kWh/day, shelf 4.000 °C (in window)
+    Cycle    2: lines 32 to 47, 11.3 min, 31.333 W, 0.752 kWh/day, shelf 4.000 °C (in window)
+    Cycle    3: lines 47 to 62, 11.3 min, 57.867 W, 1.389 kWh/day, shelf 4.000 °C (undisturbed)
 
-      """,
-  )
+    """)
 }
 
 test "the listed cycles follow the defrosts' rows" with scenarios {
   marks = "{usual.repeat(4)}{warm_defrost}{usual.repeat(2)}####.."
-  expect_listing(
-    csv_of(lab_log(marks)),
-    "--with-defrosts --defrost-interval 12h",
-    """
-      Log      86 readings over 1.42 h
-      Shelves  shelf
-      Cycles   6 complete, 4 undisturbed
-      Events   1 defrost, 0 door openings, 0 gaps in the data, 0 power spikes
-      Window   1.00 h to 1.33 h, lines 62 to 82
-               cycles                     2  (at least 2)
-               length                0.33 h  (at least 0.33 h)
-      {level_rows}
-      Energy   0.893 kWh/day (steady state, without defrosts)
-      Means    37.200 W, shelf 4.000 °C
-      Defrost  0.67 h, line 42: 13.6 Wh extra in lines 32 to 62
-      Interval 12.00 h (given)
-      Total    0.920 kWh/day (with defrosts)
-      Means    38.331 W, shelf 4.012 °C
-      Cycle    1: lines 12 to 22, {lab_figures} (undisturbed)
-      Cycle    2: lines 22 to 32, {lab_figures} (undisturbed)
-      Cycle    3: lines 32 to 50, 18.0 min (defrost, recovery)
-      Cycle    4: lines 50 to 62, 12.0 min (recovery)
-      Cycle    5: lines 62 to 72, {lab_figures} (in window)
-      Cycle    6: lines 72 to 82, {lab_figures} (in window)
+  expect_report(lab_csv(marks), "{with_list} --with-defrosts --defrost-interval 12h", 0, """
+    Log      86 readings over 1.42 h
+    Shelves  shelf
+    Cycles   6 complete, 4 undisturbed
+    Events   1 defrost, 0 door openings, 0 gaps in the data, 0 power spikes
+    Window   1.00 h to 1.33 h, lines 62 to 82
+    {window_rows(2, "0.33")}
+    Means    37.200 W, shelf 4.000 °C
+    Defrost  0.67 h, line 42: 13.6 Wh extra in lines 32 to 62
+    Interval 12.00 h (given)
+    Total    0.920 kWh/day (with defrosts)
+    Means    38.331 W, shelf 4.012 °C
+    Cycle    1: lines 12 to 22, {lab_figures} (undisturbed)
+    Cycle    2: lines 22 to 32, {lab_figures} (undisturbed)
+    Cycle    3: lines 32 to 50, 18.0 min (defrost, recovery)
+    Cycle    4: lines 50 to 62, 12.0 min (recovery)
+    Cycle    5: lines 62 to 72, {lab_figures} (in window)
+    Cycle    6: lines 72 to 82, {lab_figures} (in window)
 
-      """,
-  )
+    """)
 }
 
 test "--list-cycles changes no other row, nor the picture or the exit code" with scenarios {
@@ -829,25 +792,20 @@ test "an uneven log's listed cycles match its rows and its window" (stretches: L
 
 test "with no window, the listed cycles have no daily energy" with scenarios {
   figures = "10.0 min, 37.200 W, shelf 4.000 °C"
-  with_tool(() => {
-    result =
-      run_command("measure - --list-cycles", input: csv_of(lab_log("{usual.repeat(4)}####..")))
-    expect result.exit_code == 1 and result.stderr == ""
-    expect result.stdout == """
-      Log      46 readings over 0.75 h
-      Shelves  shelf
-      Cycles   3 complete, 3 undisturbed
-      Events   0 defrosts, 0 door openings, 0 gaps in the data, 0 power spikes
-      Window   none is stable enough: the longest steady run is too short
-               cycles                     3  (at least 3)
-               length                0.50 h  (at least 6.00 h)  NOT MET
-      {level_rows}
-      Cycle    1: lines 12 to 22, {figures} (undisturbed)
-      Cycle    2: lines 22 to 32, {figures} (undisturbed)
-      Cycle    3: lines 32 to 42, {figures} (undisturbed)
+  expect_report(lab_csv("{usual.repeat(4)}####.."), "--list-cycles", 1, """
+    Log      46 readings over 0.75 h
+    Shelves  shelf
+    Cycles   3 complete, 3 undisturbed
+    Events   0 defrosts, 0 door openings, 0 gaps in the data, 0 power spikes
+    Window   none is stable enough: the longest steady run is too short
+             cycles                     3  (at least 3)
+             length                0.50 h  (at least 6.00 h)  NOT MET
+    {level_rows()}
+    Cycle    1: lines 12 to 22, {figures} (undisturbed)
+    Cycle    2: lines 22 to 32, {figures} (undisturbed)
+    Cycle    3: lines 32 to 42, {figures} (undisturbed)
 
-      """
-  })
+    """)
 }
 
 // The options that add figures to the report or the picture.
@@ -868,7 +826,7 @@ test "whatever the log and the options, energy is shown just if there's a window
   marks = episodes.first_items(12).map(episode => lab_episodes[episode]).join(usual)
   options = "{each(extra_options)} --min-cycles 2 --min-length {each("20m", "40m")}"
   with_tool(() => {
-    input = csv_of(lab_log("{usual}{marks}####.."))
+    input = lab_csv("{usual}{marks}####..")
     result = run_command("measure - -o out.svg {options}", input: input)
     has_window = not result.stdout.contains("none is stable enough")
     expect (result.exit_code != 1) == has_window and result.stderr == ""
@@ -881,22 +839,15 @@ test "whatever the log and the options, energy is shown just if there's a window
 test "a door opening is seen in steps that don't add up to --door-time" with scenarios {
   var log = lab_log("{usual.repeat(4)}####.hhh..{usual.repeat(2)}####..", 60_001ms)
   log.readings[46].shelves = [5.6]
-  with_tool(() => {
-    result = run_command("measure - --min-cycles 2 --min-length 20m", input: csv_of(log))
-    expect result.exit_code == 0 and result.stderr == ""
-    expect result.stdout == """
-      Log      76 readings over 1.25 h
-      Shelves  shelf
-      Cycles   6 complete, 5 undisturbed
-      Events   0 defrosts, 1 door opening, 0 gaps in the data, 0 power spikes
-      Window   0.17 h to 0.67 h, lines 12 to 42
-               cycles                     3  (at least 2)
-               length                0.50 h  (at least 0.33 h)
-      {level_rows}
-      Energy   0.893 kWh/day (steady state, without defrosts)
+  expect_report(csv_of(log), two_cycles, 0, """
+    Log      76 readings over 1.25 h
+    Shelves  shelf
+    Cycles   6 complete, 5 undisturbed
+    Events   0 defrosts, 1 door opening, 0 gaps in the data, 0 power spikes
+    Window   0.17 h to 0.67 h, lines 12 to 42
+    {window_rows(3, "0.50")}
 
-      """
-  })
+    """)
 }
 
 test "1.25 K in 150 s is a door opening, and 1.249 K isn't" with scenarios {
@@ -905,44 +856,41 @@ test "1.25 K in 150 s is a door opening, and 1.249 K isn't" with scenarios {
   log.readings[26].shelves = [5.249]
   log.readings[56].shelves = [5.25]
   figures = "12.5 min, 37.200 W, 0.893 kWh/day"
-  expect_listing(
-    csv_of(log),
-    "",
-    """
-      Log      86 readings over 1.77 h
-      Shelves  shelf
-      Cycles   7 complete, 6 undisturbed
-      Events   0 defrosts, 1 door opening, 0 gaps in the data, 0 power spikes
-      Window   0.21 h to 1.04 h, lines 12 to 52
-               cycles                     4  (at least 2)
-               length                0.83 h  (at least 0.33 h)
-               power spread         0.000 %  (at most 5 %)
-               power drift          0.000 %  (at most 2 %)
-               temperature spread   0.250 K  (at most 0.5 K)
-               temperature drift    0.000 K  (at most 0.2 K)
-      Energy   0.893 kWh/day (steady state, without defrosts)
-      Cycle    1: lines 12 to 22, {figures}, shelf 4.000 °C (in window)
-      Cycle    2: lines 22 to 32, {figures}, shelf 4.250 °C (in window)
-      Cycle    3: lines 32 to 42, {figures}, shelf 4.000 °C (in window)
-      Cycle    4: lines 42 to 52, {figures}, shelf 4.000 °C (in window)
-      Cycle    5: lines 52 to 62, 12.5 min (door opening)
-      Cycle    6: lines 62 to 72, {figures}, shelf 4.000 °C (undisturbed)
-      Cycle    7: lines 72 to 82, {figures}, shelf 4.000 °C (undisturbed)
+  expect_report(csv_of(log), with_list, 0, """
+    Log      86 readings over 1.77 h
+    Shelves  shelf
+    Cycles   7 complete, 6 undisturbed
+    Events   0 defrosts, 1 door opening, 0 gaps in the data, 0 power spikes
+    Window   0.21 h to 1.04 h, lines 12 to 52
+             cycles                     4  (at least 2)
+             length                0.83 h  (at least 0.33 h)
+             power spread         0.000 %  (at most 5 %)
+             power drift          0.000 %  (at most 2 %)
+             temperature spread   0.250 K  (at most 0.5 K)
+             temperature drift    0.000 K  (at most 0.2 K)
+    Energy   0.893 kWh/day (steady state, without defrosts)
+    Cycle    1: lines 12 to 22, {figures}, shelf 4.000 °C (in window)
+    Cycle    2: lines 22 to 32, {figures}, shelf 4.250 °C (in window)
+    Cycle    3: lines 32 to 42, {figures}, shelf 4.000 °C (in window)
+    Cycle    4: lines 42 to 52, {figures}, shelf 4.000 °C (in window)
+    Cycle    5: lines 52 to 62, 12.5 min (door opening)
+    Cycle    6: lines 62 to 72, {figures}, shelf 4.000 °C (undisturbed)
+    Cycle    7: lines 72 to 82, {figures}, shelf 4.000 °C (undisturbed)
 
-      """,
-  )
+    """)
 }
 
 test "a heater that pauses gives an uneven interval, and no total" with scenarios {
   marks = "{usual.repeat(4)}{cold_defrost}{usual.repeat(4)}^^^^^..{cold_defrost}{usual.repeat(4)}"
     + "{cold_defrost}{usual.repeat(3)}####.."
-  expect_share(lab_log(marks), "", 3, """
+  expect_report(lab_csv(marks), with_share, 3, """
     Log      223 readings over 3.70 h
     Shelves  shelf
     Cycles   17 complete, 11 undisturbed
     Events   4 defrosts, 0 door openings, 0 gaps in the data, 0 power spikes
     Window   3.12 h to 3.62 h, lines 189 to 219
-    {steady_rows(3, "0.50")}
+    {window_rows(3, "0.50")}
+    Means    37.200 W, shelf 4.000 °C
     Defrost  0.67 h, line 42: 13.6 Wh extra in lines 32 to 62
     Defrost  1.67 h, line 102: not measured (another defrost)
     Defrost  1.78 h, line 109: not measured (another defrost)
@@ -960,13 +908,14 @@ fn three_defrosts(minutes: Size) -> Text {
 }
 
 test "a pair that's exactly twice another makes the interval uneven" with scenarios {
-  expect_share(lab_log(three_defrosts(120)), "", 3, """
+  expect_report(lab_csv(three_defrosts(120)), with_share, 3, """
     Log      276 readings over 4.58 h
     Shelves  shelf
     Cycles   23 complete, 17 undisturbed
     Events   3 defrosts, 0 door openings, 0 gaps in the data, 0 power spikes
     Window   2.00 h to 3.50 h, lines 122 to 212
-    {steady_rows(9, "1.50")}
+    {window_rows(9, "1.50")}
+    Means    37.200 W, shelf 4.000 °C
     Defrost  0.67 h, line 42: 13.6 Wh extra in lines 32 to 62
     Defrost  1.67 h, line 102: 13.6 Wh extra in lines 92 to 122
     Defrost  3.67 h, line 222: 13.6 Wh extra in lines 212 to 242
@@ -977,13 +926,14 @@ test "a pair that's exactly twice another makes the interval uneven" with scenar
 }
 
 test "a pair that's just under twice another still gives a total" with scenarios {
-  expect_share(lab_log(three_defrosts(119)), "", 0, """
+  expect_report(lab_csv(three_defrosts(119)), with_share, 0, """
     Log      275 readings over 4.57 h
     Shelves  shelf
     Cycles   23 complete, 17 undisturbed
     Events   3 defrosts, 0 door openings, 0 gaps in the data, 0 power spikes
     Window   2.00 h to 3.50 h, lines 122 to 212
-    {steady_rows(9, "1.50")}
+    {window_rows(9, "1.50")}
+    Means    37.200 W, shelf 4.000 °C
     Defrost  0.67 h, line 42: 13.6 Wh extra in lines 32 to 62
     Defrost  1.67 h, line 102: 13.6 Wh extra in lines 92 to 122
     Defrost  3.65 h, line 221: 14.2 Wh extra in lines 212 to 241
@@ -1007,28 +957,21 @@ test "halves go up in the hours, and in the readings as they're written" with sc
   // A reading holds only thousandths, so the halves are added to the text.
   input = csv_of(log).replace(".062,", ".0625,").replace(".187,1\n", ".1875,1.0005\n")
   figures = "8.3 min, 34.063 W, 0.818 kWh/day, fresh 4.063 °C, freezer -18.187 °C, chiller 1.001 °C"
-  expect_listing(
-    input,
-    "",
-    """
-      Log      123 readings over 1.53 h
-      Shelves  fresh, freezer, chiller
-      Cycles   8 complete, 7 undisturbed
-      Events   0 defrosts, 0 door openings, 0 gaps in the data, 0 power spikes
-      Window   0.51 h to 1.48 h, lines 43 to 120
-               cycles                     7  (at least 2)
-               length                0.96 h  (at least 0.33 h)
-      {level_rows}
-      Energy   0.818 kWh/day (steady state, without defrosts)
-      Cycle    1: lines 32 to 43, 8.3 min (recovery)
-      Cycle    2: lines 43 to 54, {figures} (in window)
-      Cycle    3: lines 54 to 65, {figures} (in window)
-      Cycle    4: lines 65 to 76, {figures} (in window)
-      Cycle    5: lines 76 to 87, {figures} (in window)
-      Cycle    6: lines 87 to 98, {figures} (in window)
-      Cycle    7: lines 98 to 109, {figures} (in window)
-      Cycle    8: lines 109 to 120, {figures} (in window)
+  expect_report(input, with_list, 0, """
+    Log      123 readings over 1.53 h
+    Shelves  fresh, freezer, chiller
+    Cycles   8 complete, 7 undisturbed
+    Events   0 defrosts, 0 door openings, 0 gaps in the data, 0 power spikes
+    Window   0.51 h to 1.48 h, lines 43 to 120
+    {window_rows(7, "0.96", kwh: "0.818")}
+    Cycle    1: lines 32 to 43, 8.3 min (recovery)
+    Cycle    2: lines 43 to 54, {figures} (in window)
+    Cycle    3: lines 54 to 65, {figures} (in window)
+    Cycle    4: lines 65 to 76, {figures} (in window)
+    Cycle    5: lines 76 to 87, {figures} (in window)
+    Cycle    6: lines 87 to 98, {figures} (in window)
+    Cycle    7: lines 98 to 109, {figures} (in window)
+    Cycle    8: lines 109 to 120, {figures} (in window)
 
-      """,
-  )
+    """)
 }

@@ -130,6 +130,8 @@ pub fn csv_of(log: TestLog) -> Text {
   out
 }
 
+pub fn lab_csv(marks: Str, step: Duration = 1m) -> Text { csv_of(lab_log(marks, step)) }
+
 // A value as it's written in a log, where a missing one is blank.
 pub fn cell(value: Thousandths?) -> Text {
   number = value else return ""
