@@ -1,6 +1,7 @@
-// Reports on logs with a hidden defrost, spikes or a door opening.
+// Reports on logs with defrosts, spikes or door openings, and with the options that judge them.
 import server/scenarios
-import ../sketches { csv_of, lab_csv, lab_log, usual }
+import ../logs { Celsius, Watts }
+import ../sketches { Cabinet, csv_of, lab, lab_csv, lab_log, sketch, usual }
 import ./expected { expect_report, half_hour, two_cycles, window_rows, with_list }
 
 test "the cycle after a defrost that a gap hides isn't measured" with scenarios {
@@ -143,6 +144,109 @@ test "1.25 K in 150 s is a door opening, and 1.249 K isn't" with scenarios {
     Cycle    5: lines 52 to 62, 12.5 min (door opening)
     Cycle    6: lines 62 to 72, {figures}, shelf 4.000 °C (undisturbed)
     Cycle    7: lines 72 to 82, {figures}, shelf 4.000 °C (undisturbed)
+
+    """)
+}
+
+test "a small cabinet is measured by its own levels and margin" with scenarios {
+  small = Cabinet { ..lab, idle: 1, compressor: 20, heater: 60 }
+  marks = "{usual.repeat(3)}^^^..######....#####.....{usual.repeat(3)}####.."
+  levels = "--compressor-power 10 --heater-power 50 --min-defrost 3m --recovery-margin 25"
+  expect_report(csv_of(sketch(marks, cabinet: small)), "{with_list} {levels}", 0, """
+    Log      91 readings over 1.50 h
+    Shelves  shelf
+    Cycles   7 complete, 5 undisturbed
+    Events   1 defrost, 0 door openings, 0 gaps in the data, 0 power spikes
+    Window   0.92 h to 1.42 h, lines 57 to 87
+    {window_rows(3, "0.50", kwh: "0.206")}
+    Cycle    1: lines 12 to 22, 10.0 min, 8.600 W, 0.206 kWh/day, shelf 4.000 °C (undisturbed)
+    Cycle    2: lines 22 to 37, 15.0 min (defrost, recovery)
+    Cycle    3: lines 37 to 47, 10.0 min (recovery)
+    Cycle    4: lines 47 to 57, 10.0 min, 10.500 W, 0.252 kWh/day, shelf 4.000 °C (undisturbed)
+    Cycle    5: lines 57 to 67, 10.0 min, 8.600 W, 0.206 kWh/day, shelf 4.000 °C (in window)
+    Cycle    6: lines 67 to 77, 10.0 min, 8.600 W, 0.206 kWh/day, shelf 4.000 °C (in window)
+    Cycle    7: lines 77 to 87, 10.0 min, 8.600 W, 0.206 kWh/day, shelf 4.000 °C (in window)
+
+    """)
+}
+
+test "a cabinet that's slowly warming is measured by the lab's own limits" with scenarios {
+  // These have an item for each ten minutes.
+  watts: List<Watts> = [90, 90, 93, 96, 99, 102, 102]
+  degrees: List<Celsius> = [4, 4, 4.1, 4.3, 4.4, 4.4, 4.4]
+  var log = lab_log("{usual.repeat(6)}####..")
+  for at, edit reading in log.readings {
+    if reading.power == 90 { reading.power = watts[at / 10] }
+    reading.shelves = [degrees[at / 10]]
+  }
+
+  limits = "--power-spread 12.5 --power-drift 10 --temp-spread 0.4 --temp-drift 0.3"
+  expect_report(csv_of(log), "{two_cycles} {limits}", 0, """
+    Log      66 readings over 1.08 h
+    Shelves  shelf
+    Cycles   5 complete, 5 undisturbed
+    Events   0 defrosts, 0 door openings, 0 gaps in the data, 0 power spikes
+    Window   0.33 h to 1.00 h, lines 22 to 62
+             cycles                     4  (at least 2)
+             length                0.67 h  (at least 0.33 h)
+             power spread         9.375 %  (at most 12.5 %)
+             power drift          9.375 %  (at most 10 %)
+             temperature spread   0.300 K  (at most 0.4 K)
+             temperature drift    0.300 K  (at most 0.3 K)
+    Energy   0.965 kWh/day (steady state, without defrosts)
+
+    """)
+}
+
+test "inrush, a dropout and a lost row within --max-step disturb no cycle" with scenarios {
+  marks = [
+    "########............",
+    "########............",
+    "^#######............",
+    "#####..#####........",
+    "########...._.......",
+    "########............",
+    "########..",
+  ].join("")
+  log = sketch(marks, 30s, Cabinet { ..lab, heater: 600 })
+  expect_report(csv_of(log), "{with_list} --max-step 1m", 0, """
+    Log      129 readings over 1.08 h
+    Shelves  shelf
+    Cycles   5 complete, 5 undisturbed
+    Events   0 defrosts, 0 door openings, 0 gaps in the data, 0 power spikes
+    Window   0.67 h to 1.00 h, lines 82 to 121
+    {window_rows(2, "0.33")}
+    Cycle    1: lines 22 to 42, 10.0 min, 37.200 W, 0.893 kWh/day, shelf 4.000 °C (undisturbed)
+    Cycle    2: lines 42 to 62, 10.0 min, 62.700 W, 1.505 kWh/day, shelf 4.000 °C (undisturbed)
+    Cycle    3: lines 62 to 82, 10.0 min, 46.000 W, 1.104 kWh/day, shelf 4.000 °C (undisturbed)
+    Cycle    4: lines 82 to 101, 10.0 min, 37.200 W, 0.893 kWh/day, shelf 4.000 °C (in window)
+    Cycle    5: lines 101 to 121, 10.0 min, 37.200 W, 0.893 kWh/day, shelf 4.000 °C (in window)
+
+    """)
+}
+
+test "a compressor that never stops gets no figure, whatever is asked for" with scenarios {
+  expect_report(lab_csv("#".repeat(31)), "--with-defrosts --list-cycles", 1, """
+    Log      31 readings over 0.50 h
+    Shelves  shelf
+    Cycles   0 complete, 0 undisturbed
+    Events   0 defrosts, 0 door openings, 0 gaps in the data, 0 power spikes
+    Window   none is stable enough: no complete cycle was found
+
+    """)
+}
+
+test "a door opening in every cycle leaves no window" with scenarios {
+  var log = lab_log("{usual.repeat(3)}####..")
+  for at in [16, 26] { log.readings[at].shelves = [6] }
+  expect_report(csv_of(log), "--list-cycles", 1, """
+    Log      36 readings over 0.58 h
+    Shelves  shelf
+    Cycles   2 complete, 0 undisturbed
+    Events   0 defrosts, 2 door openings, 0 gaps in the data, 0 power spikes
+    Window   none is stable enough: every cycle is disturbed
+    Cycle    1: lines 12 to 22, 10.0 min (door opening)
+    Cycle    2: lines 22 to 32, 10.0 min (door opening)
 
     """)
 }
