@@ -103,7 +103,7 @@ fn entry_summary(log: TestLog, entry: Entry) -> Text {
   match entry.status {
     :in_window(figures) => "{extent}, {figure_summary(log, figures)} (in window)"
     :undisturbed(figures) => "{extent}, {figure_summary(log, figures)} (undisturbed)"
-    :disturbed(kinds) => "{extent} ({kinds.map(kind => kind.short_label).join(", ")})"
+    :disturbed(kinds) => "{extent} ({kinds.map(kind => kind.row_label).join(", ")})"
   }
 }
 

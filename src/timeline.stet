@@ -137,7 +137,7 @@ pub fn legend(left: F64, baseline: F64, found: Analysis) -> Html {
   var entries: List<(Str, Str)> = [("window", "measuring window"), ("outside", "other cycles")]
   if found.defrost_share is not none { entries.insert(1, ("stretch", "measured defrost stretch")) }
   var parts = List<Html>(), x = left
-  for (class, words) in entries + Kind.all.map(kind => (kind.name, kind.label)) {
+  for (class, words) in entries + Kind.all.map(kind => (kind.name, kind.legend_label)) {
     parts.push(legend_entry(x, baseline, class, words))
     x += entry_width(words)
   }

@@ -101,7 +101,7 @@ test "an uneven log's listed cycles match its rows and its window" (plateaus: Li
     tenths = ((log.readings[end].time - log.readings[first].time).seconds() + 3) / 6
     head = "Cycle    {at + 1}: lines {first + 2} to {end + 2}, {tenths / 10}.{tenths % 10} min"
     if found.cycles[at].condition is :disturbed(kind) {
-      expect row.starts_with("{head} (") and row.contains(kind.short_label)
+      expect row.starts_with("{head} (") and row.contains(kind.row_label)
       continue
     }
 

@@ -1,5 +1,5 @@
-// Lemmas for the claims in disturbances.stet.
-part of disturbances
+// Lemmas for the claims in doors.stet.
+part of doors
 
 // These are low points before reading `end`, in order, with no heating or gap from them to `last`.
 spec fn are_low_points(probe: Probe, recent: [(Size, Celsius)], last: Int, end: Int) -> Bool {
