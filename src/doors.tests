@@ -1,7 +1,7 @@
 import ./disturbances { spans_in }
 import ./log_file
-import ./logs { Reading }
-import ./sketches { sketch, span }
+import ./logs { Reading, marked_spans }
+import ./sketches { Cabinet, sketch, span }
 
 fn with_shelf(temperatures: [Celsius], step: Duration = 1m) -> TestLog {
   var log = sketch(".".repeat(temperatures.size), step)
@@ -44,6 +44,19 @@ test "any one shelf can show an opening" {
   var log = log_file.parse("time,power,a,b,c\n0,2,4,4,4\n60,2,4,4,4\n120,2,4,4,4\n")
   log.readings[2].shelves[each(0..3)] = 5
   expect spans_in(log, :door) == [span(1, 2)]
+}
+
+test "what the switch and the shelves show is one opening wherever it touches" {
+  var log = sketch(".D.......", cabinet: Cabinet { shelves: [("a", 4), ("b", 4)] })
+  log.readings[3].shelves[each(0, 1)] = 5
+  log.readings[5].shelves[each(0, 1)] = 5
+  expect spans_in(log, :door) == [span(0, 3), span(4, 5)]
+
+  // This rise on the second shelf ends with the later opening, and reaches back to the earlier.
+  log.readings[3].shelves = [5, 4]
+  log.readings[4].shelves = [4, 4.5]
+  log.readings[5].shelves = [5, 5]
+  expect spans_in(log, :door) == [span(0, 5)]
 }
 
 type Quarters = Int where 0 <= it <= 6

@@ -1,6 +1,51 @@
 // Lemmas for the claims in doors.stet.
 part of doors
 
+// One of the first `shelves` shelves shows, before reading `end`, that the door is open in the
+// step.
+spec fn is_seen_warming(
+  log: TestLog,
+  loads: [Load],
+  sensitivity: Sensitivity,
+  shelves: Int,
+  step: Int,
+  end: Int,
+) -> Bool {
+  any shelf in 0..shelves {
+    Probe { log, shelf, loads, sensitivity }.is_warming(step, end)
+  }
+}
+
+// The switch or any shelf shows that, before reading `end`.
+spec fn is_seen_open(
+  log: TestLog,
+  loads: [Load],
+  sensitivity: Sensitivity,
+  step: Int,
+  end: Int,
+) -> Bool {
+  is_seen_warming(log, loads, sensitivity, log.shelf_names.size, step, end)
+    or (0 <= step < min(end, log.readings.size) - 1
+      and (log.readings[step].is_door_open == true or log.readings[step + 1].is_door_open == true))
+}
+
+// Each shelf has its low points from the readings before `at`.
+spec fn are_ready(
+  log: TestLog,
+  loads: [Load],
+  sensitivity: Sensitivity,
+  shelves: [LowPoints],
+  at: Int,
+) -> Bool {
+  shelves.size == log.shelf_names.size and every shelf, recent in shelves {
+    is_ready(Probe { log, shelf, loads, sensitivity }, recent.items(), at)
+  }
+}
+
+spec fn is_ready(probe: Probe, recent: [(Size, Celsius)], at: Int) -> Bool {
+  are_low_points(probe, recent, at - 1, at) and has_low_points(probe, recent, at - 1, at)
+}
+
 // These are low points before reading `end`, in order, with no heating or gap from them to `last`.
 spec fn are_low_points(probe: Probe, recent: [(Size, Celsius)], last: Int, end: Int) -> Bool {
   (every item in recent {
