@@ -17,6 +17,19 @@ test "a possible recovery is drawn as recovery, and the key says so" {
   expect picture.contains(">recovery or possible recovery<")
 }
 
+test "a cycle has the color of whatever disturbs it first" {
+  (marks, class) = each(
+    ("####..D..t..^^^^^...", "door"),
+    ("####..t..D..^^^^^...", "missing"),
+    ("####^^^^^..t..D...", "defrost"),
+    ("####..Dt...", "door"),
+    ("####..tD...", "missing"),
+  )
+  picture = drawn(sketch("{opening}{marks}####."))
+  lines = picture.lines().filter(line => line.contains("'line overlaid"))
+  expect lines.size == 2 and lines.all(line => line.contains("'line overlaid {class}'"))
+}
+
 test "the daily energy is shown" {
   expect drawn(sketch("{opening}{usual.repeat(4)}")).contains(">0.989 kWh/day<")
 }
