@@ -70,8 +70,9 @@ spec fn is_judged_fairly(
 ) -> Bool {
   Span { first, end } = cycle.span
   match cycle.condition {
-    :disturbed(kind) => any step in first..end {
-      is_disturbed_by(log, activity, sensitivity, kind, step)
+    :disturbed(kinds) => kinds.size > 0 and every kind: Kind {
+      kinds.has(kind)
+        == any step in first..end { is_disturbed_by(log, activity, sensitivity, kind, step) }
     }
     :clean(_) => every step in first..end {
       every kind: Kind { not is_disturbed_by(log, activity, sensitivity, kind, step) }
@@ -103,7 +104,7 @@ pub fn analyze(log: TestLog, settings: Settings) -> Analysis {
   // The times and means that the limits judge are those of the log's readings.
   claim every cycle in result.cycles { cycle.is_true_to(log, result.disturbances) }
 
-  // A cycle is called disturbed just if the readings show it, and by something that they show.
+  // A cycle is called disturbed just if the readings show it, and by just what they show.
   claim every cycle in result.cycles {
     is_judged_fairly(log, result.activity, settings.sensitivity, cycle)
   }

@@ -1,5 +1,5 @@
 // Cuts a log into compressor cycles, and averages each one.
-import ./disturbances { Disturbance, Kind, is_undisturbed }
+import ./disturbances { Disturbance, Kind, are_kinds_in, is_undisturbed, kinds_in }
 import ./logs { Celsius, Span, TestLog, Thousandths, Watts }
 
 // Means over time, so that uneven steps don't sway them.
@@ -24,7 +24,8 @@ pub spec fn is_rounded(quotient: Int, total: Int, divisor: Int) -> Bool {
   divisor > 0 and -divisor < (quotient * divisor - total) * 2 <= divisor
 }
 
-pub type Condition = clean(Averages) | disturbed(Kind)
+// A disturbed cycle has every kind that it holds any of, the earliest first.
+pub type Condition = clean(Averages) | disturbed(List<Kind>)
 
 // A cycle lasts from one compressor start to the next.
 pub data Cycle { span: Span, start: Duration, end: Duration, condition: Condition }
@@ -37,9 +38,7 @@ pub spec fn Cycle.is_true_to(self, log: TestLog, found: [Disturbance]) -> Bool {
     and match @condition {
       :clean(means) => means.are_true_to(log, @span)
         and every step in @span.first..@span.end { is_undisturbed(found, step) }
-      :disturbed(kind) => any other in found {
-        other.kind == kind and other.span.first < @span.end and @span.first < other.span.end
-      }
+      :disturbed(kinds) => kinds.size > 0 and are_kinds_in(found, @span, kinds)
     }
 }
 
@@ -54,6 +53,7 @@ pub spec fn are_in_order(all: [Cycle]) -> Bool {
 
 // What comes before the first start or after the last one isn't a complete cycle.
 pub fn cut(log: TestLog, starts: [Size], found: [Disturbance]) -> List<Cycle> {
+  proved require logs.is_rising(starts) and disturbances.begin_in_order(found)
   claim result.size == max(starts.size - 1, 0)
   claim every at, cycle in result {
     cycle.span.first == starts[at] and cycle.span.end == starts[at + 1]
@@ -61,20 +61,38 @@ pub fn cut(log: TestLog, starts: [Size], found: [Disturbance]) -> List<Cycle> {
 
   claim every cycle in result { cycle.is_true_to(log, found) }
 
-  var cycles = List<Cycle>()
+  // A log can have very many disturbances, so a cycle looks only at those that are under way.
+  var cycles = List<Cycle>(), under_way = List<Disturbance>(), begun: Size = 0
   for next in 1..starts.size {
-    cycles.push(cycle_at(log, Span { first: starts[next - 1], end: starts[next] }, found))
+    invariant begun <= found.size and every item in under_way { found.has(item) }
+    invariant every at in 0..begun {
+      if found[at].span.end > starts[next - 1] { under_way.has(found[at]) }
+    }
+
+    span = Span { first: starts[next - 1], end: starts[next] }
+    while found.get(begun) is some(item) and item.span.first < span.end {
+      under_way.push(item)
+      begun += 1
+    }
+
+    kinds = kinds_in(under_way, span)
+    prove are_kinds_in(found, span, kinds)
+    cycles.push(cycle_at(log, span, kinds))
+    under_way.retain(item => item.span.end > span.end)
   }
 
   cycles
 }
 
-fn cycle_at(log: TestLog, span: Span, found: [Disturbance]) -> Cycle {
-  claim result.span == span and result.is_true_to(log, found)
+fn cycle_at(log: TestLog, span: Span, take kinds: List<Kind>) -> Cycle {
+  claim result.span == span and every found: List<Disturbance> {
+    if are_kinds_in(found, span, old kinds) { result.is_true_to(log, found) }
+  }
 
-  condition: Condition = match found.first_where(disturbance => disturbance.span.overlaps(span)) {
-    some(disturbance) => :disturbed(disturbance.kind)
-    none => :clean(averages(log, span))
+  condition: Condition = if kinds.is_empty() {
+    :clean(averages(log, span))
+  } else {
+    :disturbed(kinds)
   }
 
   Cycle { span, start: log.readings[span.first].time, end: log.readings[span.end].time, condition }

@@ -15,7 +15,7 @@ test "cycles run from start to start, and the ends of the log are left out" {
 
 fn disturbed_by(first: Size, end: Size) -> List<Bool> {
   door = Disturbance { kind: :door, span: span(first, end) }
-  cut(sketch(marks), starts, [door]).map(cycle => cycle.condition == :disturbed(:door))
+  cut(sketch(marks), starts, [door]).map(cycle => cycle.condition == :disturbed([:door]))
 }
 
 test "a disturbance spoils just the cycles that share a step with it" {
@@ -23,6 +23,17 @@ test "a disturbance spoils just the cycles that share a step with it" {
   expect disturbed_by(7, 8) == [false, true]
   expect disturbed_by(6, 8) == [true, true]
   expect disturbed_by(0, 3) == [false, false]
+}
+
+test "a cycle has each kind that it holds once, the earliest first" {
+  found = [
+    Disturbance { kind: :missing, span: span(0, 9) },
+    Disturbance { kind: :door, span: span(3, 4) },
+    Disturbance { kind: :door, span: span(5, 7) },
+    Disturbance { kind: :defrost, span: span(6, 8) },
+  ]
+  expect cut(sketch(marks), starts, found).map(cycle => cycle.condition)
+    == [:disturbed([:missing, :door, :defrost]), :disturbed([:missing, :defrost])]
 }
 
 test "averages weigh each reading by its step" {

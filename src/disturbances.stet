@@ -48,9 +48,48 @@ pub spec fn is_found(found: [Disturbance], kind: Kind, step: Int) -> Bool {
   any disturbance in found { disturbance.kind == kind and disturbance.span.holds(step) }
 }
 
-// The result is in order of time. Disturbances may overlap.
+pub spec fn is_found_in(found: [Disturbance], kind: Kind, first: Int, end: Int) -> Bool {
+  any step in first..end { is_found(found, kind, step) }
+}
+
+pub spec fn begin_in_order(found: [Disturbance]) -> Bool {
+  every later in 0..found.size {
+    every earlier in 0..later { found[earlier].span.first <= found[later].span.first }
+  }
+}
+
+// These are the kinds that the span holds any of.
+pub spec fn are_kinds_in(found: [Disturbance], span: Span, kinds: [Kind]) -> Bool {
+  every kind: Kind {
+    kinds.has(kind) == is_found_in(found, kind, span.first, span.end)
+  }
+}
+
+// Each kind is there once, in the order in which they first come.
+pub fn kinds_in(found: [Disturbance], span: Span) -> List<Kind> {
+  claim are_kinds_in(found, span, result)
+
+  var kinds = List<Kind>()
+  for at, item in found {
+    invariant every kind: Kind {
+      kinds.has(kind)
+        == any done in 0..at { found[done].kind == kind and found[done].span.overlaps(span) }
+    }
+
+    if item.span.overlaps(span) { kinds.push_unique(item.kind) }
+  }
+
+  prove every item in found {
+    if item.span.overlaps(span) { is_found(found, item.kind, max(item.span.first, span.first)) }
+  }
+
+  kinds
+}
+
+// Disturbances may overlap.
 pub fn find(log: TestLog, activity: Activity, sensitivity: Sensitivity) -> List<Disturbance> {
   proved require are_in_order(activity.runs) and logs.are_apart(activity.defrosts)
+  claim begin_in_order(result)
   claim if (every span in activity.defrosts { span.first < span.end }) {
     every disturbance in result { disturbance.span.first < disturbance.span.end }
   }
@@ -79,6 +118,7 @@ fn in_order(
   openings: [Span],
   holes: [Span],
 ) -> List<Disturbance> {
+  claim begin_in_order(result)
   claim every item in result {
     defrosts.has(item.span)
       or recovering.has(item.span)

@@ -281,6 +281,15 @@ pub proof fn a_quiet_log_is_undisturbed(log: TestLog, settings: Settings) {
     } by {
       quiet_step_is_undisturbed(log, settings, found.activity, kind, step)
     }
+
+    // A disturbed cycle would have a first kind, and a step that shows it.
+    prove every cycle in found.cycles {
+      if cycle.condition is :disturbed(kinds) {
+        kinds.size > 0 and any step in cycle.span.first..cycle.span.end {
+          is_disturbed_by(log, found.activity, settings.sensitivity, kinds[0], step)
+        }
+      }
+    }
   }
 }
 

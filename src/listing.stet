@@ -1,7 +1,7 @@
 // Gathers each complete cycle's figures, for --list-cycles.
 import ./analysis { Analysis }
 import ./cycles { Averages, is_daily_energy, is_rounded, nearest_quotient }
-import ./disturbances { Disturbance, Kind }
+import ./disturbances { Kind }
 import ./logs { Span, Tenths, TestLog, Thousandths }
 
 // There's a daily energy only if the log has a window.
@@ -29,21 +29,14 @@ spec fn Status.is_true_to(self, log: TestLog, found: Analysis, at: Int) -> Bool 
       and cycle.condition == :clean(figures.means)
       and (figures.kwh_per_day is not none) == (found.outcome is :measured(_))
       and if figures.kwh_per_day is some(kwh) { is_daily_energy(log, cycle.span, kwh) }
-    :disturbed(kinds) =>
-      cycle.condition is :disturbed(_) and are_kinds_in(found.disturbances, cycle.span, kinds)
+    :disturbed(listed) => cycle.condition is :disturbed(kinds) and is_listing_of(kinds, listed)
   }
 }
 
-pub spec fn is_kind_in(found: [Disturbance], span: Span, kind: Kind) -> Bool {
-  any other in found {
-    other.kind == kind and other.span.first < span.end and span.first < other.span.end
-  }
-}
-
-// These are the kinds that the span holds any of, each once and in order.
-spec fn are_kinds_in(found: [Disturbance], span: Span, kinds: [Kind]) -> Bool {
-  (every kind: Kind { kinds.has(kind) == is_kind_in(found, span, kind) })
-    and every at in 1..kinds.size { Int(kinds[at - 1]) < Int(kinds[at]) }
+// The same kinds are listed, each once and in the order of their table.
+spec fn is_listing_of(kinds: [Kind], listed: [Kind]) -> Bool {
+  (every kind: Kind { listed.has(kind) == kinds.has(kind) })
+    and every at in 1..listed.size { Int(listed[at - 1]) < Int(listed[at]) }
 }
 
 pub fn entries(log: TestLog, found: Analysis) -> List<Entry> {
@@ -72,7 +65,7 @@ fn entry_at(log: TestLog, found: Analysis, at: Size) -> Entry {
       figures = Figures { means, kwh_per_day }
       if found.is_in_window(at) { :in_window(figures) } else { :undisturbed(figures) }
     }
-    :disturbed(_) => :disturbed(kinds_in(found.disturbances, span))
+    :disturbed(kinds) => :disturbed(Kind.all.filter(kind => kinds.has(kind)))
   }
 
   Entry {
@@ -81,12 +74,4 @@ fn entry_at(log: TestLog, found: Analysis, at: Size) -> Entry {
     minutes: Tenths.units(nearest_quotient(log.duration(span).micros() * 10, 1m.micros())),
     status,
   }
-}
-
-// A cycle's condition names only its first disturbance, so this looks for all of them.
-fn kinds_in(found: [Disturbance], span: Span) -> List<Kind> {
-  claim are_kinds_in(found, span, result)
-
-  held = found.filter(disturbance => disturbance.span.overlaps(span))
-  Kind.all.filter(kind => held.any(disturbance => disturbance.kind == kind))
 }

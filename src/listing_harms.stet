@@ -51,14 +51,4 @@ pub proof fn a_row_names_what_its_readings_show(
       is_disturbed_by(log, found.activity, settings.sensitivity, kind, step)
     }
   }
-
-  if analyze(log, settings) returns found and found.cycles.get(at) is some(cycle) {
-    overlaps_share_a_step(
-      log, found.activity, settings.sensitivity, found.disturbances, cycle.span, kind,
-    )
-    if listing.entries(log, found) returns entries {
-      prove (entries[at].status is :disturbed(kinds) and kinds.has(kind))
-        == listing.is_kind_in(found.disturbances, cycle.span, kind)
-    }
-  }
 }

@@ -35,7 +35,8 @@ pub fn Reading.is_complete(self) -> Bool {
 // The time from reading `first` to reading `end`, which is the steps `first..end`.
 pub data Span { first: Size, end: Size } where first <= end
 
-pub fn Span.overlaps(self, other: Span) -> Bool { @first < other.end and other.first < @end }
+// Whether the two share a step.
+pub fn Span.overlaps(self, other: Span) -> Bool { max(@first, other.first) < min(@end, other.end) }
 
 pub spec fn Span.holds(self, step: Int) -> Bool { @first <= step < @end }
 

@@ -1,7 +1,7 @@
 // What counts as a side, a stretch and its extra. Only claims use this module, and it calls none of
 // the code that it judges.
 import ./cycles { Averages, Cycle, degree_time, nanojoules_used }
-import ./disturbances { Disturbance, Kind, is_found }
+import ./disturbances { Disturbance, is_found_in }
 import ./logs { Span, TestLog }
 import ./stretches { Defrost, Finding, Obstacle, Stretch }
 import ./window { Limits, are_alike }
@@ -67,10 +67,6 @@ pub spec fn is_stretch(sides: [Span], defrost: Span, span: Span) -> Bool {
     and every side in sides {
       not (span.first < side.end <= defrost.first) and not (defrost.end <= side.first < span.end)
     }
-}
-
-pub spec fn is_found_in(found: [Disturbance], kind: Kind, first: Int, end: Int) -> Bool {
-  any step in first..end { is_found(found, kind, step) }
 }
 
 pub spec fn first_obstacle(found: [Disturbance], defrost: Span, span: Span) -> Obstacle? {

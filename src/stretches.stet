@@ -1,10 +1,10 @@
 // Measures each defrost, over the stretch between the settled cycles on its two sides.
 import ./cycles { Averages, Cycle }
-import ./disturbances { Disturbance, Kind }
+import ./disturbances { Disturbance, kinds_in }
 import ./logs { Span, TestLog }
 import ./stretch_rules {
-  are_sides, first_obstacle, has_true_extra, is_found_in, is_settled, is_settled_after,
-  is_settled_before, is_stretch, is_true_finding, measured_among,
+  are_sides, first_obstacle, has_true_extra, is_settled, is_settled_after, is_settled_before,
+  is_stretch, is_true_finding, measured_among,
 }
 import ./window { Limits }
 
@@ -120,31 +120,19 @@ fn side_start_after(log: TestLog, sides: [Span], at: Size, within: Duration) -> 
   if log.duration(Span { first: at, end: side.first }) <= within { side.first } else { none }
 }
 
-// This can't go by the cycles' conditions, since each names only its cycle's first disturbance.
 fn obstacle_in(found: [Disturbance], stretch: Span, defrost: Span) -> Obstacle? {
   claim result == first_obstacle(found, defrost, stretch)
 
-  if holds(found, :missing, stretch) { return :missing_data }
-  if holds(found, :door, stretch) { return :door_opening }
+  kinds = kinds_in(found, stretch)
+  if kinds.has(:missing) { return :missing_data }
+  if kinds.has(:door) { return :door_opening }
   before = Span { first: stretch.first, end: defrost.first }
   after = Span { first: defrost.end, end: stretch.end }
-  if holds(found, :defrost, before) or holds(found, :defrost, after) { return :another_defrost }
-  none
-}
-
-fn holds(found: [Disturbance], kind: Kind, span: Span) -> Bool {
-  claim result == is_found_in(found, kind, span.first, span.end)
-
-  prove every other in found {
-    if other.kind == kind and max(other.span.first, span.first) < min(other.span.end, span.end) {
-      disturbances.is_found(found, kind, max(other.span.first, span.first))
-    }
+  if kinds_in(found, before).has(:defrost) or kinds_in(found, after).has(:defrost) {
+    return :another_defrost
   }
 
-  found.any(
-    other => other.kind == kind
-      and max(other.span.first, span.first) < min(other.span.end, span.end)
-  )
+  none
 }
 
 fn extra_in(log: TestLog, span: Span, steady: Averages) -> Extra {

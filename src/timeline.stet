@@ -10,12 +10,12 @@ const shelf_colors = 6  // as many as style.html has
 
 pub fn shelf_class(shelf: Size) -> Text { "shelf{shelf % shelf_colors}" }
 
-// The class that colors a cycle by what became of it.
+// The class that colors a cycle by what became of it, or by whatever disturbed it first.
 pub fn cycle_class(found: Analysis, cycle: Size) -> Text {
   if found.is_in_window(cycle) { return "window" }
   match found.cycles[cycle].condition {
     :clean(_) => "outside"
-    :disturbed(kind) => kind.name
+    :disturbed(kinds) => kinds[0].name
   }
 }
 

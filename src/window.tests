@@ -39,7 +39,7 @@ test "a window has to be long enough in both cycles and time" {
 }
 
 test "a disturbed cycle splits the log, and the later of two equal runs wins" {
-  disturbed: Condition = :disturbed(:door)
+  disturbed: Condition = :disturbed([:door])
   expect search([clean(40), clean(40), disturbed, clean(40), clean(40)]) == run(3, 4)
 }
 
@@ -93,7 +93,7 @@ test "the search matches trying every run" (drawn: List<Drawn>, min_cycles: Few)
 
   all = timeline(drawn.map(cycle => {
     averaged = clean(Thousandths(100 + cycle.watts), Thousandths.units(cycle.tenths * 100))
-    (Int(cycle.hours), if cycle.luck == 7 { Condition.disturbed(:door) } else { averaged })
+    (Int(cycle.hours), if cycle.luck == 7 { Condition.disturbed([:door]) } else { averaged })
   }))
 
   expect longest_stable(all, Limits { ..lab, min_cycles }) == expected

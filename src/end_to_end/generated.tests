@@ -100,8 +100,8 @@ test "an uneven log's listed cycles match its rows and its window" (plateaus: Li
     (first, end) = (starts[at], starts[at + 1])
     tenths = ((log.readings[end].time - log.readings[first].time).seconds() + 3) / 6
     head = "Cycle    {at + 1}: lines {first + 2} to {end + 2}, {tenths / 10}.{tenths % 10} min"
-    if found.cycles[at].condition is :disturbed(kind) {
-      expect row.starts_with("{head} (") and row.contains(kind.row_label)
+    if found.cycles[at].condition is :disturbed(kinds) {
+      expect row.starts_with("{head} (") and kinds.all(kind => row.contains(kind.row_label))
       continue
     }
 

@@ -82,7 +82,6 @@ proof fn true_finds_judge_fairly(
   cycle: Cycle,
 ) {
   require cycle.is_true_to(log, found), cycle.span.first < cycle.span.end
-  require every other in found { other.span.first < other.span.end }
   require every step in 0..log.readings.size - 1 {
     every kind: Kind {
       is_found(found, kind, step) == is_disturbed_by(log, activity, sensitivity, kind, step)
@@ -90,34 +89,4 @@ proof fn true_finds_judge_fairly(
   }
 
   claim is_judged_fairly(log, activity, sensitivity, cycle)
-
-  prove every other in found {
-    if other.span.overlaps(cycle.span) {
-      is_found(found, other.kind, max(other.span.first, cycle.span.first))
-    }
-  }
-}
-
-proof fn overlaps_share_a_step(
-  log: TestLog,
-  activity: Activity,
-  sensitivity: Sensitivity,
-  found: [Disturbance],
-  span: Span,
-  kind: Kind,
-) {
-  require span.first < span.end
-  require every other in found { other.span.first < other.span.end }
-  require every step in span.first..span.end {
-    is_found(found, kind, step) == is_disturbed_by(log, activity, sensitivity, kind, step)
-  }
-
-  claim listing.is_kind_in(found, span, kind)
-    == any step in span.first..span.end { is_disturbed_by(log, activity, sensitivity, kind, step) }
-
-  prove every other in found {
-    if other.span.overlaps(span) {
-      is_found(found, other.kind, max(other.span.first, span.first))
-    }
-  }
 }
