@@ -17,6 +17,9 @@ pub data Signature {
 } where compressor_power < heater_power
 
 // What's drawing power during a step. A surge is as high as the heater, but too brief to be it.
+//
+// A step's level is its load as far as its own reading can tell, so it's never the heater. The
+// loads are the levels with the heater put in for each defrost.
 pub type Load = unknown | idle | compressor | surge | heater
 
 // `is_start` is false if the compressor wasn't seen to start from rest: the run opens the log,
@@ -31,7 +34,7 @@ pub data Activity {
   spikes: List<Span>,
 }
 
-// All of the span's readings reach the compressor's power, and they stretch over min_run or more.
+// All of the span's readings reach the compressor's power, and they last min_run or more.
 pub spec fn is_sustained(log: TestLog, span: Span, signature: Signature) -> Bool {
   span.first < span.end < log.readings.size
     and log.readings[span.end - 1].time - log.readings[span.first].time >= signature.min_run
@@ -93,9 +96,9 @@ pub fn recognize(log: TestLog, signature: Signature, max_step: Duration) -> Acti
   claim are_true_starts(meter, result.starts())
   claim every run in result.runs { is_sustained(log, run.span, signature) }
 
-  var loads = levels(log, signature, max_step)
-  defrosts = find_defrosts(log, signature, max_step)
-  mark_heater(edit loads, defrosts)
+  profile = Profile(log, signature, max_step)
+  defrosts = profile.defrosts()
+  loads = with_heater(profile.levels, defrosts)
   prove are_true_loads(meter, loads)
 
   var runs = List<Run>(), spikes = List<Span>()
@@ -115,51 +118,55 @@ pub fn recognize(log: TestLog, signature: Signature, max_step: Duration) -> Acti
     spikes += surges_after_inrush(loads, burst)
   }
 
-  possible_ends = possible_defrost_ends(log, signature, max_step)
+  possible_ends = profile.possible_defrost_ends()
   activity = Activity { loads, defrosts, possible_ends, runs, spikes }
   proof true_runs_give_true_starts(meter, activity)
   activity
 }
 
-fn mark_heater(edit loads: [Load], defrosts: [Span]) {
-  claim every step, load in loads {
-    load == if covers(defrosts, step) { :heater } else { (old loads)[step] }
+fn with_heater(levels: [Load], defrosts: [Span]) -> List<Load> {
+  claim result.size == levels.size and every step, load in result {
+    load == if covers(defrosts, step) { :heater } else { levels[step] }
   }
 
+  var loads = copy levels
   for defrost in defrosts {
     for step in defrost.first..defrost.end { loads[step] = :heater }
   }
+
+  loads
 }
 
-spec fn are_levels(meter: Meter, loads: [Load]) -> Bool {
-  loads.size == meter.log.readings.size - 1
-    and every step, load in loads { load == meter.level(step) }
+// A log with each step's level, from which its defrosts are found.
+type Profile { log: read TestLog, signature: Signature, max_step: Duration, levels: List<Load> }
+  claim @levels.size == @log.readings.size - 1
+    and every step, level in @levels { level == @meter().level(step) }
+
+spec fn Profile.meter(self) -> Meter {
+  Meter { log: @log, signature: @signature, max_step: @max_step }
 }
 
-fn levels(log: TestLog, signature: Signature, max_step: Duration) -> List<Load> {
-  claim are_levels(Meter { log, signature, max_step }, result)
-
-  List.filled_by(log.step_count(), step => level(log, step, signature, max_step))
+fn Profile.new(log: TestLog, signature: Signature, max_step: Duration) -> Profile {
+  levels = List.filled_by(log.step_count(), step => level_of(log, step, signature, max_step))
+  Profile { log, signature, max_step, levels }
 }
 
-// The load as far as one reading can tell, which is never the heater.
-fn level(log: TestLog, step: Size, signature: Signature, max_step: Duration) -> Load {
+fn level_of(log: TestLog, step: Size, signature: Signature, max_step: Duration) -> Load {
   if log.is_gap(step, max_step) { return :unknown }
   power = log.readings[step].power else return :unknown
   if power >= signature.heater_power { return :surge }
   if power >= signature.compressor_power { :compressor } else { :idle }
 }
 
-fn find_defrosts(log: TestLog, signature: Signature, max_step: Duration) -> List<Span> {
-  spec meter = Meter { log, signature, max_step }
+fn Profile.defrosts(self) -> List<Span> {
+  spec meter = @meter()
   claim are_true_defrosts(meter, result)
 
-  spells = heating_spells(log, signature, max_step)
-  loads = levels(log, signature, max_step)
-  defrosts = spells.filter(spell => is_long_enough(log, loads, spell, signature.min_defrost))
+  spells = @heating_spells()
+  defrosts = spells.filter(spell => @is_long_enough(spell))
   prove every span in defrosts { meter.is_defrost(span.first, span.end) }
-  prove every first in 0..log.readings.size {
-    every end in 0..log.readings.size {
+  prove every first in 0..@log.readings.size {
+    every end in 0..@log.readings.size {
       if meter.is_defrost(first, end) {
         any span in defrosts { span.first <= first and end <= span.end }
       }
@@ -172,18 +179,12 @@ fn find_defrosts(log: TestLog, signature: Signature, max_step: Duration) -> List
 }
 
 // A train of spikes can last as long as a defrost, but it's on for little of that time.
-fn is_long_enough(log: TestLog, loads: [Load], spell: Span, min_defrost: Duration) -> Bool {
-  claim every meter: Meter {
-    if meter.log == log
-        and are_levels(meter, loads)
-        and meter.signature.min_defrost == min_defrost {
-      meter.is_defrost(spell.first, spell.end)
-        == (result and meter.is_heating(spell.first, spell.end))
-    }
-  }
+fn Profile.is_long_enough(self, spell: Span) -> Bool {
+  claim @meter().is_defrost(spell.first, spell.end)
+    == (result and @meter().is_heating(spell.first, spell.end))
 
-  time_on = log.duration(spell) - time_below_heater(log, loads, spell)
-  log.duration(spell) >= min_defrost and time_on * 2 >= min_defrost
+  time_on = @log.duration(spell) - @time_below_heater(spell)
+  @log.duration(spell) >= @signature.min_defrost and time_on * 2 >= @signature.min_defrost
 }
 
 // The spans hold every surge before `end`, and the heater is off for min_rest between any two.
@@ -200,14 +201,13 @@ spec fn are_spells(meter: Meter, spells: [Span], end: Int) -> Bool {
 
 // Surges that are less than a rest apart count as one, since a heater may be pulsed. Missing data
 // is no rest, or one lost row could hide a defrost, and let its recovery into the window.
-fn heating_spells(log: TestLog, signature: Signature, max_step: Duration) -> List<Span> {
-  spec meter = Meter { log, signature, max_step }
-  claim are_spells(meter, result, log.readings.size - 1)
+fn Profile.heating_spells(self) -> List<Span> {
+  spec meter = @meter()
+  claim are_spells(meter, result, @log.readings.size - 1)
 
-  loads = levels(log, signature, max_step)
-  surges = marked_spans(loads.map(load => load is :surge))
+  surges = marked_spans(@levels.map(level => level is :surge))
   prove every surge in surges { meter.is_heating(surge.first, surge.end) }
-  prove every step in 0..log.readings.size - 1 {
+  prove every step in 0..@log.readings.size - 1 {
     if meter.level(step) is :surge { covers(surges, step) }
   }
 
@@ -222,8 +222,7 @@ fn heating_spells(log: TestLog, signature: Signature, max_step: Duration) -> Lis
     }
 
     if spells.last() is some(spell)
-        and time_below_heater(log, loads, Span { first: spell.end, end: surge.first })
-          < signature.min_rest {
+        and @time_below_heater(Span { first: spell.end, end: surge.first }) < @signature.min_rest {
       proof brief_pause_joins(meter, spell, surge)
       spells[spells.size - 1] = Span { first: spell.first, end: surge.end }
     } else {
@@ -234,33 +233,28 @@ fn heating_spells(log: TestLog, signature: Signature, max_step: Duration) -> Lis
   spells
 }
 
-fn time_below_heater(log: TestLog, loads: [Load], span: Span) -> Duration {
-  claim every meter: Meter {
-    if meter.log == log and are_levels(meter, loads) {
-      result == meter.time_below_heater(span.first, span.end)
-    }
-  }
+fn Profile.time_below_heater(self, span: Span) -> Duration {
+  claim result == @meter().time_below_heater(span.first, span.end)
 
   var total = 0s
   for step in span.first..span.end {
-    if loads[step] is :idle | :compressor { total += log.step_time(step) }
+    if @levels[step] is :idle | :compressor { total += @log.step_time(step) }
   }
 
   total
 }
 
 // The log's start can hide a defrost. So can unknown power, together with any heating beside it.
-fn possible_defrost_ends(log: TestLog, signature: Signature, max_step: Duration) -> List<Size> {
-  spec meter = Meter { log, signature, max_step }
+fn Profile.possible_defrost_ends(self) -> List<Size> {
+  spec meter = @meter()
   claim are_possible_ends(meter, result)
 
-  loads = levels(log, signature, max_step)
-  stretches = marked_spans(loads.map(load => load is :unknown | :surge))
-  possible = stretches.filter(stretch => log.duration(stretch) >= signature.min_defrost)
-  proof long_stretches_hold_the_ends(meter, stretches, possible)
+  suspects = marked_spans(@levels.map(level => level is :unknown | :surge))
+  possible = suspects.filter(suspect => @log.duration(suspect) >= @signature.min_defrost)
+  proof long_suspects_hold_the_ends(meter, suspects, possible)
 
   var ends: List<Size> = [0]
-  for index, stretch in possible {
+  for index, suspect in possible {
     invariant every at: Size {
       ends.has(at)
         == (at == 0
@@ -268,24 +262,24 @@ fn possible_defrost_ends(log: TestLog, signature: Signature, max_step: Duration)
             and any done in 0..index { possible[done].first < at <= possible[done].end }))
     }
 
-    ends += ends_of_unknown_power(loads, stretch)
+    ends += @ends_of_unknown_power(suspect)
   }
 
   ends
 }
 
-fn ends_of_unknown_power(loads: [Load], span: Span) -> List<Size> {
+fn Profile.ends_of_unknown_power(self, span: Span) -> List<Size> {
   claim every at: Size {
     result.has(at)
       == (span.first < at <= span.end
-        and at < loads.size
-        and loads[at - 1] is :unknown
-        and loads[at] is not :unknown)
+        and at < @levels.size
+        and @levels[at - 1] is :unknown
+        and @levels[at] is not :unknown)
   }
 
   var ends = List<Size>()
-  for at in span.first + 1..min(span.end + 1, loads.size) {
-    if loads[at - 1] is :unknown and loads[at] is not :unknown { ends.push(at) }
+  for at in span.first + 1..min(span.end + 1, @levels.size) {
+    if @levels[at - 1] is :unknown and @levels[at] is not :unknown { ends.push(at) }
   }
 
   ends

@@ -51,16 +51,16 @@ proof fn longer_holds_more(meter: Meter, first: Int, from: Int, to: Int, end: In
   }
 }
 
-// Any possible defrost lies inside one of the unbroken stretches, which is then long enough too.
-proof fn long_stretches_hold_the_ends(meter: Meter, stretches: [Span], long: [Span]) {
+// Any possible defrost lies inside one of the suspects, which is then long enough too.
+proof fn long_suspects_hold_the_ends(meter: Meter, suspects: [Span], long: [Span]) {
   spec steps = meter.log.readings.size - 1
 
-  require are_apart(stretches), every span in stretches { span.end <= steps }
+  require are_apart(suspects), every span in suspects { span.end <= steps }
   require every step in 0..steps {
-    covers(stretches, step) == (meter.level(step) is :unknown | :surge)
+    covers(suspects, step) == (meter.level(step) is :unknown | :surge)
   }
 
-  require every span in stretches {
+  require every span in suspects {
     if meter.log.elapsed(span.first, span.end) >= meter.signature.min_defrost { long.has(span) }
   }
 
