@@ -1,10 +1,11 @@
 // Draws the cycles over one another, each from its own compressor start.
 import markup
 import ./analysis { Analysis }
+import ./colors
 import ./detail
 import ./logs { Reading, Span, TestLog, Thousandths, median }
 import ./plot { Area, Plot, Scale, label }
-import ./timeline
+import ./series
 
 // The power and the shelves share these corners equally. Each takes about 12 bytes.
 const max_corners = 216_000
@@ -16,7 +17,7 @@ pub fn power(area: Area, log: TestLog, found: Analysis) -> Html {
   title = "Cycles overlaid: power (W)"
   if found.cycles.is_empty() { return empty(area, title) }
   spans = shown_spans(log, found)
-  chart = Plot { area, across: minutes_scale(found), up: timeline.power_scale(log, found, spans) }
+  chart = Plot { area, across: minutes_scale(found), up: series.power_scale(log, found, spans) }
   "{chart.frame(title, "min")}{curves(chart, log, found, spans, reading => reading.power)}"
 }
 
@@ -24,7 +25,7 @@ pub fn temperatures(area: Area, log: TestLog, found: Analysis) -> Html {
   title = "Cycles overlaid: shelves (°C)"
   if found.cycles.is_empty() { return empty(area, title) }
   spans = shown_spans(log, found)
-  chart = Plot { area, across: minutes_scale(found), up: timeline.temperature_scale(log, spans) }
+  chart = Plot { area, across: minutes_scale(found), up: series.temperature_scale(log, spans) }
   layers = List.filled_by(log.shelf_names.size, shelf => {
     curves(chart, log, found, spans, reading => reading.shelves[shelf])
   })
@@ -40,12 +41,12 @@ fn curves(
   spans: [Span],
   value: fn(Reading) -> Thousandths?,
 ) -> Html {
-  sharp = spans.map(span => chart.curve(timeline.series(log, found, span, 1m, value)))
+  sharp = spans.map(span => chart.curve(series.points(log, found, span, 1m, value)))
   corners = max(max_corners / (log.shelf_names.size + 1), min_corners_per_cycle * spans.size)
   var under = List<Html>(), over = List<Html>()
   for cycle, curve in detail.limited(sharp, corners) {
     edit layer = if found.is_in_window(cycle) { over } else { under }
-    layer.push(curve.draw("line overlaid {timeline.cycle_class(found, cycle)}"))
+    layer.push(curve.draw("line overlaid {colors.cycle_class(found, cycle)}"))
   }
 
   "{under}{over}"

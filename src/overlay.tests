@@ -25,15 +25,15 @@ test "the sample's cycles lose no detail" {
   log = log_file.parse(sample.csv())
   found = analysis.analyze(log, Options { ignore: [], max_step: none }.settings(log))
   (area, spans) = (Area { ..square, width: 356.0, height: 264.0 }, shown_spans(log, found))
-  watts = Plot { area, across: minutes_scale(found), up: timeline.power_scale(log, found, spans) }
-  degrees = Plot { ..watts, up: timeline.temperature_scale(log, spans) }
+  watts = Plot { area, across: minutes_scale(found), up: series.power_scale(log, found, spans) }
+  degrees = Plot { ..watts, up: series.temperature_scale(log, spans) }
   drawn = power(area, log, found).text() + temperatures(area, log, found).text()
   for cycle, shown in spans {
-    class = "line overlaid {timeline.cycle_class(found, cycle)}"
-    powers = timeline.series(log, found, shown, 1m, reading => reading.power)
+    class = "line overlaid {colors.cycle_class(found, cycle)}"
+    powers = series.points(log, found, shown, 1m, reading => reading.power)
     expect drawn.contains(watts.curve(powers).draw(class).text())
     for shelf in 0..log.shelf_names.size {
-      points = timeline.series(log, found, shown, 1m, reading => reading.shelves[shelf])
+      points = series.points(log, found, shown, 1m, reading => reading.shelves[shelf])
       expect drawn.contains(degrees.curve(points).draw(class).text())
     }
   }

@@ -1,6 +1,7 @@
 // Lays out the SVG. Its colors and fonts are in style.html.
 import markup
 import ./analysis { Analysis }
+import ./legends
 import ./logs { TestLog }
 import ./overlay
 import ./plot { Area, label }
@@ -24,11 +25,11 @@ pub fn svg(name: Str, log: TestLog, found: Analysis) -> Text {
     page.draw("paper"),
     label(margin, 44.0, "title", "Refrigerator cycles: {name}"),
     label(margin, 68.0, "", summary),
-    timeline.legend(margin, 98.0, found),
+    legends.events(margin, 98.0, found),
     timeline.power_trace(row(140.0, 190.0), log, found),
     timeline.cycle_strip(row(360.0, 14.0), log, found),
     timeline.temperature_trace(row(420.0, 170.0), log, found),
-    timeline.shelf_legend(row(620.0, 12.0), log),
+    legends.shelves(row(620.0, 12.0), log),
     overlay.power(panel(0, panel_height), log, found),
     overlay.temperatures(panel(1, panel_height), log, found),
     result_card.draw(panel(2, panel_height), log, found),
