@@ -11,9 +11,6 @@ import ./timeline
 
 const style: Html = embed "style.html"
 
-// This is left out of a picture that has no use for it.
-const share_style: Html = "<style>.stretch \{ color: #1864ab }</style>\n"
-
 const margin = 64.0
 const inner_width = 1180.0
 
@@ -21,7 +18,7 @@ pub fn svg(name: Str, log: TestLog, found: Analysis) -> Text {
   panel_height = result_card.height(found)
   page = Area { left: 0.0, top: 0.0, width: 1280.0, height: 726.0 + panel_height }
   summary = "Cycles: {report.cycle_summary(found)}. Events: {report.event_summary(found)}."
-  var parts: List<Html> = [
+  parts: List<Html> = [
     page.draw("paper"),
     label(margin, 44.0, "title", "Refrigerator cycles: {name}"),
     label(margin, 68.0, "", summary),
@@ -34,7 +31,6 @@ pub fn svg(name: Str, log: TestLog, found: Analysis) -> Text {
     overlay.temperatures(panel(1, panel_height), log, found),
     result_card.draw(panel(2, panel_height), log, found),
   ]
-  if found.defrost_share is not none { parts.insert(0, share_style) }
   picture: Html = """
     <svg xmlns="http://www.w3.org/2000/svg" width="{page.width}" height="{page.height}" viewBox="0 0 {page.width} {page.height}">
     {style}{parts}</svg>

@@ -114,6 +114,7 @@ test "the page grows to hold the total's card, below the steady figure's" {
 test "without the option or a window, the picture says nothing of the defrosts' share" {
   expect drawn_with_defrosts(defrosted) == drawn(sketch("{opening}{defrosted}###."))
   picture = drawn(sketch("{opening}{side}{defrosted}{side}###."))
-  expect not picture.contains("stretch") and not picture.contains("with defrosts")
+  (_, some(shapes)) = picture.cut_text("</style>") else panic("there's a style sheet")
+  expect not shapes.contains("stretch") and not picture.contains("with defrosts")
   expect picture.contains("viewBox=\"0 0 1280 990\"")
 }

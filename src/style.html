@@ -19,6 +19,7 @@ text { font: 13px 'Helvetica Neue', Helvetica, Arial, sans-serif; fill: #1f2933 
 .figure { font-size: 32px; font-weight: 700; fill: currentColor }
 .unmet { color: #c92a2a }
 text.unmet { font-weight: 700; fill: currentColor }
+.stretch { color: #1864ab }
 .outside { color: #aab4c0 }
 .defrost { color: #e03131 }
 .recovery { color: #f59f00 }
