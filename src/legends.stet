@@ -7,6 +7,10 @@ import ./logs { TestLog }
 import ./plot { Area, label }
 import ./timeline { spike_mark }
 
+pub const swatch_size = 12.0
+const words_indent = swatch_size + 6.0
+const entry_gap = 22.0
+
 pub fn events(left: F64, baseline: F64, found: Analysis) -> Html {
   var entries: List<(Str, Str)> = [("window", "measuring window"), ("outside", "other cycles")]
   if found.defrost_share is not none { entries.insert(1, ("stretch", "measured defrost stretch")) }
@@ -16,7 +20,8 @@ pub fn events(left: F64, baseline: F64, found: Analysis) -> Html {
     x += entry_width(words)
   }
 
-  "{parts}{spike_mark(x + 6.0, baseline - 9.0)}{label(x + 18.0, baseline, "note", "power spike")}"
+  mark = spike_mark(x + swatch_size / 2.0, baseline - 9.0)
+  "{parts}{mark}{label(x + words_indent, baseline, "note", "power spike")}"
 }
 
 // The entries shrink if there are too many for the row.
@@ -31,9 +36,9 @@ pub fn shelves(area: Area, log: TestLog) -> Html {
 }
 
 fn entry(x: F64, baseline: F64, class: Str, words: Str) -> Html {
-  swatch = Area { left: x, top: baseline - 10.0, width: 12.0, height: 12.0 }
-  "{swatch.draw("solid {class}")}{label(x + 18.0, baseline, "note", words)}"
+  swatch = Area { left: x, top: baseline - 10.0, width: swatch_size, height: swatch_size }
+  "{swatch.draw("solid {class}")}{label(x + words_indent, baseline, "note", words)}"
 }
 
 // An estimate, since the viewer picks the font.
-fn entry_width(words: Str) -> F64 { 40.0 + 6.2 * F64(words.char_count()) }
+fn entry_width(words: Str) -> F64 { words_indent + entry_gap + 6.2 * F64(words.char_count()) }

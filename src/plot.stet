@@ -47,6 +47,11 @@ pub data Area { left: F64, top: F64, width: F64, height: F64 }
 pub fn Area.right(self) -> F64 { @left + @width }
 pub fn Area.bottom(self) -> F64 { @top + @height }
 
+// An area of the same width, further down.
+pub fn Area.below(self, gap: F64, height: F64) -> Area {
+  Area { ..self, top: @bottom() + gap, height }
+}
+
 pub fn Area.draw(self, class: Str) -> Html {
   "<rect class='{class}' x='{pixels(@left)}' y='{pixels(@top)}' width='{pixels(@width)}' height='{pixels(@height)}'/>\n"
 }

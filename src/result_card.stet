@@ -9,9 +9,22 @@ import ./stretches
 
 const padding = 16.0
 
-// The total goes below the limits, which belong with the steady figure.
-const steady_height = 264.0
-const total_height = 122.0
+// Baselines are measured from the top of their card.
+const headline_baseline = 46.0
+const note_baseline = headline_baseline + 24.0
+const note_spacing = 18.0
+
+// The steady figure's card has two notes, and then a row for each of the lab's six limits.
+const row_spacing = 24.0
+const first_row_baseline = note_baseline + note_spacing + 38.0
+const steady_height = first_row_baseline + 5.0 * row_spacing + 18.0
+
+// The total's card goes below that, and has a third note for the interval.
+const interval_baseline = note_baseline + 2.0 * note_spacing
+const total_height = interval_baseline + padding
+
+// The room at the right of a row for its limit.
+const limit_width = 120.0
 
 pub fn height(found: Analysis) -> F64 {
   if found.defrost_share is none { steady_height } else { steady_height + padding + total_height }
@@ -20,7 +33,7 @@ pub fn height(found: Analysis) -> F64 {
 pub fn draw(area: Area, log: TestLog, found: Analysis) -> Html {
   rows = report.checks(found)
   table_rows = List.filled_by(rows.size, index => {
-    check_row(area, area.top + 126.0 + 24.0 * F64(index), rows[index])
+    check_row(area, area.top + first_row_baseline + row_spacing * F64(index), rows[index])
   })
 
   var cards: List<Html> = [verdict(Area { ..area, height: steady_height }, log, found)]
@@ -52,16 +65,16 @@ fn total_card(area: Area, log: TestLog, added: Share) -> Html {
       card(area, "unmet", "No total", "{report.total_caveat}: {lack.label}", measured)
   }
 
-  "{top}{label(area.left + padding, area.top + 106.0, "note", between)}"
+  "{top}{label(area.left + padding, area.top + interval_baseline, "note", between)}"
 }
 
 fn card(area: Area, class: Str, headline: Str, first_note: Str, second_note: Str) -> Html {
   left = area.left + padding
   Html.join([
     area.draw("card {class}"),
-    label(left, area.top + 46.0, "figure {class}", headline),
-    label(left, area.top + 70.0, "note", first_note),
-    label(left, area.top + 88.0, "note", second_note),
+    label(left, area.top + headline_baseline, "figure {class}", headline),
+    label(left, area.top + note_baseline, "note", first_note),
+    label(left, area.top + note_baseline + note_spacing, "note", second_note),
   ])
 }
 
@@ -70,7 +83,7 @@ fn check_row(area: Area, baseline: F64, item: Check) -> Html {
   Html.join([
     path("grid", "M{area.left + padding} {baseline - 16.5}H{area.right() - padding}"),
     label(area.left + padding, baseline, class, item.name),
-    label(area.right() - 136.0, baseline, "end {class}", item.found),
+    label(area.right() - padding - limit_width, baseline, "end {class}", item.found),
     label(area.right() - padding, baseline, "note end", item.limit),
   ])
 }

@@ -56,9 +56,10 @@ fn shading(chart: Plot, log: TestLog, found: Analysis) -> List<Html> {
 // Each bar lies along the plot's top, just outside it, so that it hides no shading or curve.
 fn stretch_bars(chart: Plot, log: TestLog, found: Analysis) -> List<Html> {
   added = found.defrost_share else return []
+  (height, gap) = (5.0, 1.0)
   stretches.measured(added.defrosts).map(stretch => {
     band = chart.band(hour(log, stretch.span.first), hour(log, stretch.span.end))
-    Area { ..band, top: band.top - 6.0, height: 5.0 }.draw("solid stretch")
+    Area { ..band, top: band.top - height - gap, height }.draw("solid stretch")
   })
 }
 
