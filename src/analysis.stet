@@ -4,9 +4,10 @@ import ./disturbance_rules {
   Probe, has_recovered, is_disturbed_by, is_door_open, is_recovering, is_recovering_from,
 }
 import ./disturbances { Disturbance, Kind, Sensitivity, is_found, is_sound_step, is_undisturbed }
-import ./logs { Span, TestLog, Thousandths, Watts }
+import ./logs { Span, TestLog, Watts }
 import ./power { Activity, Signature, is_sustained }
 import ./power_rules { Meter }
+import ./rounding { Thousandths }
 import ./share { Method, Share }
 import ./stretch_rules { are_sides }
 import ./window { Limits, Window, is_longest_stable, longest_stable }

@@ -1,6 +1,7 @@
 // Cuts a log into compressor cycles, and averages each one.
 import ./disturbances { Disturbance, Kind, are_kinds_in, is_undisturbed, kinds_in }
-import ./logs { Celsius, Span, TestLog, Thousandths, Watts }
+import ./logs { Celsius, Span, TestLog, Watts }
+import ./rounding { Thousandths, is_rounded, nearest_quotient }
 
 // Means over time, so that uneven steps don't sway them.
 pub data Averages { power: Watts, shelves: List<Celsius> }
@@ -8,20 +9,11 @@ pub data Averages { power: Watts, shelves: List<Celsius> }
 // Each is the mean of the span's readings, to the nearest thousandth, and no shelf is left out.
 pub spec fn Averages.are_true_to(self, log: TestLog, span: Span) -> Bool {
   micros = log.elapsed(span.first, span.end).micros()
-  is_nearest(@power.units, nanojoules_used(log, span.first, span.end), micros)
+  is_rounded(@power.units, nanojoules_used(log, span.first, span.end), micros)
     and @shelves.size == log.shelf_names.size
     and every shelf, mean in @shelves {
-      is_nearest(mean.units, degree_time(log, shelf, span.first, span.end), micros)
+      is_rounded(mean.units, degree_time(log, shelf, span.first, span.end), micros)
     }
-}
-
-spec fn is_nearest(quotient: Int, total: Int, divisor: Int) -> Bool {
-  divisor > 0 and (quotient * divisor - total).abs() * 2 <= divisor
-}
-
-// Of two that are as near, it's the higher.
-pub spec fn is_rounded(quotient: Int, total: Int, divisor: Int) -> Bool {
-  divisor > 0 and -divisor < (quotient * divisor - total) * 2 <= divisor
 }
 
 // A disturbed cycle has every kind that it holds any of, the earliest first.
@@ -130,7 +122,7 @@ pub spec fn is_daily_energy(log: TestLog, span: Span, kwh: Thousandths) -> Bool 
   (micros_per_day, nanojoules_per_wh) = (86_400_000_000, 3_600_000_000_000)
   micros = (log.readings[span.end].time - log.readings[span.first].time).micros()
   exact = nanojoules_used(log, span.first, span.end) * micros_per_day
-  (kwh.units * nanojoules_per_wh * micros - exact).abs() * 2 <= nanojoules_per_wh * micros
+  is_rounded(kwh.units, exact, nanojoules_per_wh * micros)
 }
 
 // The energy that a span with no missing data used: milliwatts times microseconds.
@@ -166,12 +158,4 @@ pub fn daily_energy(log: TestLog, span: Span) -> Thousandths {
   milliwatts_per_watt: i128 = 1000
   micros = log.duration(span).micros()
   Thousandths.units(nearest_quotient(nanojoules(log, span) * 24, milliwatts_per_watt * micros))
-}
-
-// A half is rounded up.
-pub fn nearest_quotient(total: i128, divisor: i128) -> Int {
-  require divisor > 0
-  claim is_nearest(result, total, divisor) and is_rounded(result, total, divisor)
-
-  Int((2 * total + divisor).floor_div(2 * divisor))
 }

@@ -1,8 +1,9 @@
 // Finds door openings, from the door's switch and from shelves that warm quickly.
 import ./disturbance_rules { Probe, is_door_open }
 import ./disturbances { Sensitivity }
-import ./logs { Celsius, Span, TestLog, Thousandths, are_apart, covers }
+import ./logs { Celsius, Span, TestLog, are_apart, covers }
 import ./power { Load }
+import ./rounding { Thousandths }
 
 part proofs/doors
 

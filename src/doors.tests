@@ -63,7 +63,7 @@ type Quarters = Int where 0 <= it <= 6
 
 test "quick rises match a comparison of every pair of readings" (quarters: List<Quarters>) {
   levels = quarters + [0, 0]
-  log = with_shelf(levels.map(level => Celsius(logs.Thousandths.units(level * 250))), step: 30s)
+  log = with_shelf(levels.map(level => Celsius(Thousandths.units(level * 250))), step: 30s)
   var expected = List.filled(levels.size - 1, false)
   for at in 1..levels.size {
     var coldest = at - 1
@@ -89,7 +89,7 @@ fn uneven_log(rows: [Row]) -> TestLog {
   var readings = sketch("..").readings, now = 1m, degrees: Celsius = 4
   for row in rows.first_items(200) {
     now += [60s, 60_001ms, 59_999ms, 75s, 10s, 1s, 130s, 151s][row.step]
-    degrees += logs.Thousandths.units([0, 625, 500, 501, 124, 1000, -250, -1000][row.change])
+    degrees += Thousandths.units([0, 625, 500, 501, 124, 1000, -250, -1000][row.change])
     readings.push(Reading {
       line: readings.size + 2,
       time: now,

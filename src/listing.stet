@@ -1,8 +1,9 @@
 // Gathers each complete cycle's figures, for --list-cycles.
 import ./analysis { Analysis }
-import ./cycles { Averages, is_daily_energy, is_rounded, nearest_quotient }
+import ./cycles { Averages, is_daily_energy }
 import ./disturbances { Kind }
-import ./logs { Span, Tenths, TestLog, Thousandths }
+import ./logs { Span, TestLog }
+import ./rounding { Tenths, Thousandths, is_rounded, nearest_quotient }
 
 // There's a daily energy only if the log has a window.
 pub data Figures { means: Averages, kwh_per_day: Thousandths? }

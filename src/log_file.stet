@@ -3,7 +3,8 @@ import csv
 import decimal
 import time
 import unicode
-import ./logs { Celsius, Reading, TestLog, Thousandths, Watts }
+import ./logs { Celsius, Reading, TestLog, Watts }
+import ./rounding { Thousandths }
 
 pub data Invalid { message: Text }
 

@@ -1,11 +1,9 @@
 // A test log: a refrigerator's readings, in order of time.
 //
 // Step i is the time from reading i to reading i + 1. A reading's values hold for its step.
-
-pub type Tenths = Decimal(1)
+import ./rounding { Thousandths }
 
 // These ranges are far beyond any refrigerator's. They catch a logger's error codes, such as -999.
-pub type Thousandths = Decimal(3)
 pub type Watts = Thousandths where 0 <= it <= 100_000
 pub type Celsius = Thousandths where -273.15 <= it <= 500
 pub type Percent = Thousandths where 0 <= it <= 100_000

@@ -2,8 +2,9 @@
 import cli
 import ./analysis { Settings }
 import ./disturbances { Sensitivity }
-import ./logs { Percent, Period, Rise, TestLog, Thousandths }
+import ./logs { Percent, Period, Rise, TestLog }
 import ./power { Signature }
+import ./rounding { Thousandths }
 import ./share { Method }
 import ./window { Limits, Tolerance }
 

@@ -3,8 +3,9 @@ import markup
 import ./analysis { Analysis }
 import ./colors
 import ./detail
-import ./logs { Reading, Span, TestLog, Thousandths, median }
+import ./logs { Reading, Span, TestLog, median }
 import ./plot { Area, Plot, Scale, label }
+import ./rounding { Thousandths }
 import ./series
 
 // The power and the shelves share these corners equally. Each takes about 12 bytes.

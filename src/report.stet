@@ -1,11 +1,12 @@
 // Puts an analysis into words. The picture shows some of the same ones.
 import printf
 import ./analysis { Analysis }
-import ./cycles { Averages, nearest_quotient }
+import ./cycles { Averages }
 import ./disturbances { Kind }
 import ./interval { Interval }
 import ./listing { Entry, Figures }
-import ./logs { Span, Tenths, TestLog, Thousandths }
+import ./logs { Span, TestLog }
+import ./rounding { Hundredths, Tenths, Thousandths, nearest_quotient }
 import ./share { Share }
 import ./stretches { Defrost }
 import ./window { Window }
@@ -111,8 +112,6 @@ fn figure_summary(log: TestLog, figures: Figures) -> Text {
   energy = figures.kwh_per_day.map(kwh => ", {kwh} kWh/day") else ""
   "{figures.means.power} W{energy}{shelf_means(log, figures.means)}"
 }
-
-type Hundredths = Decimal(2)
 
 fn watt_hours(nanojoules: i128) -> Tenths {
   Tenths.units(nearest_quotient(nanojoules * 10, 3_600_000_000_000))

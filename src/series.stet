@@ -1,7 +1,8 @@
 // Turns readings into points to plot, and chooses scales that hold them.
 import ./analysis { Analysis }
-import ./logs { Reading, Span, TestLog, Thousandths }
+import ./logs { Reading, Span, TestLog }
 import ./plot { Point, Scale }
+import ./rounding { Thousandths }
 
 // One value of each reading in a span, against the time since the span began, counted in `unit`.
 // There's a none wherever the value or a whole row is missing.

@@ -1,9 +1,10 @@
 // Adds the defrosts' share to the window's steady use.
-import ./cycles { Averages, Cycle, is_rounded, nearest_quotient }
+import ./cycles { Averages, Cycle }
 import ./disturbances { Disturbance }
 import ./interval { Interval, Mean }
-import ./logs { Celsius, Period, Span, TestLog, Thousandths }
+import ./logs { Celsius, Period, Span, TestLog }
 import ./power { Activity }
+import ./rounding { Thousandths, is_rounded, nearest_quotient }
 import ./stretch_rules { are_sides, is_true_finding, measured_among }
 import ./stretches { Defrost, Stretch }
 import ./window { Limits }

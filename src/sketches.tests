@@ -11,8 +11,9 @@
 // For any other value, a test edits the log's readings.
 import ./analysis { Settings }
 import ./disturbances { Sensitivity }
-import ./logs { Celsius, Reading, Span, TestLog, Thousandths, Watts }
+import ./logs { Celsius, Reading, Span, TestLog, Watts }
 import ./power { Signature }
+import ./rounding { Thousandths }
 import ./share { Method, Share }
 import ./window { Limits, Tolerance }
 

@@ -1,3 +1,4 @@
+import ./rounding { Thousandths }
 import ./share { Method }
 import ./sketches { defrosted, opening, share_of, side, sketch, span, usual }
 
@@ -42,10 +43,10 @@ test "a cycle at the limits on spread is settled" {
     ("41.2", "3.499", "46 to 86"),
   )
   var log = log_of("{defrosted}{usual}{side}")
-  mean = logs.Thousandths.read(watts) else panic("a number")
+  mean = Thousandths.read(watts) else panic("a number")
   log.readings[77].power = logs.Watts(mean * 10 - 312)
   for edit reading in log.readings[76..86] {
-    reading.shelves = [logs.Celsius(logs.Thousandths.read(degrees) else panic("a number"))]
+    reading.shelves = [logs.Celsius(Thousandths.read(degrees) else panic("a number"))]
   }
 
   expect findings(log) == [stretch]

@@ -1,5 +1,6 @@
 import ./cycles { Condition }
-import ./logs { Thousandths, Watts }
+import ./logs { Watts }
+import ./rounding { Thousandths }
 import ./sketches { span }
 
 const lab = Limits {

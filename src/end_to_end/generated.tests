@@ -2,11 +2,11 @@
 import server/scenarios { read_file, run_command }
 import ../analysis
 import ../log_file
-import ../logs
 import ../main { with_tool }
 import ../options { Options }
 import ../picture
 import ../report
+import ../rounding { Thousandths }
 import ../sketches { csv_of, lab_csv, opening, sketch, usual, warm_defrost }
 
 test "a damaged log is refused or reported on" (position: u16, new_byte: u8?) {
@@ -70,7 +70,7 @@ test "the report and the picture give an uneven log's figure, or none" (plateaus
 // A cycle's figures, as a spreadsheet would give them from the rows of an uneven log.
 fn figures_by_hand(rows: [Str], has_window: Bool) -> Text {
   cells = rows.map(row => row.split(',').map(cell => {
-    logs.Thousandths.read(cell)?.units else panic("an undisturbed cycle has every value")
+    Thousandths.read(cell)?.units else panic("an undisturbed cycle has every value")
   }))
 
   var energy = 0, cold = 0, time = 0
@@ -85,8 +85,8 @@ fn figures_by_hand(rows: [Str], has_window: Bool) -> Text {
   "{rounded(energy, time)} W{daily}, top 4.000 °C, freezer {rounded(cold, time)} °C"
 }
 
-fn rounded(thousandths: Int, divisor: Int) -> logs.Thousandths {
-  logs.Thousandths.units((thousandths + divisor / 2).floor_div(divisor))
+fn rounded(thousandths: Int, divisor: Int) -> Thousandths {
+  Thousandths.units((thousandths + divisor / 2).floor_div(divisor))
 }
 
 test "an uneven log's listed cycles match its rows and its window" (plateaus: List<Plateau>) {
