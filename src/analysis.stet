@@ -188,30 +188,32 @@ pub fn analyze(log: TestLog, settings: Settings) -> Analysis {
   }
 
   activity = power.recognize(log, settings.signature, settings.sensitivity.max_step)
-  found = disturbances.find(log, activity, settings.sensitivity)
-  all = cycles.cut(log, activity.starts(), found)
+  disturbances = disturbances.find(log, activity, settings.sensitivity)
+  all = cycles.cut(log, activity.starts(), disturbances)
   proof true_starts_give_true_cycles(meter, activity.starts(), all)
   prove every cycle in all { is_judged_fairly(log, activity, settings.sensitivity, cycle) } by {
-    true_finds_judge_fairly(log, activity, settings.sensitivity, found, cycle)
+    true_finds_judge_fairly(log, activity, settings.sensitivity, disturbances, cycle)
   }
 
   outcome = measure(log, all, settings.limits)
   if outcome is :measured(measurement) {
-    proof clean_cycles_join(log, all, found, measurement.window.first, measurement.window.last)
+    proof clean_cycles_join(
+      log, all, disturbances, measurement.window.first, measurement.window.last,
+    )
     prove every step in measurement.span.first..measurement.span.end {
-      not is_found(found, :defrost, step) and not is_found(found, :door, step)
+      not is_found(disturbances, :defrost, step) and not is_found(disturbances, :door, step)
     }
 
-    prove not is_found(found, :recovery, measurement.span.first)
+    prove not is_found(disturbances, :recovery, measurement.span.first)
     proof earlier_defrosts_are_over(meter, activity, margin, measurement.span.first)
   }
 
   var defrost_share: Share? = none
   if outcome is :measured(Measurement { span, .. }) and settings.with_defrosts is some(method) {
-    defrost_share = share.work_out(log, activity, found, all, span, settings.limits, method)
+    defrost_share = share.work_out(log, activity, disturbances, all, span, settings.limits, method)
   }
 
-  Analysis { activity, disturbances: found, cycles: all, settings, outcome, defrost_share }
+  Analysis { activity, disturbances, cycles: all, settings, outcome, defrost_share }
 }
 
 fn measure(log: TestLog, all: [Cycle], limits: Limits) -> Outcome {

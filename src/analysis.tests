@@ -99,7 +99,7 @@ table Piece | marks: Str     | is_clean: Bool {
   unprobed  | "####..t..."   | false
 }
 
-test "the window is the longest stretch of undisturbed pieces" (pieces: List<Piece>) {
+test "the window is the longest series of undisturbed pieces" (pieces: List<Piece>) {
   var expected: (Duration, Duration)? = none, from = 6m, now = 6m, longest = 0s
   for at, piece in pieces {
     now += 1m * piece.marks.size
@@ -124,10 +124,10 @@ type Mark = Int where 0 <= it < 16
 type Minutes = Int where 1 <= it <= 7
 
 test "whatever the log, a window lies between starts and is undisturbed" (
-  stretches: List<(Mark, Minutes)>,
+  repeats: List<(Mark, Minutes)>,
 ) {
   var marks = "{each("...", opening)}"
-  for (mark, minutes) in stretches { marks += ".#.#.#.#.#+^?tD."[mark..mark + 1].repeat(minutes) }
+  for (mark, minutes) in repeats { marks += ".#.#.#.#.#+^?tD."[mark..mark + 1].repeat(minutes) }
   :measured(Measurement { span, .. }) = analyze(sketch(marks), lax).outcome else return
   inside = marks[span.first..span.end + 1]
   expect not ["?", "t", "D", "^^^^^"].any(bad => inside.contains(bad))

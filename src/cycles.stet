@@ -1,5 +1,7 @@
 // Cuts a log into compressor cycles, and averages each one.
-import ./disturbances { Disturbance, Kind, are_kinds_in, is_undisturbed, kinds_in }
+import ./disturbances {
+  Disturbance, Kind, are_in_time_order, are_kinds_in, is_undisturbed, kinds_in,
+}
 import ./logs { Celsius, Span, TestLog, Watts }
 import ./rounding { Thousandths, is_rounded, nearest_quotient }
 
@@ -23,14 +25,14 @@ pub type Condition = clean(Averages) | disturbed(List<Kind>)
 pub data Cycle { span: Span, start: Duration, end: Duration, condition: Condition }
 
 // Its times and means are the log's, and it's clean just if none of its steps is disturbed.
-pub spec fn Cycle.is_true_to(self, log: TestLog, found: [Disturbance]) -> Bool {
+pub spec fn Cycle.is_true_to(self, log: TestLog, disturbances: [Disturbance]) -> Bool {
   @span.end < log.readings.size
     and @start == log.readings[@span.first].time
     and @end == log.readings[@span.end].time
     and match @condition {
       :clean(means) => means.are_true_to(log, @span)
-        and every step in @span.first..@span.end { is_undisturbed(found, step) }
-      :disturbed(kinds) => kinds.size > 0 and are_kinds_in(found, @span, kinds)
+        and every step in @span.first..@span.end { is_undisturbed(disturbances, step) }
+      :disturbed(kinds) => kinds.size > 0 and are_kinds_in(disturbances, @span, kinds)
     }
 }
 
@@ -44,31 +46,31 @@ pub spec fn are_in_order(all: [Cycle]) -> Bool {
 }
 
 // What comes before the first start or after the last one isn't a complete cycle.
-pub fn cut(log: TestLog, starts: [Size], found: [Disturbance]) -> List<Cycle> {
-  proved require logs.is_rising(starts) and disturbances.begin_in_order(found)
+pub fn cut(log: TestLog, starts: [Size], disturbances: [Disturbance]) -> List<Cycle> {
+  proved require logs.is_rising(starts) and are_in_time_order(disturbances)
   claim result.size == max(starts.size - 1, 0)
   claim every at, cycle in result {
     cycle.span.first == starts[at] and cycle.span.end == starts[at + 1]
   }
 
-  claim every cycle in result { cycle.is_true_to(log, found) }
+  claim every cycle in result { cycle.is_true_to(log, disturbances) }
 
   // A log can have very many disturbances, so a cycle looks only at those that are under way.
   var cycles = List<Cycle>(), under_way = List<Disturbance>(), begun: Size = 0
   for next in 1..starts.size {
-    invariant begun <= found.size and every item in under_way { found.has(item) }
+    invariant begun <= disturbances.size and every item in under_way { disturbances.has(item) }
     invariant every at in 0..begun {
-      if found[at].span.end > starts[next - 1] { under_way.has(found[at]) }
+      if disturbances[at].span.end > starts[next - 1] { under_way.has(disturbances[at]) }
     }
 
     span = Span { first: starts[next - 1], end: starts[next] }
-    while found.get(begun) is some(item) and item.span.first < span.end {
+    while disturbances.get(begun) is some(item) and item.span.first < span.end {
       under_way.push(item)
       begun += 1
     }
 
     kinds = kinds_in(under_way, span)
-    prove are_kinds_in(found, span, kinds)
+    prove are_kinds_in(disturbances, span, kinds)
     cycles.push(cycle_at(log, span, kinds))
     under_way.retain(item => item.span.end > span.end)
   }
@@ -77,8 +79,8 @@ pub fn cut(log: TestLog, starts: [Size], found: [Disturbance]) -> List<Cycle> {
 }
 
 fn cycle_at(log: TestLog, span: Span, take kinds: List<Kind>) -> Cycle {
-  claim result.span == span and every found: List<Disturbance> {
-    if are_kinds_in(found, span, old kinds) { result.is_true_to(log, found) }
+  claim result.span == span and every disturbances: List<Disturbance> {
+    if are_kinds_in(disturbances, span, old kinds) { result.is_true_to(log, disturbances) }
   }
 
   condition: Condition = if kinds.is_empty() {

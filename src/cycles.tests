@@ -26,13 +26,13 @@ test "a disturbance spoils just the cycles that share a step with it" {
 }
 
 test "a cycle has each kind that it holds once, the earliest first" {
-  found = [
+  disturbances = [
     Disturbance { kind: :missing, span: span(0, 9) },
     Disturbance { kind: :door, span: span(3, 4) },
     Disturbance { kind: :door, span: span(5, 7) },
     Disturbance { kind: :defrost, span: span(6, 8) },
   ]
-  expect cut(sketch(marks), starts, found).map(cycle => cycle.condition)
+  expect cut(sketch(marks), starts, disturbances).map(cycle => cycle.condition)
     == [:disturbed([:missing, :door, :defrost]), :disturbed([:missing, :defrost])]
 }
 

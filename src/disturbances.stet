@@ -40,47 +40,52 @@ pub spec fn is_sound_step(log: TestLog, step: Int, max_step: Duration) -> Bool {
     and log.readings[step + 1].time - log.readings[step].time <= max_step
 }
 
-pub spec fn is_undisturbed(found: [Disturbance], step: Int) -> Bool {
-  every disturbance in found { not disturbance.span.holds(step) }
+pub spec fn is_undisturbed(disturbances: [Disturbance], step: Int) -> Bool {
+  every disturbance in disturbances { not disturbance.span.holds(step) }
 }
 
-pub spec fn is_found(found: [Disturbance], kind: Kind, step: Int) -> Bool {
-  any disturbance in found { disturbance.kind == kind and disturbance.span.holds(step) }
+pub spec fn is_found(disturbances: [Disturbance], kind: Kind, step: Int) -> Bool {
+  any disturbance in disturbances { disturbance.kind == kind and disturbance.span.holds(step) }
 }
 
-pub spec fn is_found_in(found: [Disturbance], kind: Kind, first: Int, end: Int) -> Bool {
-  any step in first..end { is_found(found, kind, step) }
+pub spec fn is_found_in(disturbances: [Disturbance], kind: Kind, first: Int, end: Int) -> Bool {
+  any step in first..end { is_found(disturbances, kind, step) }
 }
 
-pub spec fn begin_in_order(found: [Disturbance]) -> Bool {
-  every later in 0..found.size {
-    every earlier in 0..later { found[earlier].span.first <= found[later].span.first }
+pub spec fn are_in_time_order(disturbances: [Disturbance]) -> Bool {
+  every later in 0..disturbances.size {
+    every earlier in 0..later {
+      disturbances[earlier].span.first <= disturbances[later].span.first
+    }
   }
 }
 
 // These are the kinds that the span holds any of.
-pub spec fn are_kinds_in(found: [Disturbance], span: Span, kinds: [Kind]) -> Bool {
+pub spec fn are_kinds_in(disturbances: [Disturbance], span: Span, kinds: [Kind]) -> Bool {
   every kind: Kind {
-    kinds.has(kind) == is_found_in(found, kind, span.first, span.end)
+    kinds.has(kind) == is_found_in(disturbances, kind, span.first, span.end)
   }
 }
 
 // Each kind is there once, in the order in which they first come.
-pub fn kinds_in(found: [Disturbance], span: Span) -> List<Kind> {
-  claim are_kinds_in(found, span, result)
+pub fn kinds_in(disturbances: [Disturbance], span: Span) -> List<Kind> {
+  claim are_kinds_in(disturbances, span, result)
 
   var kinds = List<Kind>()
-  for at, item in found {
+  for at, item in disturbances {
     invariant every kind: Kind {
-      kinds.has(kind)
-        == any done in 0..at { found[done].kind == kind and found[done].span.overlaps(span) }
+      kinds.has(kind) == any done in 0..at {
+        disturbances[done].kind == kind and disturbances[done].span.overlaps(span)
+      }
     }
 
     if item.span.overlaps(span) { kinds.push_unique(item.kind) }
   }
 
-  prove every item in found {
-    if item.span.overlaps(span) { is_found(found, item.kind, max(item.span.first, span.first)) }
+  prove every item in disturbances {
+    if item.span.overlaps(span) {
+      is_found(disturbances, item.kind, max(item.span.first, span.first))
+    }
   }
 
   kinds
@@ -89,7 +94,7 @@ pub fn kinds_in(found: [Disturbance], span: Span) -> List<Kind> {
 // Disturbances may overlap.
 pub fn find(log: TestLog, activity: Activity, sensitivity: Sensitivity) -> List<Disturbance> {
   proved require are_in_order(activity.runs) and logs.are_apart(activity.defrosts)
-  claim begin_in_order(result)
+  claim are_in_time_order(result)
   claim if (every span in activity.defrosts { span.first < span.end }) {
     every disturbance in result { disturbance.span.first < disturbance.span.end }
   }
@@ -118,7 +123,7 @@ fn in_order(
   openings: [Span],
   holes: [Span],
 ) -> List<Disturbance> {
-  claim begin_in_order(result)
+  claim are_in_time_order(result)
   claim every item in result {
     defrosts.has(item.span)
       or recovering.has(item.span)
@@ -133,11 +138,11 @@ fn in_order(
       and is_found(result, :missing, step) == covers(holes, step)
   }
 
-  found = tagged(:defrost, defrosts)
+  disturbances = tagged(:defrost, defrosts)
     + tagged(:recovery, recovering)
     + tagged(:door, openings)
     + tagged(:missing, holes)
-  found.sorted_by(disturbance => disturbance.span.first)
+  disturbances.sorted_by(disturbance => disturbance.span.first)
 }
 
 fn tagged(kind: Kind, spans: [Span]) -> List<Disturbance> {

@@ -66,7 +66,7 @@ spec fn warms_quickly(log: TestLog, settings: Settings, shelf: Int, from: Int, t
         and warms_at_door_rate(log, settings, shelf, from, to)))
 }
 
-// A stretch that's at the heater's power for min_defrost is a defrost, and none of it is measured.
+// A span that's at the heater's power for min_defrost is a defrost, and none of it is measured.
 pub proof fn heating_is_never_measured(log: TestLog, settings: Settings, heating: Span) {
   require is_plain_defrost(log, settings, heating)
   claim if analyze(log, settings) returns found {
@@ -257,7 +257,12 @@ spec fn is_quiet(log: TestLog, settings: Settings) -> Bool {
 }
 
 // The log's first run is over, and a usual one has begun, by reading `at`.
-spec fn has_settled(log: TestLog, settings: Settings, activity: Activity, at: Int) -> Bool {
+spec fn is_past_opening_recovery(
+  log: TestLog,
+  settings: Settings,
+  activity: Activity,
+  at: Int,
+) -> Bool {
   has_recovered(log, activity, settings.sensitivity.recovery_margin, 0, at)
 }
 
@@ -265,7 +270,7 @@ pub proof fn a_quiet_log_is_undisturbed(log: TestLog, settings: Settings) {
   require is_quiet(log, settings)
   claim if analyze(log, settings) returns found {
     every cycle in found.cycles {
-      if has_settled(log, settings, found.activity, cycle.span.first) {
+      if is_past_opening_recovery(log, settings, found.activity, cycle.span.first) {
         cycle.condition is :clean(_)
       }
     }
@@ -274,7 +279,7 @@ pub proof fn a_quiet_log_is_undisturbed(log: TestLog, settings: Settings) {
   if analyze(log, settings) returns found {
     prove every step in 0..log.readings.size - 1 {
       every kind: Kind {
-        if has_settled(log, settings, found.activity, step) {
+        if is_past_opening_recovery(log, settings, found.activity, step) {
           not is_disturbed_by(log, found.activity, settings.sensitivity, kind, step)
         }
       }
@@ -313,7 +318,9 @@ pub proof fn a_plain_cycle_is_measured(
   require limits.spread.temperature >= 0, limits.drift.temperature >= 0
 
   claim if analyze(log, settings) returns found {
-    if has_settled(log, settings, found.activity, run.first) { found.outcome is :measured(_) }
+    if is_past_opening_recovery(log, settings, found.activity, run.first) {
+      found.outcome is :measured(_)
+    }
   }
 
   meter = settings.meter(log)
@@ -331,7 +338,7 @@ pub proof fn a_plain_cycle_is_measured(
   prove meter.is_cycle(run.first, next.first)
   a_quiet_log_is_undisturbed(log, settings)
   if analyze(log, settings) returns found
-      and has_settled(log, settings, found.activity, run.first) {
+      and is_past_opening_recovery(log, settings, found.activity, run.first) {
     prove every at, cycle in found.cycles {
       if cycle.span.first == run.first and cycle.span.end == next.first {
         window.is_stable(found.cycles, at, at, limits)

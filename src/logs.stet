@@ -141,7 +141,7 @@ pub fn median<T: Ordered + Copy>(values: [T]) -> T {
 // Whether readings were lost during this step.
 pub fn TestLog.is_gap(self, step: Size, max_step: Duration) -> Bool { @step_time(step) > max_step }
 
-// Each unbroken stretch of marked steps, in order.
+// Each unbroken span of marked steps, in order.
 pub fn marked_spans(marks: [Bool]) -> List<Span> {
   claim every span in result { span.first < span.end <= marks.size }
   claim every span in result {

@@ -37,7 +37,7 @@ fn measure(file: cli.FileOrDash, output: Output, given: Options) -> u8 {
 
   // Nor does it replace anything else, apart from an earlier picture.
   claim before io.save(saved, _, _) {
-    (last io.stat(saved) returned found and found?.kind != :file)
+    (last io.stat(saved) returned entry and entry?.kind != :file)
       or (last io.read(saved) returned earlier and (earlier.is_empty() or is_svg(earlier)))
   }
 

@@ -45,7 +45,7 @@ test "the sample's events are recognized, and its energy matches the window's ro
     printed = run_command("measure -", input: log).stdout
     expect printed.contains("2 defrosts, 2 door openings, 1 gap in the data")
 
-    // The longest quiet stretch is between the second defrost and the second door opening.
+    // The longest quiet time is between the second defrost and the second door opening.
     line = printed.lines().first_where(row => row.starts_with("Window")) else panic("no window row")
     [from_hour, to_hour, ..] =
       line.words().filter_map(word => word.to_float()) else panic("the window row has two times")

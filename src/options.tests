@@ -10,8 +10,8 @@ test "each option reaches its own setting" {
     --max-step 6s --door-rise 7 --door-time 8s --recovery-margin 9 --min-cycles 10 --min-length 11h
     --power-spread 12 --temp-spread 13 --power-drift 14 --temp-drift 1.5
     """
-  found = settings_from(line)
-  expect found.signature == Signature {
+  settings = settings_from(line)
+  expect settings.signature == Signature {
     compressor_power: 1,
     heater_power: 2,
     min_run: 3s,
@@ -19,9 +19,9 @@ test "each option reaches its own setting" {
     min_defrost: 5s,
   }
 
-  expect found.sensitivity
+  expect settings.sensitivity
     == Sensitivity { max_step: 6s, door_rise: 7, door_time: 8s, recovery_margin: 9 }
-  expect found.limits == Limits {
+  expect settings.limits == Limits {
     min_cycles: 10,
     min_length: 11h,
     spread: Tolerance { power: 12, temperature: 13 },

@@ -12,7 +12,7 @@ import ./stretches { Defrost }
 import ./window { Window }
 
 // One of the lab's limits, beside what the run reached.
-pub data Check { name: Text, found: Text, limit: Text, is_met: Bool }
+pub data Check { name: Text, reached: Text, limit: Text, is_met: Bool }
 
 pub const energy_caveat = "steady state, without defrosts"
 pub const total_caveat = "with defrosts"
@@ -39,7 +39,7 @@ fn check_rows(found: Analysis) -> Text {
   var out = ""
   for item in checks(found) {
     note = if item.is_met { "" } else { "  NOT MET" }
-    out += row("", "{item.name.pad_end(18)}{item.found.pad_start(10)}  ({item.limit}){note}")
+    out += row("", "{item.name.pad_end(18)}{item.reached.pad_start(10)}  ({item.limit}){note}")
   }
 
   out
@@ -175,13 +175,13 @@ fn checks_of(run: Window, found: Analysis) -> List<Check> {
   [
     Check {
       name: "cycles",
-      found: "{run.cycle_count()}",
+      reached: "{run.cycle_count()}",
       limit: "at least {limits.min_cycles}",
       is_met: run.cycle_count() >= limits.min_cycles,
     },
     Check {
       name: "length",
-      found: hours(length),
+      reached: hours(length),
       limit: "at least {hours(limits.min_length)}",
       is_met: length >= limits.min_length,
     },
@@ -195,7 +195,7 @@ fn checks_of(run: Window, found: Analysis) -> List<Check> {
 fn at_most(name: Str, value: Thousandths, limit: Thousandths, unit: Str) -> Check {
   Check {
     name,
-    found: "{value} {unit}",
+    reached: "{value} {unit}",
     limit: "at most {limit.text().without_trailing_zeros()} {unit}",
     is_met: value <= limit,
   }

@@ -83,7 +83,7 @@ fn check_row(area: Area, baseline: F64, item: Check) -> Html {
   Html.join([
     path("grid", "M{area.left + padding} {baseline - 16.5}H{area.right() - padding}"),
     label(area.left + padding, baseline, class, item.name),
-    label(area.right() - padding - limit_width, baseline, "end {class}", item.found),
+    label(area.right() - padding - limit_width, baseline, "end {class}", item.reached),
     label(area.right() - padding, baseline, "note end", item.limit),
   ])
 }

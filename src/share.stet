@@ -35,13 +35,13 @@ pub spec fn Share.has_true_defrosts(
   self,
   log: TestLog,
   activity: Activity,
-  found: [Disturbance],
+  disturbances: [Disturbance],
   method: Method,
 ) -> Bool {
   @defrosts.size == activity.defrosts.size and every at, defrost in @defrosts {
     defrost.span == activity.defrosts[at]
       and is_true_finding(
-        log, found, @sides, @steady, method.settle_time, defrost.span, defrost.finding,
+        log, disturbances, @sides, @steady, method.settle_time, defrost.span, defrost.finding,
       )
   }
 }
@@ -97,7 +97,7 @@ pub spec fn Share.has_true_verdict(self, log: TestLog) -> Bool {
 pub fn work_out(
   log: TestLog,
   activity: Activity,
-  found: [Disturbance],
+  disturbances: [Disturbance],
   all: [Cycle],
   measured: Span,
   limits: Limits,
@@ -106,7 +106,7 @@ pub fn work_out(
   proved require cycles.are_in_order(all)
   claim result.steady.are_true_to(log, measured)
   claim are_sides(all, result.steady, limits, result.sides, all.size)
-  claim result.has_true_defrosts(log, activity, found, method)
+  claim result.has_true_defrosts(log, activity, disturbances, method)
   claim if logs.are_apart(activity.defrosts) {
     result.interval.is_true_to(log, activity, method.given_interval)
   }
@@ -118,7 +118,7 @@ pub fn work_out(
   defrosts = activity.defrosts.map(span => {
     Defrost {
       span,
-      finding: stretches.measure(log, found, sides, steady, method.settle_time, span),
+      finding: stretches.measure(log, disturbances, sides, steady, method.settle_time, span),
     }
   })
 

@@ -69,11 +69,11 @@ pub spec fn is_stretch(sides: [Span], defrost: Span, span: Span) -> Bool {
     }
 }
 
-pub spec fn first_obstacle(found: [Disturbance], defrost: Span, span: Span) -> Obstacle? {
-  if is_found_in(found, :missing, span.first, span.end) { return :missing_data }
-  if is_found_in(found, :door, span.first, span.end) { return :door_opening }
-  if is_found_in(found, :defrost, span.first, defrost.first)
-      or is_found_in(found, :defrost, defrost.end, span.end) {
+pub spec fn first_obstacle(disturbances: [Disturbance], defrost: Span, span: Span) -> Obstacle? {
+  if is_found_in(disturbances, :missing, span.first, span.end) { return :missing_data }
+  if is_found_in(disturbances, :door, span.first, span.end) { return :door_opening }
+  if is_found_in(disturbances, :defrost, span.first, defrost.first)
+      or is_found_in(disturbances, :defrost, defrost.end, span.end) {
     return :another_defrost
   }
 
@@ -95,7 +95,7 @@ pub spec fn has_true_extra(log: TestLog, steady: Averages, stretch: Stretch) -> 
 // The defrost is measured over its stretch unless something's in the way, and then that's named.
 pub spec fn is_true_finding(
   log: TestLog,
-  found: [Disturbance],
+  disturbances: [Disturbance],
   sides: [Span],
   steady: Averages,
   settle_time: Duration,
@@ -113,10 +113,10 @@ pub spec fn is_true_finding(
 
   match finding {
     :measured(stretch) => is_stretch(sides, defrost, stretch.span)
-      and first_obstacle(found, defrost, stretch.span) is none
+      and first_obstacle(disturbances, defrost, stretch.span) is none
       and has_true_extra(log, steady, stretch)
     :not_measured(obstacle) => any span: Span {
-      is_stretch(sides, defrost, span) and first_obstacle(found, defrost, span) == obstacle
+      is_stretch(sides, defrost, span) and first_obstacle(disturbances, defrost, span) == obstacle
     }
   }
 }

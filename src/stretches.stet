@@ -75,21 +75,21 @@ fn has_settled(cycle: Cycle, steady: Averages, limits: Limits) -> Bool {
 
 pub fn measure(
   log: TestLog,
-  found: [Disturbance],
+  disturbances: [Disturbance],
   sides: [Span],
   steady: Averages,
   settle_time: Duration,
   defrost: Span,
 ) -> Finding {
   proved require are_in_order(sides)
-  claim is_true_finding(log, found, sides, steady, settle_time, defrost, result)
+  claim is_true_finding(log, disturbances, sides, steady, settle_time, defrost, result)
 
   first = side_end_before(log, sides, defrost.first, settle_time)
     else return :not_measured(:unsettled_before)
   end = side_start_after(log, sides, defrost.end, settle_time)
     else return :not_measured(:unsettled_after)
   span = Span { first, end }
-  if obstacle_in(found, span, defrost) is some(obstacle) { return :not_measured(obstacle) }
+  if obstacle_in(disturbances, span, defrost) is some(obstacle) { return :not_measured(obstacle) }
   :measured(Stretch { span, extra: extra_in(log, span, steady) })
 }
 
@@ -120,15 +120,15 @@ fn side_start_after(log: TestLog, sides: [Span], at: Size, within: Duration) -> 
   if log.duration(Span { first: at, end: side.first }) <= within { side.first } else { none }
 }
 
-fn obstacle_in(found: [Disturbance], stretch: Span, defrost: Span) -> Obstacle? {
-  claim result == first_obstacle(found, defrost, stretch)
+fn obstacle_in(disturbances: [Disturbance], stretch: Span, defrost: Span) -> Obstacle? {
+  claim result == first_obstacle(disturbances, defrost, stretch)
 
-  kinds = kinds_in(found, stretch)
+  kinds = kinds_in(disturbances, stretch)
   if kinds.has(:missing) { return :missing_data }
   if kinds.has(:door) { return :door_opening }
   before = Span { first: stretch.first, end: defrost.first }
   after = Span { first: defrost.end, end: stretch.end }
-  if kinds_in(found, before).has(:defrost) or kinds_in(found, after).has(:defrost) {
+  if kinds_in(disturbances, before).has(:defrost) or kinds_in(disturbances, after).has(:defrost) {
     return :another_defrost
   }
 

@@ -5,19 +5,21 @@ part of analysis
 proof fn clean_cycles_join(
   log: TestLog,
   all: [Cycle],
-  found: [Disturbance],
+  disturbances: [Disturbance],
   first: Int,
   last: Int,
 ) {
   require 0 <= first <= last < all.size
   require every at in first..last { all[at].span.end == all[at + 1].span.first }
   require every at in first..last + 1 {
-    all[at].condition is :clean(_) and all[at].is_true_to(log, found)
+    all[at].condition is :clean(_) and all[at].is_true_to(log, disturbances)
   }
 
-  claim every step in all[first].span.first..all[last].span.end { is_undisturbed(found, step) }
+  claim every step in all[first].span.first..all[last].span.end {
+    is_undisturbed(disturbances, step)
+  }
 
-  if first < last { clean_cycles_join(log, all, found, first, last - 1) }
+  if first < last { clean_cycles_join(log, all, disturbances, first, last - 1) }
 }
 
 proof fn true_starts_give_true_cycles(meter: Meter, starts: [Size], all: [Cycle]) {
@@ -78,13 +80,13 @@ proof fn true_finds_judge_fairly(
   log: TestLog,
   activity: Activity,
   sensitivity: Sensitivity,
-  found: [Disturbance],
+  disturbances: [Disturbance],
   cycle: Cycle,
 ) {
-  require cycle.is_true_to(log, found), cycle.span.first < cycle.span.end
+  require cycle.is_true_to(log, disturbances), cycle.span.first < cycle.span.end
   require every step in 0..log.readings.size - 1 {
     every kind: Kind {
-      is_found(found, kind, step) == is_disturbed_by(log, activity, sensitivity, kind, step)
+      is_found(disturbances, kind, step) == is_disturbed_by(log, activity, sensitivity, kind, step)
     }
   }
 

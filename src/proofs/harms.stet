@@ -136,7 +136,7 @@ spec fn shows_compressor(meter: Meter, run: Span) -> Bool {
     and every step in run.first..run.end { meter.level(step) is :compressor }
 }
 
-proof fn steady_stretch_is_in_a_run(meter: Meter, run: Span) {
+proof fn steady_power_is_in_a_run(meter: Meter, run: Span) {
   require shows_compressor(meter, run),
     every step in run.first..run.end { not meter.is_in_defrost(step) }
   claim meter.is_run(burst_first(meter, run.first), burst_end(meter, run.end))
@@ -191,7 +191,7 @@ proof fn plain_start_counts(log: TestLog, settings: Settings, rest: Span, run: S
   }
 
   no_defrost_while_heater_is_off(meter, rest.first, run.end)
-  steady_stretch_is_in_a_run(meter, run)
+  steady_power_is_in_a_run(meter, run)
   times_seen(meter, rest.first, rest.end)
   prove every step in rest.first..rest.end { not meter.is_in_run(step) }
 }
@@ -205,7 +205,7 @@ proof fn no_start_soon_after_a_run(meter: Meter, run: Span, at: Int) {
   // A defrost that took in the run would have to go on past `at`.
   if not meter.is_in_defrost(at) {
     prove every step in run.first..run.end { not meter.is_in_defrost(step) }
-    steady_stretch_is_in_a_run(meter, run)
+    steady_power_is_in_a_run(meter, run)
     prove meter.is_in_run(run.end - 1)
     logs.times_rise(meter.log)
     prove every from in run.end..at { meter.resting_time(from, at) < meter.signature.min_rest } by {
@@ -255,7 +255,7 @@ proof fn quiet_step_is_undisturbed(
   require is_quiet(log, settings), power.are_true_defrosts(meter, activity.defrosts)
   require power.are_possible_ends(meter, activity.possible_ends), 0 <= step < log.readings.size - 1
 
-  claim if has_settled(log, settings, activity, step) {
+  claim if is_past_opening_recovery(log, settings, activity, step) {
     not is_disturbed_by(log, activity, settings.sensitivity, kind, step)
   }
 
