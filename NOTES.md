@@ -69,7 +69,6 @@
   by 0.001 kWh/day.
 
 ### The picture
-- The overlay cuts a cycle off at 1.5 times the median length.
 - A surge that's off the power scale is drawn at its top.
 - `-o` keeps a file that has only white space, and an SVG with a byte-order mark or an instruction
   such as `<?xml-stylesheet ?>` before its first element.

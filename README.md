@@ -1,8 +1,15 @@
 # fridge
 
-Cuts a refrigerator's test log into compressor cycles, finds the longest run of them that meets
-your stability limits, and gives that run's daily energy use. Its SVG shows the whole log with the
-run shaded, the cycles laid over one another, and the result.
+`fridge` measures a refrigerator's daily energy use from a test lab's log of its power and shelf
+temperatures. It cuts the log into compressor cycles, and finds the longest run of them that meets
+your stability limits and holds no defrost, recovery, door opening or missing data. That run is the
+*window*, and the energy figure comes from it alone.
+
+This page shows [how to measure a log](#measuring-a-log), and then gives [the reference](#reference),
+[the known limits](#known-limits) and [what's proved and what's only tested](#whats-proved-and-whats-tested).
+
+## Measuring a log
+These commands build the program, make a simulated three-day log, and measure it:
 
     stet release -o out/fridge
     out/fridge sample > out/log.csv
@@ -23,72 +30,71 @@ Window   47.74 h to 65.54 h, lines 16978 to 23388
 Energy   0.748 kWh/day (steady state, without defrosts)
 ```
 
-If no window is stable enough, it exits with 1, says why, and draws the picture with no energy
-figure. It exits with 2 for a bad option or log, or a file that it can't read or save.
+The `Window` rows say where the window is and how it meets each limit, and the last row is the
+result. If no run is stable enough, the report says why, and no energy figure is printed or drawn.
 
-`-o` replaces only an empty file, or one whose first element is `svg`, after any XML declaration,
-doctype, comments or white space. It refuses to overwrite anything else, such as an HTML page with
-an SVG inside it.
+Open out/log.svg in a browser to see the whole log with the window shaded, the cycles laid over one
+another, and the result. With a log of your own, check in that picture that the runs and defrosts
+were recognized, and change [the power levels](#how-events-are-recognized) if they weren't.
 
-## The log
-A CSV file with a header, or `-` for standard input. Commas, semicolons or tabs separate its cells,
-and numbers have a decimal point. A cell that's empty, `NaN`, `NA` or `N/A` is missing data.
-
-Each power and temperature is rounded to 0.001 from the digits in the log, and each cycle's means
-are rounded to 0.001 too. A half goes toward the higher number, so 4.0625 is 4.063 and -18.1875 is
--18.187. The same goes for all hours in the report and the picture.
-
-| Column | Holds |
-|-|-|
-| `time` | seconds, or a date such as `2027-01-07 14:30:00`, with or without a zone |
-| `power` | watts |
-| `door`, if you have it | `0` or `closed`, `1` or `open` |
-| every other column | a shelf's temperature in °C, unless you pass `--ignore COLUMN` |
-
-## Your limits
-The limits compare each cycle's mean power, and its mean temperature on each shelf. The defaults
-come from no standard, so set your own:
+The default limits come from no standard, so give your lab's own:
 
     out/fridge measure out/log.csv --min-length 8h --power-spread 2 --temp-spread 0.25
 
-| Option | Default | Limits |
+## Reference
+### The log
+The log is a CSV file with a header. Pass `-` as its name to read standard input. Commas, semicolons
+or tabs separate its cells, and numbers have a decimal point. A cell that's empty, `NaN`, `NA` or
+`N/A` is missing.
+
+| Column | What it holds |
+|-|-|
+| `time` | seconds, or a date such as `2027-01-07 14:30:00`, with or without a zone |
+| `power` | watts |
+| `door`, if there's a switch | `0` or `closed`, `1` or `open` |
+| every other column | a shelf's temperature in °C, unless you pass `--ignore COLUMN` |
+
+Each power and temperature is rounded to 0.001 from the digits in the log. A half goes toward the
+higher number, so 4.0625 is 4.063 and -18.1875 is -18.187. Halves go the same way in the means, the
+energy figures, the hours and the minutes.
+
+### The stability limits
+The limits compare each cycle's mean power, and its mean temperature on each shelf.
+
+| Option | Default | What it limits |
 |-|-|-|
 | `--min-cycles`, `--min-length` | 3, 6h | how short a window may be |
 | `--power-spread`, `--temp-spread` | 5 %, 0.5 K | the difference between any two of its cycles |
 | `--power-drift`, `--temp-drift` | 2 %, 0.2 K | the difference between its first and last cycles |
 
-## Your refrigerator
-Check the two power levels against the picture: a heater that draws less than `--heater-power` is
-taken for the compressor.
+### How events are recognized
+Each option's default is in parentheses.
 
-| Event | Is recognized by | Options |
-|-|-|-|
-| Compressor start | 30 W or more, but below the heater, for 2m, after 2m off | `--compressor-power`, `--min-run`, `--min-rest` |
-| Defrost | 150 W or more, steady or in pulses less than 2m apart, over 5m, and on for at least half of 5m | `--heater-power`, `--min-defrost` |
-| Power spike | anything briefer than those | |
-| Possible defrost | the log's start, or unknown power that lasts 5m, counting any heating that touches it | `--heater-power`, `--min-defrost` |
-| Recovery | the first cycle after a defrost or a possible one, and those that follow while their runs are over 20 % longer or stronger than the median run | `--recovery-margin` |
-| Door opening | the `door` column, or a shelf that warms by 1 K within 2m, or from one reading to the next | `--door-rise`, `--door-time` |
-| Missing data | a missing cell, or rows over 1.5 times the median step apart | `--max-step` |
+| Event | How it's recognized |
+|-|-|
+| Compressor start | The power is at least `--compressor-power` (30 W), but below the heater's, for `--min-run` (2m), after being off for `--min-rest` (2m). |
+| Defrost | The power is at least `--heater-power` (150 W) over `--min-defrost` (5m). It may come in pulses that are less than `--min-rest` apart, if it's on for at least half of `--min-defrost`. |
+| Power spike | The power rises too briefly to be either of those. |
+| Possible defrost | The log begins, or the power is unknown for `--min-defrost`, counting any heating that touches that time. |
+| Recovery | It's the first cycle after a defrost or a possible one, and those that follow while their runs are longer or stronger than the median run by over `--recovery-margin` (20 %). |
+| Door opening | The `door` column shows it, or a shelf warms by `--door-rise` (1 K) within `--door-time` (2m) or from one reading to the next. |
+| Missing data | A cell is missing, or two rows are more than `--max-step` apart (1.5 times the median step). |
 
 Power is unknown in a gap between rows, and where a power cell is missing. Between a heater's pulses,
-that counts as time on.
+that counts as time on, and not as a pause.
+
+A possible defrost isn't counted among the events, but its recovery is treated like any other. A run
+that's already under way is the first of that recovery if `--min-run` of it is seen, so a log that
+begins early in a run usually loses no cycle.
 
 The logger's steps may not add up to `--door-time`. So each reading is also compared with the latest
 one that's at least that long before it, with `--door-rise` scaled to the time between them: 1.25 K
 in 150 s is an opening, and 1.249 K isn't.
 
-A rise of `--door-rise` from one reading to the next is an opening however long the step. So for a
-log of 5-minute steps you may have to raise `--door-rise`, or a shelf's usual warming in a rest can
-be taken for an opening in every cycle.
-
-A possible defrost isn't counted among the events, but its recovery is drawn and kept out like any
-other. A run that's already under way is the first of that recovery if `--min-run` of it is seen, so
-a log that begins early in a run usually loses no cycle.
-
-## The defrosts' share
-`--with-defrosts` adds a total that includes the defrosts. The sample has a long gap between its two
-defrosts, so it needs to be given their interval:
+### The defrosts' share
+`--with-defrosts` adds a total that includes the defrosts. Standards such as IEC 62552 add such a
+share, but this total follows no standard exactly. The sample has a long gap between its two
+defrosts, so it needs to be given their interval. Its report then ends with these rows:
 
     out/fridge measure out/log.csv --with-defrosts --defrost-interval 29h -o out/log.svg
 
@@ -102,31 +108,33 @@ Total    0.830 kWh/day (with defrosts)
 Means    34.598 W, top shelf 5.503 °C, middle shelf 3.977 °C, bottom shelf 2.551 °C
 ```
 
-| Term | Means |
-|-|-|
-| Settled cycle | an undisturbed one whose means are within `--power-spread` and `--temp-spread` of the window's |
-| Side | `--min-cycles` settled cycles in a row, inside the window or not |
-| Stretch | from the end of the nearest side before a defrost to the start of the nearest after it |
-| Extra | the stretch's energy, less what the window's mean power would use in that time. It may be negative |
-| Interval | the mean time from one defrost's beginning to the next one's, measured or not, unless you pass `--defrost-interval`. A pair is left out if a possible defrost ends between them, or at either |
-| Total | the window's mean power, plus the measured defrosts' mean extra divided by the interval, for 24 hours. Each shelf's mean is corrected in the same way |
+- A cycle is *settled* if it's undisturbed, and its means are within `--power-spread` and
+  `--temp-spread` of the window's.
+- A *side* is `--min-cycles` settled cycles in a row, inside the window or not.
+- A defrost's *stretch* runs from the end of the nearest side before it to the start of the nearest
+  after it.
+- Its *extra* is the stretch's energy, less what the window's mean power would use in that time. It
+  may be negative.
+- The *interval* is `--defrost-interval`, or else the mean time from one defrost's beginning to the
+  next one's, measured or not. A pair is left out if a possible defrost ends between them, or at
+  either.
+- The *total* is 24 hours of the window's mean power, plus the measured defrosts' mean extra once per
+  interval. Each shelf's mean is corrected in the same way.
 
 A defrost isn't measured if either side is more than `--settle-time` (6h by default) away, or if its
 stretch holds missing data, a door opening or another defrost. Its row gives the first such reason.
 
-There's no total if no defrost was measured, the interval is unknown, or it's shorter than a
-measured stretch. The report and the picture then say which, and the exit code is 3. With no window,
-the option changes nothing.
-
-The interval is also unknown if the longest pair that counts is at least twice the shortest, since a
-defrost may then be false or hidden. The report and the picture give both, as in
+An interval from the log is unknown if no pair counts. It's also unknown if the longest pair is at
+least twice the shortest, since a defrost may then be false or hidden. Both are then shown, as in
 `Interval uneven (0.12 h to 1.00 h)`. A cabinet whose interval really varies that much needs
 `--defrost-interval`.
 
-The picture marks each measured stretch with a bar above the traces, and shows both figures.
+There's no total if no defrost was measured, the interval is unknown, or it's shorter than a
+measured stretch. The report and the picture then say which. With no window, the option changes
+nothing.
 
-## Each cycle's figures
-To see which cycle is the odd one, `--list-cycles` ends the report with a row for each complete
+### Each cycle's figures
+To show which cycle is the odd one, `--list-cycles` ends the report with a row for each complete
 cycle, whether or not there's a window. These are five of the sample's 68:
 
     out/fridge measure out/log.csv --list-cycles
@@ -140,63 +148,101 @@ Cycle    63: lines 23388 to 23633, 40.8 min (door opening)
 ```
 
 A row has the lines of the cycle's start and the next start, its length, its mean power, its energy
-scaled to 24 hours, and each shelf's mean. Halves are rounded toward the higher number. A disturbed
-cycle has only its lines and length, and then each of `defrost`, `recovery`, `door opening` and
-`missing data` that it holds any of. A possible defrost's recovery is `recovery` too.
+scaled to 24 hours if the log has a window, and each shelf's mean. A disturbed cycle has only its
+lines and length, and then each of `defrost`, `recovery`, `door opening` and `missing data` that it
+holds any of.
 
-If no window is stable enough, the rows keep their power and shelves, and leave out the kWh/day.
+### The picture
+`-o FILE` saves the picture, whether or not there's a window. It replaces only an empty file, or one
+whose first element is `svg`, after any XML declaration, doctype, comments or white space. It refuses
+to overwrite anything else, such as an HTML page with an SVG inside it.
 
-## What to watch for
-- The steady figure leaves out defrosts and their recovery. Standards such as IEC 62552 add a share
-  for them, but the total from `--with-defrosts` follows no standard exactly.
-- A shelf that warms quickly after the heater stops counts as a door opening, so that defrost isn't
-  measured.
-- Without a switch, a door that's opened during heating isn't seen, and counts in the extra.
-- A false or hidden defrost can still pass the check for an uneven interval, and spoil the total, as
-  when only one pair counts. A heater that pauses, a hard recovery run or a train of spikes can each
-  be a false defrost, so compare the `Defrost` rows with the picture.
-- A train of spikes is still taken for a heater if it's on for half of `--min-defrost`. That can add
-  a cycle.
+With `--with-defrosts`, the picture marks each measured stretch with a bar above the traces, and
+shows both figures.
+
+The overlay draws every cycle, but in less detail if the log is long and noisy. An unusual cycle or
+a one-second spike still shows, unless it's about as small as the worst noise in its column of the
+log.
+
+### Exit codes
+| Code | What it means |
+|-|-|
+| 0 | There's a window, and a total if you asked for one. |
+| 1 | No run of cycles is stable enough. |
+| 2 | An option or the log is bad, or a file can't be read or saved. |
+| 3 | There's a window, but not the total that you asked for. |
+
+## Known limits
+### Cycles and recovery
+- A heater that draws less than `--heater-power` is taken for the compressor.
+- Dropouts with less than `--min-run` between them add up to a rest, which can add a cycle.
+- Inrush that peaks in a run's second reading is counted as a spike.
+- A steady stage whose runs are longer than the log's median can be all recovery, unless you raise
+  `--recovery-margin`.
+
+### Defrosts and the total
+- A heater that pauses, a hard recovery run, or a train of spikes that's on for half of
+  `--min-defrost` can each be a false defrost. The train can add a cycle, too.
 - One reading is a defrost if its step lasts `--min-defrost`. So for a log of 5-minute steps, raise
   that option, or every inrush that's caught is one.
 - If a gap that's shorter than `--min-defrost` hides one end of a pulsed defrost, too little may be
   left to recognize. Its recovery can then be measured.
-- `--max-step` is optional, but the default sees no gaps if most steps have lost a row. If the logger
-  slows down for part of a test, that part may be all gaps. Set it for such logs.
-- Any quick warming of a shelf is a door opening. Without a switch, an opening that warms no shelf
-  quickly isn't seen. Only a column named `door` is a switch: by any other name it's read as a shelf.
-- Dropouts with less than `--min-run` between them add up to a rest, which can add a cycle.
+- A false or hidden defrost can pass the check for an uneven interval, and spoil the total, as when
+  only one pair counts. So compare the `Defrost` rows with the picture.
+- A power cut that's logged as 0 W counts toward the interval.
+- A log that begins between a heater's pulses times that defrost late, from the first pulse that's
+  seen.
 
-## The picture
-The overlay draws every cycle. In a long, noisy log it draws them in less detail, so that two weeks
-of one-second readings from five shelves take under 5 MB. An unusual cycle or a one-second spike
-still shows, unless it's about as small as the worst noise in its column of the log. Breaks for
-missing data are always drawn, so some 50,000 of those can take that picture past 5 MB.
+### Doors
+- Only a column named `door` is a switch. By any other name it's read as a shelf.
+- Without a switch, an opening that warms no shelf quickly isn't seen. Nor is one during heating,
+  which then counts in the extra.
+- Without a switch, a door that's left ajar can be the whole window, since only the first rise is an
+  opening.
+- Any quick warming of a shelf is taken for an opening. If it comes just after the heater stops, that
+  defrost isn't measured.
+- With steps of 5 minutes, a shelf's usual warming from one reading to the next can be taken for an
+  opening in every cycle, unless you raise `--door-rise`.
+
+### The logger
+- A dead probe's code that's within range, such as -127, is read as a temperature and meets the
+  limits.
+- The default `--max-step` sees no gaps if most steps have lost a row. If the logger slows down for
+  part of a test, that part may be all gaps. Set the option for such logs.
+
+### The picture's size and layout
+- Two weeks of noisy one-second readings from five shelves make a picture of under 5 MB if the cycles
+  last 10 minutes, but of 5.4 MB if they last 5 minutes. Breaks for missing data are always drawn, so
+  some 50,000 of those can take it past 5 MB too.
+- A very long file name runs off the picture's title.
+- The overlay cuts each cycle off at 1.5 times the median cycle's length. In a log with two stages,
+  that can hide most of each measured cycle.
 
 ## What's proved, and what's tested
-The proofs begin with the log's readings, once they've been read and rounded to 0.001, and end with
-the values that are worked out. Reading the log and the options, printing the report and drawing
-the picture are only tested.
+The proofs begin with the log's readings, once they've been read and rounded, and end with the
+values that are worked out. An event here means what "How events are recognized" says, which
+src/power_rules.stet and src/disturbance_rules.stet define exactly. The proofs can't say that the
+options suit your refrigerator, or rule out the known limits.
 
-A start, a defrost or any other event here means what the table under "Your refrigerator" recognizes.
-The proofs can't say that the options suit your refrigerator, or rule out the cases under "What to
-watch for".
+`stet prove` checks the proofs, and `stet test --scripts` runs the tests.
 
-These are proved of every analysis that finishes:
+### Proved
+These hold of every analysis that finishes:
 - The log is cut at every compressor start, and nowhere else. The window begins and ends at a start.
 - No cycle begins with a brief spike: from its start, every reading for at least `--min-run` reaches
   `--compressor-power`.
 - A cycle is called disturbed exactly when it holds some of a defrost, a recovery, a door opening or
   missing data. The window holds none of those.
 - An undisturbed cycle's mean power, and its mean on each shelf, are those of its readings over
-  time, to the nearest 0.001.
+  time, rounded to 0.001.
 - The window is the longest run of undisturbed cycles that meets every limit, and there's a window
   exactly when there's such a run. Of two that tie, the later is taken.
-- The steady figure is the window's energy scaled to 24 hours, to the nearest watt-hour.
+- The steady figure is the window's energy scaled to 24 hours, rounded to a watt-hour.
+- Without a window, there's no steady figure, total or cycle's daily energy to show.
 
-src/power_rules.stet and src/disturbance_rules.stet define the events exactly. In case a definition
-is wrong, src/harms.stet also proves these simple cases. In them, a plain run stays at the
-compressor's power for `--min-run`, with no surge, and a plain rest stays below it for `--min-rest`.
+In case an event's definition is wrong, src/harms.stet also proves these simple cases. In them, a
+plain run stays at the compressor's power for `--min-run`, with no surge, and a plain rest stays
+below it for `--min-rest`.
 - Unbroken heating for `--min-defrost` is a defrost. The window holds no part of it, nor of the
   wait, plain run and rest after it.
 - Nor does it hold the first run after the log's start, or after `--min-defrost` in which the power
@@ -213,38 +259,38 @@ compressor's power for `--min-run`, with no surge, and a plain rest stays below 
   power is reached in it.
 - A log with no missing data, open door, quick warming or reading at the heater's power has no
   disturbed cycle once its opening recovery is over, which goes by the table's rule. With
-  `--min-cycles 1`, one cycle of `--min-length` after that is enough for a figure.
+  `--min-cycles 1`, one plain cycle of `--min-length` after that is enough for a figure.
 
-With `--with-defrosts`, these are proved too:
+These hold with `--with-defrosts`:
 - The sides, each defrost's stretch and extra or its reason, the interval, and the total or its
   reason all follow "The defrosts' share". Starting from the window's rounded means, the total and
-  its means are exact until they're rounded to 0.001, with halves going up.
+  its means are exact until they're rounded to 0.001.
 - A measured stretch begins and ends at a compressor start. It holds all of one defrost and its
   recovery, and no other defrost, door opening or missing data.
 - No unknown power that lasts `--min-defrost` is in a pair that counts toward the interval.
 - A total never uses an interval from the log whose longest pair is at least twice its shortest.
 - If no measured extra is negative, the total's mean power is at least the window's.
 
-With `--list-cycles`, these are proved of the rows' values:
-- Every complete cycle has exactly one row, in order, with its lines and its length to the nearest
+These hold of the rows' values with `--list-cycles`:
+- Every complete cycle has exactly one row, in order, with its lines and its length rounded to
   0.1 min. Those marked `in window` are just the window's.
 - An undisturbed cycle's means are the ones that the limits were judged on, so any two rows in the
   window are within the limits on spread.
 - It has a daily energy exactly when the log has a window. That's its readings' energy scaled to 24
-  hours, to the nearest watt-hour.
+  hours, rounded to a watt-hour.
 - A disturbed cycle's row names just what its readings show, each kind once and in order.
 
-These are proved of the `measure` command:
-- Unless it stops with an error, it exits with 0 exactly when there's a window and, if you asked for
-  one, a total. It exits with 3 exactly when there's a window but that total is lacking.
-- It saves the picture over a file only if that was empty or looked like an SVG just before. Telling
-  an SVG from another file is only tested.
+These hold of the `measure` command:
+- Unless it stops with an error, it exits with 0 or 3 exactly when "Exit codes" says so.
+- It saves the picture over a file only if that was empty or looked like an SVG just before.
 
-Without a window, it's proved that there's no steady figure, total or cycle's daily energy to show.
-That the report and the picture then show none is only tested.
-
-These are only tested too: the default `--max-step`, the counts of events, the closest run that's
-shown when there's no window, the spread and drift that are shown, the rounding of extras and times,
-the picture's size and detail, and the absence of crashes. That the log's times rise, and that each
-reading has every shelf and is in range, is checked on every run. A test runs two weeks of one-second
-readings, which take about a second and 200 MB. Noisy readings take a few seconds.
+### Only tested
+- Reading the log and the options is only tested, as is the default `--max-step`. Every run checks
+  that the log's times rise, and that each reading has every shelf and is in range.
+- Printing the report and drawing the picture are only tested. That includes showing no energy figure
+  when there's no window, and the picture's size and detail.
+- The counts of events, the closest run that's shown when there's no window, the spread and drift
+  that are shown, and the rounding of extras and hours are only tested.
+- Telling an SVG from another file is only tested.
+- That the program doesn't crash is only tested. The largest test is two weeks of one-second
+  readings, which take about a second and 200 MB, or a few seconds if they're noisy.
