@@ -191,6 +191,8 @@ pub fn analyze(log: TestLog, settings: Settings) -> Analysis {
   disturbances = disturbances.find(log, activity, settings.sensitivity)
   all = cycles.cut(log, activity.starts(), disturbances)
   proof true_starts_give_true_cycles(meter, activity.starts(), all)
+
+  // A cycle goes by the disturbances, and those are just what the readings show.
   prove every cycle in all { is_judged_fairly(log, activity, settings.sensitivity, cycle) } by {
     true_finds_judge_fairly(log, activity, settings.sensitivity, disturbances, cycle)
   }

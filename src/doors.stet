@@ -19,7 +19,6 @@ pub fn openings(log: TestLog, loads: [Load], sensitivity: Sensitivity) -> List<S
   var spans = List<Span>(), shelves = List.filled(log.shelf_names.size, LowPoints())
   for at in 0..log.readings.size {
     invariant are_ready(log, loads, sensitivity, shelves, at)
-    invariant are_apart(spans) and every span in spans { span.first < span.end <= at }
     invariant every step in 0..log.readings.size - 1 {
       covers(spans, step) == is_seen_open(log, loads, sensitivity, step, at)
     }
@@ -49,6 +48,7 @@ fn open_since(
   var first = if at > 0 and is_switch_open(log, at - 1) { at - 1 } else { at }
   spec by_switch = first
   for shelf in 0..shelves.size {
+    // The shelves that are done have taken in this reading, and the others haven't.
     invariant first <= by_switch and every other in 0..shelves.size {
       probe = Probe { log, shelf: other, loads, sensitivity }
       is_ready(probe, shelves[other].items(), if other < shelf { at + 1 } else { at })

@@ -46,7 +46,6 @@ pub proof fn a_stretch_holds_one_whole_defrost(log: TestLog, settings: Settings,
     }
 
     prove meter.is_start(stretch.span.first) and meter.is_start(stretch.span.end)
-    prove is_undisturbed(found.disturbances, stretch.span.end)
     prove not is_found(found.disturbances, :defrost, stretch.span.end)
       and not is_found(found.disturbances, :recovery, stretch.span.end)
     defrost_is_over(log, found.activity, settings.sensitivity.recovery_margin, at, stretch.span.end)
